@@ -1,0 +1,100 @@
+// The icing that has been laid down, and the rule that new icing lands on top of it.
+import ./paste { Paste, Share, Units }
+import ./space { Vec2 }
+
+// A length in millimeters. The range is far more than a cake needs, and is there to keep out NaN.
+pub type Length = F64 where 0.0 <= it <= 1e9
+
+// Icing is soft, so two dabs squeeze past each other until they're this share of their radii apart.
+pub const firm_share = 0.85
+
+// A short piece of rope that lies on the cake.
+pub data Dab {
+  units: Units,
+  paste: Paste = Paste {},
+  spot: Vec2,
+  // The height of its upper surface.
+  top: Length = 0.0,
+  radius: Length,
+  // How much height it adds to what it lies on.
+  thickness: Length,
+  // How far it has slumped.
+  sag: Share = 0.0,
+  place: Place,
+}
+
+// Where a dab comes in the rope that it's part of.
+pub data Place {
+  rope: Int,
+  // The length of rope that was laid before it.
+  along: F64 = 0.0,
+  // The index of the dab that it's joined to.
+  previous: Int? = none,
+}
+
+// How squarely this dab lies over another: 1 if they're in line, and 0 or less if it misses. The
+// dabs within a rope's width along the same rope are one body with it, so it isn't over those.
+pub fn Dab.overlap(self, other: Dab) -> F64 {
+  width = @radius + other.radius
+  if @place.rope == other.place.rope and @place.along - other.place.along < width * 1.5 {
+    return 0.0
+  }
+
+  reach = width * firm_share
+  1.0 - (@spot - other.spot).length_squared() / (reach * reach)
+}
+
+// The height of this dab's top if it rested on `other` alone, or 0 if it would miss it.
+pub fn Dab.top_on(self, other: Dab) -> F64 {
+  claim if @overlap(other) > 0.0 { result >= other.top } else { result == 0.0 }
+
+  overlap = @overlap(other)
+  if overlap > 0.0 { stacked(other.top, @thickness, min(overlap, 1.0)) } else { 0.0 }
+}
+
+fn stacked(top: Length, thickness: Length, overlap: Share) -> F64 {
+  claim result >= top
+
+  top + thickness * overlap
+}
+
+// The dabs are in the order in which they landed.
+pub type Heap { pub readonly dabs: List<Dab> = [] }
+
+pub fn Heap.new() -> Heap { Heap {} }
+
+pub fn Heap.units(self) -> Int { @dabs.sum(dab => dab.units) }
+
+// Lays a dab on top of whatever is under it. A rope can bridge a small hollow, so a dab that
+// arrives a little higher than that stays where it is. Returns the height of its top.
+pub fn Heap.land(edit self, dab: Dab) -> ignorable Length {
+  claim identical(@dabs, old @dabs + [Dab { ..dab, top: result }])
+  claim every other in old @dabs { result >= dab.top_on(other) }
+
+  // It's never in the cake, and never lower than icing that it overlaps.
+  claim result >= dab.thickness
+  claim every other in old @dabs {
+    if dab.overlap(other) > 0.0 { result >= other.top }
+  }
+
+  rest = @resting_top(dab)
+  bridge = min(dab.top, rest + dab.radius)
+  top: Length = if bridge > rest { bridge } else { rest }
+  @dabs.push(Dab { ..dab, top })
+  top
+}
+
+// Where a dab's top would come to rest if it were lowered from above.
+pub fn Heap.resting_top(self, dab: Dab) -> F64 {
+  claim result >= dab.thickness
+  claim every other in @dabs { result >= dab.top_on(other) }
+  claim result == dab.thickness or any other in @dabs { result == dab.top_on(other) }
+
+  var highest: F64 = dab.thickness
+  for other in @dabs {
+    top = dab.top_on(other)
+    if top > highest { highest = top }
+  }
+
+  highest
+}
