@@ -1,0 +1,39 @@
+import ./paste { Share }
+import ./space { vec3 }
+
+// Each bead has 18 units, so a chilled one holds up to 8.18 mm, and a warm one up to 20 mm.
+fn hanging(heights: [F64], warmth: Share = 0.0) -> Thread {
+  var thread = Thread()
+  for height in heights { thread.extend(18, Paste { warmth }, vec3(0.0, 0.0, height)) }
+  thread
+}
+
+fn links_after_snap(take thread: Thread) -> List<Link> {
+  thread.snap()
+  thread.beads.map(bead => bead.link)
+}
+
+test "it breaks at the bead that's too thin, and nowhere else" {
+  expect links_after_snap(hanging([0.0, 8.1, 16.4, 18.0])) == [:loose, :joined, :loose, :joined]
+}
+
+test "warm icing draws out further before it breaks" {
+  expect links_after_snap(hanging([0.0, 19.9, 40.0], warmth: 1.0)) == [:loose, :joined, :loose]
+}
+
+test "it can be torn from its root" {
+  var thread = hanging([0.0, 2.0])
+  root = Root { dab: 0, position: Vec3.zero(), behind: Vec3.zero() }
+  thread.remove_landed(0, root)
+  expect links_after_snap(thread) == [:rooted(root)]
+  thread.move(0, Motion { position: vec3(9.0, 0.0, 0.0), velocity: Vec3.zero() })
+  expect links_after_snap(thread) == [:loose]
+}
+
+test "a bead's halves are as thick as it was, and an odd bead stays whole" {
+  var thread = hanging([0.0, 6.0])
+  thread.halve(1)
+  thread.halve(1)
+  expect thread.beads.map(bead => (Int(bead.units), bead.position.z))
+    == [(18, 0.0), (9, 3.0), (9, 6.0)]
+}
