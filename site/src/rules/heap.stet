@@ -63,7 +63,7 @@ pub type Heap { pub readonly dabs: List<Dab> = [] }
 
 pub fn Heap.new() -> Heap { Heap {} }
 
-pub fn Heap.units(self) -> Int { @dabs.sum(dab => dab.units) }
+pub spec fn Heap.units(self) -> Int { @dabs.sum(dab => dab.units) }
 
 // Lays a dab on top of whatever is under it. A rope can bridge a small hollow, so a dab that
 // arrives a little higher than that stays where it is. Returns the height of its top.

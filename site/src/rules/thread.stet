@@ -1,4 +1,5 @@
 // The icing that's in the air, and the rule that it breaks only where it's been stretched too thin.
+import math { pi }
 import ./paste { Paste, Units }
 import ./space { Vec3, mix }
 
@@ -6,6 +7,9 @@ import ./space { Vec3, mix }
 // early, while warm icing draws out into a string.
 const chilled_strength = 2.2
 const warm_strength = 0.9
+
+// However hard it's pressed together, the thread bulges no further than this.
+pub const widest_radius = 3.2
 
 // Where the thread meets the cake: the last dab that it laid, and the last two points that landed.
 pub data Root { dab: Int, position: Vec3, behind: Vec3 }
@@ -33,11 +37,11 @@ pub type Thread { pub readonly beads: List<Bead> = [] }
 
 pub fn Thread.new() -> Thread { Thread {} }
 
-pub fn Thread.units(self) -> Int { @beads.sum(bead => bead.units) }
+pub spec fn Thread.units(self) -> Int { @beads.sum(bead => bead.units) }
 
 // There's one of these at the very start of the thread, and one for each break. A loose end stops
 // counting when it lands.
-pub fn Thread.loose_ends(self) -> Int { @beads.count(bead => bead.is_loose()) }
+pub spec fn Thread.loose_ends(self) -> Int { @beads.count(bead => bead.is_loose()) }
 
 // Returns none for a loose end, which is just a drop.
 pub fn Thread.lower_end(self, index: Int) -> Vec3? {
@@ -53,6 +57,18 @@ pub fn Thread.is_too_thin(self, index: Int) -> Bool {
   bead = @beads[index]
   lower_end = @lower_end(index) else return false
   F64(bead.units) < bead.strength() * (bead.position - lower_end).length()
+}
+
+// A loose end is as long as it's wide.
+pub fn Thread.length(self, index: Int) -> F64 {
+  bead = @beads[index]
+  lower_end = @lower_end(index) else return (F64(bead.units) * 4.0 / pi).cbrt()
+  (bead.position - lower_end).length()
+}
+
+pub fn Thread.radius(self, index: Int) -> F64 {
+  cross_section = F64(@beads[index].units) / max(@length(index), 0.01)
+  min((cross_section / pi).sqrt(), widest_radius)
 }
 
 // Breaks the thread wherever it's too thin. Nothing else in this file makes a loose end.

@@ -1,0 +1,83 @@
+// All of the icing, and the rule that none of it is made or lost. The physics works out where it
+// should go, but can only change it through the methods here.
+import ./heap { Dab, Heap, Place }
+import ./paste { Paste, Units, batch }
+import ./space { Vec3, above }
+import ./thread { Motion, Root, Thread }
+
+// A rope beds into what it lands on, so it adds a little less than its two radii to the height.
+pub const thickness_per_radius = 1.7
+
+pub data Tally { in_bag: Int, in_air: Int, laid_down: Int }
+
+pub type Icing {
+  pub readonly in_bag: Units = batch,
+  pub readonly thread: Thread = Thread(),
+  pub readonly heap: Heap = Heap(),
+}
+  claim @in_bag + @thread.units() + @heap.units() == batch
+
+pub fn Icing.new() -> Icing { Icing {} }
+
+pub fn Icing.tally(self) -> Tally {
+  claim result.in_bag == @in_bag
+  claim result.in_air == @thread.units() and result.laid_down == @heap.units()
+  claim result.in_bag + result.in_air + result.laid_down == batch
+
+  Tally {
+    in_bag: @in_bag,
+    in_air: @thread.beads.sum(bead => Int(bead.units)),
+    laid_down: @heap.dabs.sum(dab => Int(dab.units)),
+  }
+}
+
+// Pushes a bead out of the bag, or what's left if that's less.
+pub fn Icing.squeeze(edit self, wanted: Units, paste: Paste, position: Vec3) {
+  claim @in_bag == max(old @in_bag - wanted, 0)
+
+  units = min(wanted, @in_bag)
+  if units == 0 { return }
+  @in_bag -= units
+  @thread.extend(units, paste, position)
+}
+
+pub fn Icing.move(edit self, index: Int, motion: Motion) { @thread.move(index, motion) }
+
+pub fn Icing.halve(edit self, index: Int) { @thread.halve(index) }
+
+pub fn Icing.snap(edit self) { @thread.snap() }
+
+// The dab that a bead would make if it landed now.
+pub fn Icing.dab_for(self, index: Int) -> Dab {
+  claim result.units == @thread.beads[index].units
+
+  bead = @thread.beads[index]
+  radius = @thread.radius(index)
+  Dab {
+    units: bead.units,
+    paste: bead.paste,
+    spot: bead.position.xy(),
+    top: max(bead.position.z + radius, 0.0),
+    radius,
+    thickness: radius * thickness_per_radius,
+    place: @place_for(index),
+  }
+}
+
+// A rooted bead carries on its root's rope. Any other starts a rope, named for its first dab.
+fn Icing.place_for(self, index: Int) -> Place {
+  :rooted(root) = @thread.beads[index].link else return Place { rope: @heap.dabs.size }
+  before = @heap.dabs[root.dab].place
+  Place { rope: before.rope, along: before.along + @thread.length(index), previous: root.dab }
+}
+
+// Lays down the lowest bead of a piece of thread. Taking one from the middle would cut the thread.
+pub fn Icing.land(edit self, index: Int) {
+  require @thread.beads[index].link is not :joined
+
+  dab = @dab_for(index)
+  top = @heap.land(dab)
+  position = above(dab.spot, top - dab.radius)
+  behind = @thread.lower_end(index) else position
+  @thread.remove_landed(index, Root { dab: @heap.dabs.size - 1, position, behind })
+}

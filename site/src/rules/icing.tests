@@ -1,0 +1,30 @@
+import ./space { vec3 }
+
+fn shares(icing: Icing) -> (Int, Int, Int) {
+  tally = icing.tally()
+  (tally.in_bag, tally.in_air, tally.laid_down)
+}
+
+test "units go from the bag to the air, and from there to the cake" {
+  var icing = Icing()
+  icing.squeeze(32, Paste {}, vec3(0.0, 0.0, 2.0))
+  icing.squeeze(20, Paste {}, vec3(2.0, 0.0, 2.0))
+  expect shares(icing) == (299_948, 52, 0)
+  icing.land(0)
+  expect shares(icing) == (299_948, 20, 32)
+}
+
+test "the bag gives what it has left, and then nothing" {
+  var icing = Icing()
+  for wanted in [299_990, 32, 32] { icing.squeeze(wanted, Paste {}, Vec3.zero()) }
+  expect icing.thread.beads.map(bead => Int(bead.units)) == [299_990, 10]
+}
+
+test "beads that were joined in the air make one rope, and a break starts another" {
+  var icing = Icing()
+  for x in [0.0, 2.0, 60.0] { icing.squeeze(32, Paste {}, vec3(x, 0.0, 2.0)) }
+  icing.snap()
+  for _ in 0..3 { icing.land(0) }
+  expect icing.heap.dabs.map(dab => dab.place.rope) == [0, 0, 2]
+  expect icing.heap.dabs.map(dab => dab.place.previous) == [none, some(0), none]
+}
