@@ -13,11 +13,15 @@ const gravity = 4000.0
 const air_drag = 8.0
 
 // Viscosities are in square millimeters a second.
-const chilled_viscosity = 9000.0
-const warm_viscosity = 3500.0
+const chilled_viscosity = 30_000.0
+const warm_viscosity = 16_000.0
 
 // Icing resists stretching this many times more than a syrup that bends as easily.
-const stringiness = 4.0
+const stringiness = 1.6
+
+// Icing stiffens once it's pressed wider than the nozzle, so a short thread buckles and doesn't
+// bulge.
+const packed_area = 21.5
 
 // The last beads of the thread are in the nozzle. It takes two to fix a direction.
 pub const beads_in_nozzle = 2
@@ -112,7 +116,8 @@ fn add_inertia(edit equations: Equations, index: Int, node: Node, seconds: F64) 
 
 fn add_stretching(edit equations: Equations, first: Int, rod: Rod) {
   Vec3 { x, y, z } = rod.direction
-  weight = 3.0 * stringiness * rod.viscosity * rod.area / rod.length
+  packing = 1.0 + max(rod.area - packed_area, 0.0) * 6.0
+  weight = 3.0 * stringiness * packing * rod.viscosity * rod.area / rod.length
   equations.resist(3 * first, [-x, -y, -z, x, y, z], weight)
 }
 

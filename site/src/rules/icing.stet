@@ -2,7 +2,7 @@
 // should go, but can only change it through the methods here.
 import ./heap { Dab, Heap, Place }
 import ./paste { Paste, Units, batch }
-import ./space { Vec3, above }
+import ./space { Vec3 }
 import ./thread { Motion, Root, Thread }
 
 // A rope beds into what it lands on, so it adds a little less than its two radii to the height.
@@ -47,8 +47,22 @@ pub fn Icing.halve(edit self, index: Int) { @thread.halve(index) }
 
 pub fn Icing.snap(edit self) { @thread.snap() }
 
-// The dab that a bead would make if it landed now.
-pub fn Icing.dab_for(self, index: Int) -> Dab {
+// The dab that each bead would make if the whole thread landed now.
+pub fn Icing.dabs_to_come(self) -> List<Dab> {
+  var dabs = List<Dab>()
+  for i, bead in @thread.beads {
+    var dab = @dab_for(i)
+    if bead.link is :joined and dabs.last() is some(below) {
+      dab.place = Place { rope: below.place.rope, along: below.place.along + @thread.length(i) }
+    }
+
+    dabs.push(dab)
+  }
+
+  dabs
+}
+
+fn Icing.dab_for(self, index: Int) -> Dab {
   claim result.units == @thread.beads[index].units
 
   bead = @thread.beads[index]
@@ -75,9 +89,8 @@ fn Icing.place_for(self, index: Int) -> Place {
 pub fn Icing.land(edit self, index: Int) {
   require @thread.beads[index].link is not :joined
 
-  dab = @dab_for(index)
-  top = @heap.land(dab)
-  position = above(dab.spot, top - dab.radius)
+  @heap.land(@dab_for(index))
+  position = @thread.beads[index].position
   behind = @thread.lower_end(index) else position
   @thread.remove_landed(index, Root { dab: @heap.dabs.size - 1, position, behind })
 }

@@ -1,0 +1,50 @@
+// Finds the dabs near a spot without looking through the whole heap.
+import ../rules/heap { Dab, Heap, firm_share }
+import ../rules/space { Vec2, cake_radius }
+
+const cells_across = 46
+const cell_size = 2.0 * cake_radius / F64(cells_across)
+
+data Cell { dabs: List<Int> = [], peak: F64 = 0.0 }
+
+pub type Grid {
+  cells: List<Cell> = List.filled(cells_across * cells_across, Cell {}),
+  widest_radius: F64 = 0.0,
+}
+
+pub fn Grid.new() -> Grid { Grid {} }
+
+pub fn Grid.add(edit self, index: Int, dab: Dab) {
+  edit cell = @cells[cell_of(dab.spot.y) * cells_across + cell_of(dab.spot.x)]
+  cell.dabs.push(index)
+  cell.peak = max(cell.peak, dab.top)
+  @widest_radius = max(@widest_radius, dab.radius)
+}
+
+// Whether a dab has come down as far as it can. This only decides when it lands, and not where.
+pub fn Grid.is_resting(self, heap: Heap, dab: Dab) -> Bool {
+  var is_resting = dab.top <= dab.thickness
+  @visit(dab.spot, @reach_of(dab), dab.top - dab.thickness, index => {
+    if dab.top <= dab.top_on(heap.dabs[index]) { is_resting = true }
+  })
+
+  is_resting
+}
+
+// How far away another dab can be and still overlap this one.
+pub fn Grid.reach_of(self, dab: Dab) -> F64 { (dab.radius + @widest_radius) * firm_share }
+
+// Visits every dab within `reach` of a spot whose top is at least `lowest`, and some others.
+pub fn Grid.visit(self, spot: Vec2, reach: F64, lowest: F64, each: fn(Int)) {
+  for row in cell_of(spot.y - reach)..=cell_of(spot.y + reach) {
+    for column in cell_of(spot.x - reach)..=cell_of(spot.x + reach) {
+      cell = @cells[row * cells_across + column]
+      if cell.peak < lowest { continue }
+      for index in cell.dabs { each(index) }
+    }
+  }
+}
+
+fn cell_of(coordinate: F64) -> Int {
+  ((coordinate + cake_radius) / cell_size).to_int_clamped(0, cells_across - 1)
+}

@@ -1,0 +1,114 @@
+// One step in the life of the thread: it's squeezed out, it falls and bends, and it lands.
+import ./flow { beads_in_nozzle }
+import ./grid { Grid }
+import ../rules/heap { Dab }
+import ../rules/icing { Icing }
+import ../rules/paste { Paste }
+import ../rules/space { Vec3, above, cake_radius, limited, vec3 }
+import ../rules/thread { Motion }
+
+pub const step_seconds = 1.0 / 480.0
+
+// A new bead has this many units and this length, which makes a rope about 5 mm thick.
+const bead_units = 32
+const bead_length = 1.5
+
+// A bead that's stretched past this length is halved.
+const longest_bead = 2.6
+
+// No bead moves by much more than its own length in a step.
+const top_speed = 900.0
+
+// A straight thread that's pressed from both ends has no side to buckle to, so the hand shakes.
+const tremor = 0.02
+
+pub data Nozzle {
+  position: Vec3,
+  // How fast the icing comes out, in millimeters a second.
+  speed: F64,
+  paste: Paste = Paste {},
+}
+
+pub type Piping {
+  pub readonly icing: Icing = Icing(),
+  grid: Grid = Grid(),
+  // How much of the next bead is out of the nozzle.
+  emerged: F64 = 0.0,
+  seconds: F64 = 0.0,
+}
+
+pub fn Piping.new() -> Piping { Piping {} }
+
+pub fn Piping.step(edit self, nozzle: Nozzle) {
+  @seconds += step_seconds
+  @extrude(nozzle)
+  @steer(nozzle)
+  dabs = @icing.dabs_to_come()
+  for i, velocity in flow.velocities(@icing.thread, step_seconds) { @carry(i, dabs[i], velocity) }
+  @land_what_touches()
+  @icing.snap()
+  for i in reverse 0..@icing.thread.beads.size - 1 {
+    if @icing.thread.length(i) > longest_bead { @icing.halve(i) }
+  }
+}
+
+fn Piping.extrude(edit self, nozzle: Nozzle) {
+  if @icing.in_bag == 0 { return }
+  @emerged += nozzle.speed * step_seconds
+  if @emerged < bead_length { return }
+  @emerged -= bead_length
+  @icing.squeeze(bead_units, nozzle.paste, nozzle.position + vec3(0.0, 0.0, bead_length))
+}
+
+// Aims the beads in the nozzle at where they should be by the end of the step.
+fn Piping.steer(edit self, nozzle: Nozzle) {
+  count = @icing.thread.beads.size
+  shake = vec3((@seconds * 17.0).sin(), (@seconds * 23.0).cos(), 0.0) * tremor
+  for age in 0..min(count, beads_in_nozzle) {
+    index = count - 1 - age
+    position = @icing.thread.beads[index].position
+    goal = nozzle.position + shake + vec3(0.0, 0.0, bead_length * F64(1 - age) - @emerged)
+    @icing.move(index, Motion { position, velocity: (goal - position) / step_seconds })
+  }
+}
+
+// Moves a bead. One that meets the side of a pile, or the rim of the cake, slides down it.
+fn Piping.carry(edit self, index: Int, dab: Dab, wanted: Vec3) {
+  from = @icing.thread.beads[index].position
+  var to = from + wanted * step_seconds
+  if index < @icing.thread.beads.size - beads_in_nozzle {
+    to = from.mix(to, min(1.0, top_speed / wanted.length()))
+    spot = if @is_in_wall(dab, to) { from.xy() } else { to.xy() }
+    to = above(limited(spot, cake_radius - thread.widest_radius), to.z)
+  }
+
+  @icing.move(index, Motion { position: to, velocity: (to - from) / step_seconds })
+}
+
+// A bead can hop up a step of this height. Anything taller is a wall.
+const highest_step = 5.0
+
+fn Piping.is_in_wall(self, dab: Dab, position: Vec3) -> Bool {
+  @grid.is_resting(@icing.heap, Dab { ..dab, spot: position.xy(), top: dab.top + highest_step })
+}
+
+// Icing sticks to what it touches. Any of the same piece that's still hanging below comes down
+// first.
+fn Piping.land_what_touches(edit self) {
+  while @first_touching() is some(index) {
+    lowest = @icing.thread.beads[..index + 1].find_last_where(bead => bead.link is not :joined)
+      else panic("the first bead has nothing to be joined to")
+    for _ in lowest..=index { @land(lowest) }
+  }
+}
+
+fn Piping.first_touching(self) -> Int? {
+  dabs = @icing.dabs_to_come()
+  dabs[..max(dabs.size - beads_in_nozzle, 0)].find_where(dab => @grid.is_resting(@icing.heap, dab))
+}
+
+fn Piping.land(edit self, index: Int) {
+  @icing.land(index)
+  newest = @icing.heap.dabs.size - 1
+  @grid.add(newest, @icing.heap.dabs[newest])
+}
