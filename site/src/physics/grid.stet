@@ -31,6 +31,18 @@ pub fn Grid.is_resting(self, heap: Heap, dab: Dab) -> Bool {
   is_resting
 }
 
+// The height of the tallest icing in the cells that are within `reach` of a spot.
+pub fn Grid.peak_near(self, spot: Vec2, reach: F64) -> F64 {
+  var peak = 0.0
+  for row in cell_of(spot.y - reach)..=cell_of(spot.y + reach) {
+    for column in cell_of(spot.x - reach)..=cell_of(spot.x + reach) {
+      peak = max(peak, @cells[row * cells_across + column].peak)
+    }
+  }
+
+  peak
+}
+
 // How far away another dab can be and still overlap this one.
 pub fn Grid.reach_of(self, dab: Dab) -> F64 { (dab.radius + @widest_radius) * firm_share }
 

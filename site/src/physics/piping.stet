@@ -31,7 +31,7 @@ pub data Nozzle {
 
 pub type Piping {
   pub readonly icing: Icing = Icing(),
-  grid: Grid = Grid(),
+  pub readonly grid: Grid = Grid(),
   // How much of the next bead is out of the nozzle.
   emerged: F64 = 0.0,
   seconds: F64 = 0.0,

@@ -1,0 +1,89 @@
+// The turning cake and the bag above it, which follow the controls as a steady hand would.
+import math { tau }
+import ./piping { Nozzle, Piping, step_seconds }
+import ../rules/paste { Paste }
+import ../rules/space { Vec2, Vec3, above, cake_radius, limited, turned }
+
+// The bag stays this close to the middle, so that its coils have room on the cake.
+pub const bag_range = cake_radius - 10.0
+
+// The bag rises with a pile until it gets to its ceiling, and won't pipe on one that's taller than
+// `tallest_pile`, since the nozzle would be buried.
+pub const ceiling = 135.0
+pub const tallest_pile = 96.0
+
+// It ignores a pile that's only a layer or two deep, and keeps this far clear of any pile.
+const shallow_pile = 8.0
+const clearance = 16.0
+
+// This is in millimeters a second.
+const fastest_hand = 260.0
+
+pub data Controls {
+  // How far the icing falls.
+  height: F64,
+  // How fast it leaves the nozzle, in millimeters a second.
+  squeeze: F64,
+  turns_a_minute: F64,
+  // The point that the bag is held over, which doesn't turn with the cake.
+  aim: Vec2,
+  paste: Paste = Paste {},
+}
+
+pub type Turntable {
+  pub readonly piping: Piping = Piping(),
+  pub readonly angle: F64 = 0.0,
+  // Like the aim, the nozzle's position doesn't turn with the cake.
+  pub readonly nozzle: Nozzle,
+  turns_a_minute: F64,
+  // The time that's left over from the last frame, which was too short for a step.
+  spare_seconds: F64 = 0.0,
+}
+
+pub fn Turntable.new(controls: Controls) -> Turntable {
+  position = above(limited(controls.aim, bag_range), controls.height)
+  nozzle = Nozzle { position, speed: 0.0, paste: controls.paste }
+  Turntable { nozzle, turns_a_minute: controls.turns_a_minute }
+}
+
+pub fn Turntable.advance(edit self, controls: Controls, seconds: F64) {
+  @spare_seconds += seconds
+  while @spare_seconds >= step_seconds {
+    @spare_seconds -= step_seconds
+    @step(controls)
+  }
+}
+
+pub fn Turntable.is_blocked(self) -> Bool { @pile_under_bag() > tallest_pile }
+
+fn Turntable.step(edit self, controls: Controls) {
+  @turns_a_minute = eased(@turns_a_minute, controls.turns_a_minute, 0.25)
+  @angle = (@angle + @turns_a_minute * tau / 60.0 * step_seconds).floor_mod(tau)
+  @move_bag(controls)
+  @nozzle.speed = eased(@nozzle.speed, if @is_blocked() { 0.0 } else { controls.squeeze }, 0.05)
+
+  // A new color has to push the old one out of the nozzle, so the rope shades between the two.
+  color = @nozzle.paste.color.mix(controls.paste.color, F32(@nozzle.speed * step_seconds / 30.0))
+  @nozzle.paste = Paste { ..controls.paste, color }
+  @piping.step(Nozzle { ..@nozzle, position: above(@spot_under_bag(), @nozzle.position.z) })
+}
+
+fn Turntable.move_bag(edit self, controls: Controls) {
+  at = @nozzle.position
+  velocity = limited((limited(controls.aim, bag_range) - at.xy()) * 10.0, fastest_hand)
+  pile = @pile_under_bag()
+  height = if at.z < pile + clearance {
+    at.z + fastest_hand * step_seconds
+  } else {
+    eased(at.z, min(controls.height + max(pile - shallow_pile, 0.0), ceiling), 0.4)
+  }
+
+  @nozzle.position = above(at.xy() + velocity * step_seconds, height)
+}
+
+fn Turntable.spot_under_bag(self) -> Vec2 { turned(@nozzle.position.xy(), -@angle) }
+
+fn Turntable.pile_under_bag(self) -> F64 { @piping.grid.peak_near(@spot_under_bag(), 10.0) }
+
+// Takes one step toward a goal, at a rate that covers most of the way in `seconds`.
+fn eased(now: F64, goal: F64, seconds: F64) -> F64 { space.mix(now, goal, step_seconds / seconds) }
