@@ -1,5 +1,5 @@
 // Works out which of many rounded rods is nearest at each pixel.
-import ../rules/space { Vec2, Vec3 }
+import ../rules/space { Vec2, Vec3, within }
 
 // A rod with round ends. It's measured in pixels, and z is nearness.
 pub data Capsule { from: Vec3, to: Vec3, from_radius: F64, to_radius: F64 }
@@ -109,8 +109,4 @@ inline fn Outline.bulge_at(self, offset: Vec2) -> F64? {
   rise = room - (along - ball) * (along - ball)
   if rise <= 0.0 { return none }
   ball * @nearness_rate + rise.sqrt()
-}
-
-inline fn within(value: F64, limit: F64) -> F64 {
-  if value < 0.0 { 0.0 } else if value > limit { limit } else { value }
 }

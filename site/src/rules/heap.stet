@@ -1,6 +1,6 @@
 // The icing that has been laid down, and the rule that new icing lands on top of it.
 import ./paste { Paste, Share, Units }
-import ./space { Vec2 }
+import ./space { Vec2, Vec3, above }
 
 // A length in millimeters. The range is far more than a cake needs, and is there to keep out NaN.
 pub type Length = F64 where 0.0 <= it <= 1e9
@@ -31,6 +31,8 @@ pub data Place {
   // The index of the dab that it's joined to.
   previous: Int? = none,
 }
+
+pub fn Dab.center(self) -> Vec3 { above(@spot, @top - @radius) }
 
 // How squarely this dab lies over another: 1 if they're in line, and 0 or less if it misses. The
 // dabs within a rope's width along the same rope are one body with it, so it isn't over those.

@@ -1,0 +1,92 @@
+// Turns the dabs and beads into pieces of rope, placed as the camera sees them.
+import shading { Rgb }
+import ../rules/heap { Dab }
+import ../rules/icing { Icing }
+import ../rules/paste { Paste }
+import ../rules/space { Vec2, Vec3, above, vec2, vec3 }
+import ../rules/thread { Thread }
+
+// A point on a rope's center line. `side` points across the rope, to one of its ridges.
+pub data Knot { position: Vec3, radius: F64, side: Vec3 = vec3(1.0, 0.0, 0.0) }
+
+// `ridges` and `gloss` go from 0 to 1.
+pub data Piece { from: Knot, to: Knot, color: Rgb, ridges: F64, gloss: F64 }
+
+// Gives a piece for each dab and then one for each bead, on a cake that has turned by `angle`.
+pub fn pieces_of(icing: Icing, angle: F64) -> List<Piece> {
+  turn = vec2(angle.cos(), angle.sin())
+  var laid = laid_knots(icing.heap.dabs)
+  var falling = falling_knots(icing.thread, laid)
+  for edit knot in laid { knot.turn(turn) }
+  for edit knot in falling { knot.turn(turn) }
+  line_up_ridges(edit falling)
+
+  var pieces = List<Piece>()
+  for i, dab in icing.heap.dabs {
+    pieces.push(Piece.of(laid[dab.place.previous else i], laid[i], dab.paste, dab.sag))
+  }
+
+  for i, bead in icing.thread.beads {
+    from = match bead.link {
+      :loose => falling[i]
+      :joined => falling[i - 1]
+      :rooted(root) => laid[root.dab]
+    }
+
+    pieces.push(Piece.of(from, falling[i], bead.paste, 0.0))
+  }
+
+  pieces
+}
+
+// As icing slumps, its ridges melt away and it takes a shine.
+fn Piece.of(from: Knot, to: Knot, paste: Paste, sag: F64) -> Piece {
+  ridges = if paste.tip is :star { 1.0 - sag * sag } else { 0.0 }
+  Piece { from, to, color: paste.color, ridges, gloss: max(sag, paste.warmth) }
+}
+
+fn Knot.turn(edit self, turn: Vec2) {
+  @position = above(@position.xy().rotate(turn), @position.z)
+  @side = above(@side.xy().rotate(turn), @side.z)
+}
+
+fn laid_knots(dabs: [Dab]) -> List<Knot> {
+  var knots = dabs.map(dab => Knot { position: dab.center(), radius: dab.radius })
+  for i, dab in reverse dabs {
+    previous = dab.place.previous else continue
+    before = dabs[previous]
+    step = dab.spot - before.spot
+    if step.perpendicular().normalize() is some(side) { knots[i].side = above(side, 0.0) }
+
+    // A rope lifts a little on its way up to a crossing, where otherwise it would have a kink.
+    ramp = min(knots[i].position.z - step.length() * 0.5, before.top)
+    knots[previous].position.z = max(knots[previous].position.z, ramp)
+  }
+
+  knots
+}
+
+// A root's dab may have settled away from where its bead touched. The next beads bend to meet it.
+fn falling_knots(thread: Thread, laid: [Knot]) -> List<Knot> {
+  var knots = List<Knot>(), shift = Vec3.zero()
+  for i, bead in thread.beads {
+    shift = match bead.link {
+      :loose => Vec3.zero()
+      :joined => shift * 0.8
+      :rooted(root) => (laid[root.dab].position - root.position) * 0.9
+    }
+
+    knots.push(Knot { position: bead.position + shift, radius: thread.radius(i) })
+  }
+
+  knots
+}
+
+// Carries the ridges down from the nozzle without twisting them.
+fn line_up_ridges(edit knots: [Knot]) {
+  for i in reverse 1..knots.size {
+    along = (knots[i].position - knots[i - 1].position).normalize_or_zero()
+    side = knots[i].side
+    knots[i - 1].side = (side - along * side.dot(along)).normalize() else side
+  }
+}
