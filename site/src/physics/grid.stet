@@ -1,11 +1,12 @@
 // Finds the dabs near a spot without looking through the whole heap.
+import ./field { Field }
 import ../rules/heap { Dab, Heap, firm_share }
 import ../rules/space { Vec2, cake_radius }
 
 const cells_across = 46
 const cell_size = 2.0 * cake_radius / F64(cells_across)
 
-data Cell { dabs: List<Int> = [], peak: F64 = 0.0 }
+data Cell { dabs: List<Int> = [], peak: F64 = 0.0, units: Int = 0, warmth: F64 = 0.0 }
 
 pub type Grid {
   cells: List<Cell> = List.filled(cells_across * cells_across, Cell {}),
@@ -18,8 +19,36 @@ pub fn Grid.add(edit self, index: Int, dab: Dab) {
   edit cell = @cells[cell_of(dab.spot.y) * cells_across + cell_of(dab.spot.x)]
   cell.dabs.push(index)
   cell.peak = max(cell.peak, dab.top)
+  cell.units += dab.units
+  cell.warmth += dab.paste.warmth
   @widest_radius = max(@widest_radius, dab.radius)
 }
+
+// Starts again, once the dabs have moved.
+pub fn Grid.rebuild(edit self, heap: Heap) {
+  for edit cell in @cells {
+    cell.dabs.clear()
+    (cell.peak, cell.units, cell.warmth) = (0.0, 0, 0.0)
+  }
+
+  for i, dab in heap.dabs { @add(i, dab) }
+}
+
+// How deep the icing would be if it were smoothed over. Read it at a `cell_point`.
+pub fn Grid.depths(self) -> Field {
+  @field_of(8, cell => F64(cell.units) / (cell_size * cell_size))
+}
+
+// This is zero wherever there's no warm icing near.
+pub fn Grid.warmths(self) -> Field { @field_of(2, cell => cell.warmth) }
+
+fn Grid.field_of(self, passes: Int, value_of: fn(Cell) -> F64) -> Field {
+  Field.blurred(cells_across, cells_across, passes, (column, row) => {
+    value_of(@cells[row * cells_across + column])
+  })
+}
+
+pub fn cell_point(spot: Vec2) -> Vec2 { spot.map(along => (along + cake_radius) / cell_size - 0.5) }
 
 // Whether a dab has come down as far as it can. This only decides when it lands, and not where.
 pub fn Grid.is_resting(self, heap: Heap, dab: Dab) -> Bool {

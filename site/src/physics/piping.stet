@@ -1,6 +1,7 @@
 // One step in the life of the thread: it's squeezed out, it falls and bends, and it lands.
 import ./flow { beads_in_nozzle }
 import ./grid { Grid }
+import ./slump { Slump }
 import ../rules/heap { Dab }
 import ../rules/icing { Icing }
 import ../rules/paste { Paste }
@@ -8,6 +9,7 @@ import ../rules/space { Vec3, above, cake_radius, limited, vec3 }
 import ../rules/thread { Motion }
 
 pub const step_seconds = 1.0 / 480.0
+const steps_per_slump = 8
 
 // A new bead has this many units and this length, which makes a rope about 5 mm thick.
 const bead_units = 32
@@ -32,15 +34,21 @@ pub data Nozzle {
 pub type Piping {
   pub readonly icing: Icing = Icing(),
   pub readonly grid: Grid = Grid(),
+  slump: Slump = Slump(),
   // How much of the next bead is out of the nozzle.
   emerged: F64 = 0.0,
-  seconds: F64 = 0.0,
+  steps: Int = 0,
 }
 
 pub fn Piping.new() -> Piping { Piping {} }
 
 pub fn Piping.step(edit self, nozzle: Nozzle) {
-  @seconds += step_seconds
+  @steps += 1
+  if @steps % steps_per_slump == 0 {
+    @slump.step(edit @icing, @grid, step_seconds * F64(steps_per_slump))
+    @grid.rebuild(@icing.heap)
+  }
+
   @extrude(nozzle)
   @steer(nozzle)
   dabs = @icing.dabs_to_come()
@@ -63,7 +71,8 @@ fn Piping.extrude(edit self, nozzle: Nozzle) {
 // Aims the beads in the nozzle at where they should be by the end of the step.
 fn Piping.steer(edit self, nozzle: Nozzle) {
   count = @icing.thread.beads.size
-  shake = vec3((@seconds * 17.0).sin(), (@seconds * 23.0).cos(), 0.0) * tremor
+  seconds = F64(@steps) * step_seconds
+  shake = vec3((seconds * 17.0).sin(), (seconds * 23.0).cos(), 0.0) * tremor
   for age in 0..min(count, beads_in_nozzle) {
     index = count - 1 - age
     position = @icing.thread.beads[index].position

@@ -19,8 +19,8 @@ pub inline fn color_at(piece: Piece, point: Vec3, lighting: Lighting) -> Rgb {
 
   // Light soaks into icing, so it wraps past the edge of a shadow, and comes out a deeper color.
   facing = within(normal.dot(to_light) * 0.7 + 0.3, 1.0)
-  sky = (0.5 + 0.14 * normal.z) * lighting.room * (1.0 - 0.3 * groove)
-  brightness = sky + 0.48 * facing * lighting.window * (0.4 + 0.6 * lighting.room)
+  sky = (0.56 + 0.1 * normal.z) * lighting.room * (1.0 - 0.3 * groove)
+  brightness = sky + 0.5 * facing * lighting.window * (0.4 + 0.6 * lighting.room)
   deep = piece.color.times(piece.color).times(piece.color).times(shading.rgb(0.6, 0.42, 0.4))
   body = deep.mix(piece.color, F32(brightness))
   glint = glint_of(within(normal.dot(lighting.glinting), 1.0), piece.gloss)
@@ -41,7 +41,11 @@ inline fn surface_at(piece: Piece, point: Vec3) -> (Vec3, F64) {
   offset = point - piece.from.position
   per_length = 1.0 / (span.length_squared() + 1e-9).sqrt()
   share = within(offset.dot(span) * per_length * per_length, 1.0)
-  outward = unit(offset - span * share)
+
+  // Leaning with the tangent hides the corner between one piece and the next.
+  tangent = piece.from.tangent.mix(piece.to.tangent, share)
+  spoke = offset - span * share
+  outward = unit(spoke - tangent * spoke.dot(tangent))
   if piece.ridges == 0.0 { return (outward, 0.0) }
 
   // Turning by the angle round the rope seven times gives a wave with a crest for each ridge.

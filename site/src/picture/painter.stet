@@ -1,6 +1,6 @@
 // Paints the icing a pixel at a time, along with the shadow that it casts on the cake.
 import ./camera { Camera }
-import ./field { Field }
+import ../physics/field { Field }
 import ./lighting { Lighting, color_at, to_light }
 import ./raster { Area, Capsule, Raster }
 import ./rope { Piece }
@@ -84,7 +84,8 @@ fn paint_icing(pieces: [Piece], seen: Raster, shadows: Field, camera: Camera) ->
 
       // Slumped icing is drawn as a wide rope that's partly sunk in the cake.
       if point.z < 0.0 { continue }
-      crease = (surroundings.at(pixel / F64(stride)) - nearness) / camera.pixels_per_mm
+      hollow = surroundings.at(pixel / F64(stride)) - nearness
+      crease = (hollow + 2.4 * sharpness(seen, at, stride * 2 / 3 + 1)) / camera.pixels_per_mm
       lighting = Lighting {
         glinting,
         window: window_light(shadows, point),
@@ -99,11 +100,21 @@ fn paint_icing(pieces: [Piece], seen: Raster, shadows: Field, camera: Camera) ->
   Layer { area, pixels }
 }
 
+// How sharp a valley a pixel is in. This finds the seams that are too narrow for the blur to show.
+inline fn sharpness(seen: Raster, at: Int, reach: Int) -> F64 {
+  down = reach * seen.area.width
+  if at < down or at + down >= seen.nearness.size { return 0.0 }
+  here = seen.nearness[at]
+  sideways = (seen.nearness[at - reach] + seen.nearness[at + reach]) * 0.5 - here
+  upright = (seen.nearness[at - down] + seen.nearness[at + down]) * 0.5 - here
+  within(F64(sideways), F64(reach) * 0.3) + within(F64(upright), F64(reach) * 0.3)
+}
+
 inline fn window_light(shadows: Field, point: Vec3) -> F64 {
   1.0 - within((shadows.at(shadow_of(point).xy() - vec2(0.5, 0.5)) - point.z) * 0.3, 0.85)
 }
 
 // Icing that's far in front doesn't make a crease, or a tower would have a dark halo.
 inline fn room_light(crease: F64) -> F64 {
-  1.0 - within(crease * 0.26 + 0.14, 0.7) * within(1.5 - crease * 0.15, 1.0)
+  1.0 - within(crease * 0.36 + 0.1, 0.72) * within(1.5 - crease * 0.15, 1.0)
 }

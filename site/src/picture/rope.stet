@@ -7,7 +7,13 @@ import ../rules/space { Vec2, Vec3, above, vec2, vec3 }
 import ../rules/thread { Thread }
 
 // A point on a rope's center line. `side` points across the rope, to one of its ridges.
-pub data Knot { position: Vec3, radius: F64, side: Vec3 = vec3(1.0, 0.0, 0.0) }
+// `tangent` points along it, and is zero at an end.
+pub data Knot {
+  position: Vec3,
+  radius: F64,
+  side: Vec3 = vec3(1.0, 0.0, 0.0),
+  tangent: Vec3 = Vec3.zero(),
+}
 
 // `ridges` and `gloss` go from 0 to 1.
 pub data Piece { from: Knot, to: Knot, color: Rgb, ridges: F64, gloss: F64 }
@@ -48,6 +54,7 @@ fn Piece.of(from: Knot, to: Knot, paste: Paste, sag: F64) -> Piece {
 fn Knot.turn(edit self, turn: Vec2) {
   @position = above(@position.xy().rotate(turn), @position.z)
   @side = above(@side.xy().rotate(turn), @side.z)
+  @tangent = above(@tangent.xy().rotate(turn), @tangent.z)
 }
 
 fn laid_knots(dabs: [Dab]) -> List<Knot> {
@@ -56,11 +63,20 @@ fn laid_knots(dabs: [Dab]) -> List<Knot> {
     previous = dab.place.previous else continue
     before = dabs[previous]
     step = dab.spot - before.spot
-    if step.perpendicular().normalize() is some(side) { knots[i].side = above(side, 0.0) }
 
     // A rope lifts a little on its way up to a crossing, where otherwise it would have a kink.
     ramp = min(knots[i].position.z - step.length() * 0.5, before.top)
     knots[previous].position.z = max(knots[previous].position.z, ramp)
+  }
+
+  for i, dab in dabs {
+    middle = dab.place.previous else continue
+    first = dabs[middle].place.previous else middle
+    tangent = (knots[i].position - knots[first].position).normalize_or_zero()
+    side = above(tangent.xy().perpendicular().normalize_or_zero(), 0.0)
+    knots[i].side = side
+    knots[middle].side = side
+    if first != middle { knots[middle].tangent = tangent }
   }
 
   knots

@@ -86,6 +86,15 @@ pub fn Heap.land(edit self, dab: Dab) -> ignorable Length {
   top
 }
 
+// Gives a dab a new shape as it slumps. It keeps its units and its place, and can't rise.
+pub fn Heap.settle(edit self, index: Int, shape: Dab) {
+  claim @units() == old @units()
+  claim @dabs[index].top <= old @dabs[index].top
+
+  edit dab = @dabs[index]
+  dab = Dab { ..shape, units: dab.units, place: dab.place, top: min(shape.top, dab.top) }
+}
+
 // Where a dab's top would come to rest if it were lowered from above.
 pub fn Heap.resting_top(self, dab: Dab) -> F64 {
   claim result >= dab.thickness

@@ -47,6 +47,8 @@ pub fn Icing.halve(edit self, index: Int) { @thread.halve(index) }
 
 pub fn Icing.snap(edit self) { @thread.snap() }
 
+pub fn Icing.settle(edit self, index: Int, shape: Dab) { @heap.settle(index, shape) }
+
 // The dab that each bead would make if the whole thread landed now.
 pub fn Icing.dabs_to_come(self) -> List<Dab> {
   var dabs = List<Dab>()

@@ -1,4 +1,4 @@
-// A coarse, blurred grid of numbers, from which soft shadows are made.
+// A coarse, blurred grid of numbers, such as the depth of the icing or of a shadow.
 import ../rules/space { Vec2, within }
 
 pub type Field { pub readonly width: Int, pub readonly height: Int, pub readonly values: List<F64> }

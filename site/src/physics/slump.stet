@@ -1,0 +1,107 @@
+// What warm icing does once it has landed. Until it cools, it flattens, sinks into the layers
+// below, and creeps out from under those above. That's how a stack of coils opens into a rose.
+import shading
+import ./field { Field }
+import ./grid { Grid, cell_point }
+import ../rules/heap { Dab, Heap }
+import ../rules/icing { Icing }
+import ../rules/space { Vec2, cake_radius, limited, mix, vec2, within }
+
+// These are for each second, and the last two are for the warmest icing.
+const cooling_rate = 0.09
+const sinking_rate = 7.0
+const sagging_rate = 0.22
+const creep_rate = 1.3
+
+// A dab that has sagged all the way is lower by one share, and has sunk into what's below by
+// another.
+const flattening = 0.22
+const sinking_in = 0.5
+
+// A load is a depth of icing. Any more than this makes no difference.
+const heaviest_load = 7.0
+
+// Finding a dab's neighbors is the slow part, so the dabs take turns.
+const dabs_checked_a_step = 120
+
+// The height that a dab's top is sinking to, and the depth of the icing that lies on it.
+data Footing { rest: F64, load: F64 = 0.0 }
+
+pub type Slump { footings: List<Footing> = [], next_to_check: Int = 0 }
+
+pub fn Slump.new() -> Slump { Slump {} }
+
+pub fn Slump.step(edit self, edit icing: Icing, grid: Grid, seconds: F64) {
+  for dab in icing.heap.dabs[@footings.size..] { @footings.push(Footing { rest: dab.top }) }
+  @check_footings(icing.heap, grid)
+  depths = grid.depths()
+  for i, footing in @footings {
+    dab = icing.heap.dabs[i]
+    if dab.paste.warmth == 0.0 and dab.top < footing.rest + 0.01 { continue }
+    top = mix(dab.top, footing.rest, sinking_rate * seconds)
+    spot = dab.spot + creep(dab, footing.load, depths) * seconds
+    icing.settle(i, Dab {
+      ..sagged(dab, seconds),
+      top,
+      spot: limited(spot, cake_radius - dab.radius),
+    })
+  }
+}
+
+fn sagged(dab: Dab, seconds: F64) -> Dab {
+  var after = copy dab
+  after.sag = min(dab.sag + sagging_rate * dab.paste.warmth * seconds, 1.0)
+  after.thickness *= (1.0 - flattening * after.sag) / (1.0 - flattening * dab.sag)
+  after.paste.warmth = max(dab.paste.warmth - cooling_rate * seconds, 0.0)
+  after
+}
+
+// The velocity at which a dab's load presses it toward where the pile is shallower.
+fn creep(dab: Dab, load: F64, depths: Field) -> Vec2 {
+  downhill = vec2(fall(depths, dab.spot, vec2(3.0, 0.0)), fall(depths, dab.spot, vec2(0.0, 3.0)))
+  overload = within(load - firmness(dab), heaviest_load)
+  limited(downhill * 2.0, 1.0) * (creep_rate * dab.paste.warmth.powi(2) * overload)
+}
+
+fn fall(depths: Field, spot: Vec2, step: Vec2) -> F64 {
+  depths.at(cell_point(spot - step)) - depths.at(cell_point(spot + step))
+}
+
+// The load that a dab can hold. No icing is mixed quite evenly, and the softer stretches of a coil
+// bulge into petals.
+fn firmness(dab: Dab) -> F64 {
+  unevenness = shading.noise(vec2(dab.place.along / 6.0, F64(dab.place.rope)).to_f32())
+  mix(0.3, 4.4, F64(unevenness))
+}
+
+// Cold dabs are checked too if there's warm icing near, since they may be lying on it.
+fn Slump.check_footings(edit self, heap: Heap, grid: Grid) {
+  warmths = grid.warmths()
+  var checked = 0
+  for _ in 0..@footings.size {
+    index = @next_to_check
+    @next_to_check = (index + 1) % @footings.size
+    if warmths.at(cell_point(heap.dabs[index].spot)) == 0.0 { continue }
+    @footings[index] = @footing_of(index, heap, grid)
+    checked += 1
+    if checked == dabs_checked_a_step { return }
+  }
+}
+
+// A dab lies on those that landed before it, and carries those that landed after.
+fn Slump.footing_of(self, index: Int, heap: Heap, grid: Grid) -> Footing {
+  dab = heap.dabs[index]
+  rise = dab.thickness * (1.0 - sinking_in * dab.sag)
+  var rest: F64 = dab.thickness, units_carried = 0.0
+  grid.visit(dab.spot, grid.reach_of(dab), 0.0, near => {
+    other = heap.dabs[near]
+    if near > index {
+      units_carried += F64(other.units) * within(other.overlap(dab), 1.0)
+    } else if @footings[near].rest + rise > rest and dab.overlap(other) > 0.0 {
+      rest = max(rest, @footings[near].rest + rise * dab.overlap(other))
+    }
+  })
+
+  footprint = 4.5 * dab.radius * dab.radius
+  Footing { rest: min(rest, dab.top), load: units_carried / footprint }
+}

@@ -1,0 +1,63 @@
+import math { tau }
+import ../rules/paste { Paste, Share }
+import ../rules/space { above, turned }
+
+// Lays a stack of coils, 7 mm in radius, with one for each warmth.
+pub fn coils(warmths: [Share], center: Vec2 = Vec2.zero()) -> Icing {
+  var icing = Icing()
+  for warmth in warmths {
+    for i in 0..30 {
+      spot = center + turned(vec2(7.0, 0.0), tau * F64(i) / 30.0)
+      icing.squeeze(32, Paste { warmth }, above(spot, 0.0))
+    }
+  }
+
+  while not icing.thread.beads.is_empty() { icing.land(0) }
+  icing
+}
+
+fn cooled(take icing: Icing) -> Icing {
+  var slump = Slump(), grid = Grid()
+  for _ in 0..12 * 30 {
+    grid.rebuild(icing.heap)
+    slump.step(edit icing, grid, 1.0 / 30.0)
+  }
+
+  icing
+}
+
+fn height(icing: Icing) -> F64 { icing.heap.dabs.map(dab => F64(dab.top)).max() else 0.0 }
+fn reach(dabs: [Dab]) -> F64 { dabs.sum(dab => dab.spot.length()) / F64(dabs.size) }
+
+test "chilled icing stays just as it landed" {
+  tower = coils([0.0; 8])
+  expect cooled(tower) == tower
+}
+
+test "warm coils sink, and the lower ones open out around the top one" {
+  tower = coils([1.0; 8])
+  rose = cooled(tower)
+  expect height(rose) < height(tower) * 0.55
+  dabs = rose.heap.dabs
+  expect reach(dabs[..30]) > reach(dabs[120..150]) > 10.0 > reach(dabs[210..])
+  expect dabs.all(dab => dab.paste.warmth == 0.0 and dab.top >= dab.thickness)
+}
+
+test "the warmer it is, the lower it ends up" {
+  heights = [0.0, 0.4, 0.7, 1.0].map(warmth => height(cooled(coils([warmth; 6]))))
+  expect heights[0] > heights[1] > heights[2] > heights[3]
+}
+
+test "chilled coils come down with the warm ones that they stand on, and keep their shape" {
+  tower = coils([1.0, 1.0, 1.0, 1.0, 0.0, 0.0])
+  settled = cooled(tower)
+  expect height(settled) < height(tower) - 6.0
+  expect settled.heap.dabs[120..].all(
+    dab => dab.sag == 0.0 and dab.spot.length().is_near(7.0, 1e-9)
+  )
+}
+
+test "warm icing doesn't creep off the cake" {
+  settled = cooled(coils([1.0; 8], center: vec2(81.0, 0.0)))
+  expect settled.heap.dabs.all(dab => dab.spot.length() + dab.radius < cake_radius + 1e-9)
+}
