@@ -1,6 +1,83 @@
 @import "stet/look";
 
-@palette { color: #c2416b; gray: warm }
+@palette { color: #b83560; gray: warm }
 
-.stage { height: 100dvh }
-canvas { display: block; width: 100%; height: 100% }
+:root {
+  --font-heading: "Iowan Old Style", "Palatino Linotype", Palatino, Georgia, serif;
+  --radius: 0.7rem;
+  --wall: #a9d3c9;
+  --cream: #fffaf3;
+  --crumb: #efe1d1;
+  --cocoa: #40221a;
+  --soft-cocoa: #7a5d52;
+}
+
+main {
+  display: grid;
+  grid-template-columns: minmax(0, 1fr) 21.5rem;
+  height: 100dvh;
+  background: var(--cream);
+  color: var(--cocoa);
+}
+
+/* The stage */
+
+.stage { position: relative; min-height: 0; background: var(--wall); user-select: none }
+.stage canvas { position: absolute; width: 100%; height: 100%; touch-action: none }
+.stage header { position: absolute; inset: 1.6rem auto auto 2rem; pointer-events: none }
+
+h1 { font: 600 2rem/1.1 var(--font-heading); letter-spacing: -0.02em }
+h1 em { font-weight: 400 }
+
+.caption { margin-top: 0.4rem; font: italic 1.2rem var(--font-heading); color: #1f524c }
+
+/* The panel */
+
+.panel {
+  display: flex;
+  flex-direction: column;
+  gap: 1.3rem;
+  padding: 1.4rem 1.5rem;
+  overflow-y: auto;
+}
+
+.panel section { display: grid; gap: 0.7rem }
+.panel h2 { font: 600 1.1rem/1.2 var(--font-heading) }
+.panel .segmented { display: flex; width: 100% }
+.panel .segmented button { flex: 1 }
+
+.sliders { display: grid; gap: 0.5rem }
+.slider { grid-template-columns: auto 1fr; gap: 0.1rem }
+.slider input { grid-column: 1 / -1; width: 100% }
+.reading { text-align: end; font-weight: 400; color: var(--soft-cocoa) }
+.reading, .ledger dd { font-variant-numeric: tabular-nums }
+
+.flavors { display: flex; justify-content: space-between; padding: 0.2rem }
+
+.swatch {
+  width: 2.2rem;
+  height: 2.2rem;
+  border-radius: 50%;
+  background-image: radial-gradient(circle at 34% 28%, #fffb, #fff0 38%, #40221a24);
+}
+
+.swatch[aria-pressed="true"] { box-shadow: 0 0 0 2px var(--cream), 0 0 0 4px var(--cocoa) }
+
+.gauge { height: 0.4rem; margin-block: 0.3rem 0.5rem; border-radius: 1rem; background: var(--crumb) }
+.gauge div { height: 100%; border-radius: inherit; background: var(--soft-cocoa) }
+.ledger dl { display: grid; grid-template-columns: repeat(3, 1fr); gap: 0 }
+.ledger dl > div { display: block }
+.ledger dl > :nth-child(2) { text-align: center }
+.ledger dl > :nth-child(3) { text-align: end }
+.ledger dt { font-size: 0.78rem; color: var(--soft-cocoa) }
+
+/* On a phone the cake stays in sight, and the controls scroll under it. */
+@media (max-width: 56rem) and (orientation: portrait) {
+  main { grid-template: min(135vw, 60dvh) minmax(0, 1fr) / minmax(0, 1fr) }
+}
+
+@media (max-width: 56rem), (max-height: 32rem) {
+  .stage header { inset: 0.8rem auto auto 1rem }
+  h1 { font-size: 1.3rem }
+  .caption { margin-top: 0.1rem; font-size: 1rem }
+}

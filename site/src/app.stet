@@ -1,12 +1,32 @@
 import site
-import ./stage { Stage }
+import ./session
+import ./views/panel { Flavors, Rhythms, Sliders, Tips }
+import ./views/readout { Caption, Ledger }
+import ./views/stage { Stage }
 
 const config = site.Config { base: "./", wasm: ["site/src/studio"] }
 
 view Page() {
   <main class="light">
-    <section class="stage">
+    <div class="stage">
       <Stage/>
-    </section>
+      <header>
+        <h1>"Icing " <em>"on the"</em> " Turntable"</h1>
+        <Caption activity={session.report.activity}/>
+      </header>
+    </div>
+    <div class="panel">
+      <section>
+        <h2>"The fall"</h2>
+        <Sliders now={session.decorator.dials}/>
+        <Rhythms now={session.decorator.rhythm}/>
+      </section>
+      <section>
+        <h2>"The bag"</h2>
+        <Flavors now={session.decorator.dials}/>
+        <Tips now={session.decorator.dials}/>
+        <Ledger tally={session.report.tally}/>
+      </section>
+    </div>
   </main>
 }

@@ -1,11 +1,55 @@
-import test_tabs { css, open_tab, wait }
+import test_tabs { css, wait }
+import ./helpers { caption, figures, open_page, seen_at }
 
-test "icing falls on the cake as soon as the page opens" with test_tabs {
-  tab = open_tab("/")
-  tab.set_frame_rate(10)
+with test_tabs
+
+test "icing falls as soon as the page opens, and is carried round by the cake" {
+  tab = open_page()
+  wait(7s)
+  expect caption(tab) == "Winding tight coils"
+  expect any y in 66..88 { seen_at(tab, 0.0, F64(y)) == "pink" }
+  expect every y in 0..17 { seen_at(tab, 0.0, F64(y) * -5.0) == "chocolate" }
+}
+
+test "the figures add up to the batch, and the bag empties as fast as the slider says" {
+  tab = open_page()
+  tab.type("Squeeze", "75")
+  expect tab.is_visible("1.6 mL a second")
+  wait(2s)
+  before = figures(tab)
   wait(3s)
-  expect tab.color_at(css("canvas"), 640.0, 444.0).r < 130
-  expect any i in 0..30 {
-    tab.color_at(css("canvas"), 700.0 + F64(i) * 3.0, 345.0).r > 200
+  now = figures(tab)
+  expect (before.in_bag - now.in_bag - 4800).abs() <= 32
+  expect now.in_bag + now.in_air + now.laid_down == 300_000
+  expect 600 < now.in_air < 1400
+}
+
+test "each slider says what it's set to" {
+  tab = open_page()
+  for (slider, value) in [("Height", "72"), ("Squeeze", "150"), ("Spin", "125"), ("Warmth", "30")] {
+    tab.type(slider, value)
   }
+
+  expect tab.texts(css(".reading"))
+    == ["72 mm", "3.2 mL a second", "12.5 turns a minute", "warm, 30 °C"]
+  tab.type("Spin", "0")
+  expect tab.is_visible("still")
+}
+
+test "a fast spin pulls the rope into a line, in the flavor that's chosen" {
+  tab = open_page()
+  tab.click("Violet")
+  tab.type("Spin", "170")
+  wait(4s)
+  expect caption(tab) == "Pulled into a line"
+  expect any x in 66..80 { seen_at(tab, -F64(x), 0.0) == "violet" }
+}
+
+test "the page fits a phone, with the cake above the controls" {
+  tab = open_page()
+  tab.resize(360, 740)
+  wait(200ms)
+  expect not tab.overflows_horizontally(css("html"))
+    and not tab.overflows_horizontally(css(".panel"))
+  expect tab.bounding_box(css("canvas")).width == 360.0
 }

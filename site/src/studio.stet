@@ -1,20 +1,40 @@
 // The physics and the painter, behind the few calls that the page makes. This runs as Wasm, and
 // the icing stays on this side, so only the controls and the finished picture cross over.
+import ./physics/pattern { Pattern }
 import ./physics/piping { Nozzle }
 import ./physics/turntable { Controls, Turntable }
 import ./picture/camera { Camera }
 import ./picture/painter { Painting }
 import ./picture/rope
+import ./rules/icing { Tally }
+import ./rules/paste { batch }
 
 pub unique type Studio { table: Turntable }
+
+pub type Activity = resting | falling | making(Pattern) | blocked | empty
+
+pub data Report {
+  tally: Tally = Tally { in_bag: batch, in_air: 0, laid_down: 0 },
+  activity: Activity = :resting,
+}
 
 // All that's needed to draw one frame.
 pub data Scene { painting: Painting, angle: F64, nozzle: Nozzle, in_bag: Int }
 
 export fn Studio.new(controls: Controls) -> Studio { Studio { table: Turntable(controls) } }
 
-export fn Studio.advance(edit self, controls: Controls, seconds: F64) {
+export fn Studio.advance(edit self, controls: Controls, seconds: F64) -> Report {
   @table.advance(controls, seconds)
+  Report { tally: @table.piping.icing.tally(), activity: @activity(controls) }
+}
+
+fn Studio.activity(self, controls: Controls) -> Activity {
+  icing = @table.piping.icing
+  if icing.in_bag == 0 { return :empty }
+  if @table.is_blocked() { return :blocked }
+  is_landing = icing.thread.beads.any(bead => bead.link is :rooted(_))
+  if is_landing and pattern.newest_in(icing.heap) is some(found) { return :making(found) }
+  if controls.squeeze > 0.0 { :falling } else { :resting }
 }
 
 export fn Studio.scene(self, camera: Camera) -> Scene {

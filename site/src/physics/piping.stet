@@ -14,6 +14,7 @@ const steps_per_slump = 8
 // A new bead has this many units and this length, which makes a rope about 5 mm thick.
 const bead_units = 32
 const bead_length = 1.5
+pub const nozzle_area = F64(bead_units) / bead_length
 
 // A bead that's stretched past this length is halved.
 const longest_bead = 2.6

@@ -9,8 +9,8 @@ pub const bag_range = cake_radius - 10.0
 
 // The bag rises with a pile until it gets to its ceiling, and won't pipe on one that's taller than
 // `tallest_pile`, since the nozzle would be buried.
-pub const ceiling = 135.0
-pub const tallest_pile = 96.0
+pub const ceiling = 122.0
+pub const tallest_pile = 84.0
 
 // It ignores a pile that's only a layer or two deep, and keeps this far clear of any pile.
 const shallow_pile = 8.0

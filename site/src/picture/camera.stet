@@ -15,9 +15,9 @@ pub data Camera {
 // Fits the cake and the bag into a picture. `overhead` goes from 0 for the usual view to 1 for
 // straight down.
 pub fn Camera.fitting(size: Vec2, overhead: F64) -> Camera {
-  angle = space.mix(38.0, 90.0, overhead).to_radians()
-  above_center = space.mix(152.0, 112.0, overhead)
-  below_center = space.mix(122.0, 112.0, overhead)
+  angle = space.mix(41.0, 90.0, overhead).to_radians()
+  above_center = space.mix(130.0, 112.0, overhead)
+  below_center = space.mix(116.0, 112.0, overhead)
   pixels_per_mm = min(size.x / 224.0, size.y / (above_center + below_center))
   center = size / 2.0 + vec2(0.0, (above_center - below_center) / 2.0 * pixels_per_mm)
   Camera { size, center, pixels_per_mm, cos: angle.cos(), sin: angle.sin() }

@@ -1,0 +1,41 @@
+// The settings that a person sees, in their units.
+import shading { Rgb, rgb }
+import ../physics/turntable { Controls }
+import ../rules/paste { Paste, Tip }
+import ../rules/space { Vec2 }
+
+pub table Flavor | label: Str  | color: Rgb {
+  rose           | "Rose"      | rgb(1.0, 0.7, 0.77)
+  raspberry      | "Raspberry" | rgb(0.94, 0.3, 0.44)
+  vanilla        | "Vanilla"   | rgb(1.0, 0.96, 0.88)
+  lemon          | "Lemon"     | rgb(1.0, 0.88, 0.5)
+  pistachio      | "Pistachio" | rgb(0.7, 0.87, 0.58)
+  violet         | "Violet"    | rgb(0.78, 0.7, 0.98)
+}
+
+pub const coldest = 5
+pub const warmest = 35
+
+pub type Degrees = Int where coldest <= it <= warmest
+
+// The height and the squeeze are as in `Controls`.
+pub data Dials {
+  height: Int = 48,
+  squeeze: Int = 100,
+  // This is in tenths of a turn a minute.
+  spin: Int = 35,
+  degrees: Degrees = 11,
+  flavor: Flavor = :rose,
+  tip: Tip = :star,
+}
+
+pub fn Dials.controls(self, aim: Vec2) -> Controls {
+  warmth = F64(@degrees - coldest) / F64(warmest - coldest)
+  Controls {
+    height: F64(@height),
+    squeeze: F64(@squeeze),
+    turns_a_minute: F64(@spin) / 10.0,
+    aim,
+    paste: Paste { warmth, color: @flavor.color, tip: @tip },
+  }
+}

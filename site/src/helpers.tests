@@ -1,0 +1,37 @@
+// What the page tests have in common.
+import test_tabs { BrowserTab, css, open_tab }
+
+pub fn open_page() -> BrowserTab {
+  tab = open_tab("/")
+  tab.set_frame_rate(10)
+  tab
+}
+
+pub data Figures { in_bag: Int, in_air: Int, laid_down: Int }
+
+pub fn figures(tab: BrowserTab) -> Figures {
+  numbers =
+    tab.texts(css("dd")).filter_map(text => text.replace(",", "").replace(" µL", "").to_int())
+  Figures { in_bag: numbers[0], in_air: numbers[1], laid_down: numbers[2] }
+}
+
+pub fn caption(tab: BrowserTab) -> Text { tab.texts(css(".caption")).join("") }
+
+// Where a point is drawn, worked out by hand. The canvas is 936 by 800, its height shows 246 mm,
+// and the camera looks down at 41 degrees.
+pub fn pixel_of(x: F64, y: F64, z: F64) -> (F64, F64) {
+  (468.0 + x * 3.252, 422.8 - y * 2.134 - z * 2.454)
+}
+
+// Names the color that's drawn at a point, which is in millimeters from the middle of the cake.
+pub fn seen_at(tab: BrowserTab, x: F64, y: F64, z: F64 = 3.0) -> Text {
+  (across, down) = pixel_of(x, y, z)
+  seen_at_pixel(tab, across, down)
+}
+
+pub fn seen_at_pixel(tab: BrowserTab, x: F64, y: F64) -> Text {
+  color = tab.color_at(css("canvas"), x, y)
+  if color.r < 140 and color.b < color.g < color.r { return "chocolate" }
+  if color.r > color.g + 30 and color.b < color.r { return "pink" }
+  if color.b > color.g + 20 { "violet" } else { "something else" }
+}
