@@ -26,7 +26,7 @@ main {
 .stage canvas { position: absolute; width: 100%; height: 100%; touch-action: none }
 .stage header { position: absolute; inset: 1.6rem auto auto 2rem; pointer-events: none }
 
-h1 { font: 600 2rem/1.1 var(--font-heading); letter-spacing: -0.02em }
+h1 { margin: 0; font: 600 2rem/1.1 var(--font-heading); letter-spacing: -0.02em }
 h1 em { font-weight: 400 }
 
 .caption { margin-top: 0.4rem; font: italic 1.2rem var(--font-heading); color: #1f524c }
@@ -42,9 +42,28 @@ h1 em { font-weight: 400 }
 }
 
 .panel section { display: grid; gap: 0.7rem }
-.panel h2 { font: 600 1.1rem/1.2 var(--font-heading) }
+.panel header { display: flex; align-items: center; justify-content: space-between }
+.panel h2 { margin: 0; font: 600 1.1rem/1.2 var(--font-heading) }
 .panel .segmented { display: flex; width: 100% }
 .panel .segmented button { flex: 1 }
+
+.recipes { display: grid; grid-template-columns: repeat(3, 1fr); gap: 0.45rem }
+
+.recipes button {
+  display: grid;
+  place-items: center;
+  justify-content: center;
+  gap: 0.15rem;
+  padding: 0.5rem 0 0.35rem;
+  border: 1px solid var(--crumb);
+  border-radius: var(--radius);
+  background: white;
+}
+
+.recipes button:hover { border-color: var(--primary) }
+.recipes button[aria-pressed="true"] { border-color: var(--primary); background: #ffe9ee }
+.recipes svg { width: 3.5rem; height: 1.5rem }
+.recipes path { fill: none; stroke: var(--primary); stroke-width: 2.2; stroke-linecap: round }
 
 .sliders { display: grid; gap: 0.5rem }
 .slider { grid-template-columns: auto 1fr; gap: 0.1rem }

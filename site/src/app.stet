@@ -2,6 +2,7 @@ import site
 import ./session
 import ./views/panel { Flavors, Rhythms, Sliders, Tips }
 import ./views/readout { Caption, Ledger }
+import ./views/recipe_list { RecipeList, TourButton }
 import ./views/stage { Stage }
 
 const config = site.Config { base: "./", wasm: ["site/src/studio"] }
@@ -16,6 +17,10 @@ view Page() {
       </header>
     </div>
     <div class="panel">
+      <section>
+        <header><h2>"Recipes"</h2><TourButton/></header>
+        <RecipeList/>
+      </section>
       <section>
         <h2>"The fall"</h2>
         <Sliders now={session.decorator.dials}/>

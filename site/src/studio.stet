@@ -32,9 +32,10 @@ fn Studio.activity(self, controls: Controls) -> Activity {
   icing = @table.piping.icing
   if icing.in_bag == 0 { return :empty }
   if @table.is_blocked() { return :blocked }
+  if controls.squeeze == 0.0 { return :resting }
   is_landing = icing.thread.beads.any(bead => bead.link is :rooted(_))
   if is_landing and pattern.newest_in(icing.heap) is some(found) { return :making(found) }
-  if controls.squeeze > 0.0 { :falling } else { :resting }
+  :falling
 }
 
 export fn Studio.scene(self, camera: Camera) -> Scene {

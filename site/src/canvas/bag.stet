@@ -43,12 +43,12 @@ fn draw_cloth(pen: Pen, color: Rgb, fullness: F64) {
   names = tones.map(css_color)
   pen.fill_style = across(pen, width, names.map(name => name[..]))
   pen.begin_path()
-  pen.move_to(-5.4, 1.0 - tip_length)
+  pen.move_to(-5.2, 2.0 - tip_length)
   pen.line_to(-width * 0.9, neck * 0.64)
   pen.bezier_curve_to(-width * 1.15, neck * 0.86, -width * 0.5, neck * 0.94, -2.5, neck)
   pen.line_to(2.5, neck)
   pen.bezier_curve_to(width * 0.5, neck * 0.94, width * 1.15, neck * 0.86, width * 0.9, neck * 0.64)
-  pen.line_to(5.4, 1.0 - tip_length)
+  pen.line_to(5.2, 2.0 - tip_length)
   pen.fill()
   draw_folds(pen, width, neck)
   pen.fill_style = across(pen, 4.0, ["#d9a95a", "#f7dc9f", "#d9a95a", "#a87933"])

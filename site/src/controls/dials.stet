@@ -13,6 +13,12 @@ pub table Flavor | label: Str  | color: Rgb {
   violet         | "Violet"    | rgb(0.78, 0.7, 0.98)
 }
 
+pub table Rhythm | label: Str {
+  steady         | "Steady"
+  bursts         | "In bursts"
+  by_hand        | "By hand"
+}
+
 pub const coldest = 5
 pub const warmest = 35
 

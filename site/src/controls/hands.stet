@@ -1,13 +1,8 @@
 // What the decorator is doing: where the bag is held, and when it's squeezed.
-import ./dials { Dials }
+import ./dials { Dials, Rhythm }
+import ./recipes { Recipe }
 import ../physics/turntable { Controls, bag_range }
-import ../rules/space { Vec2, limited, vec2 }
-
-pub table Rhythm | label: Str {
-  steady         | "Steady"
-  bursts         | "In bursts"
-  by_hand        | "By hand"
-}
+import ../rules/space { Vec2, limited }
 
 // In each burst the cake turns, stops to be piped on, and waits for the thread to break. These
 // are seconds from its start.
@@ -16,10 +11,18 @@ const squeeze_starts = 2.4
 const squeeze_ends = 5.2
 const burst_ends = 6.6
 
+// Between two recipes the cake stands still, and the bag waits for its thread to break before it
+// sets off, so that it doesn't trail icing across the cake.
+data Journey { to: Vec2, seconds: F64 = 0.0 }
+
+const journey_starts = 1.1
+const journey_ends = 1.5
+
 pub type Hands {
   pub readonly dials: Dials = Dials {},
   pub readonly rhythm: Rhythm = :steady,
-  pub readonly aim: Vec2 = vec2(74.0, 22.0),
+  pub readonly aim: Vec2 = Recipe.coils.aim(),
+  journey: Journey? = none,
   is_squeezing: Bool = false,
   burst_seconds: F64 = 0.0,
 }
@@ -33,7 +36,22 @@ pub fn Hands.set_rhythm(edit self, rhythm: Rhythm) {
   @burst_seconds = 0.0
 }
 
-pub fn Hands.aim_at(edit self, spot: Vec2) { @aim = limited(spot, bag_range) }
+pub fn Hands.follow(edit self, recipe: Recipe) {
+  if @is_following(recipe) { return }
+  @dials = recipe.applied_to(@dials)
+  @set_rhythm(recipe.rhythm)
+  @journey = if @aim == recipe.aim() { none } else { Journey { to: recipe.aim() } }
+}
+
+pub fn Hands.is_following(self, recipe: Recipe) -> Bool {
+  goal = @journey?.to else @aim
+  @dials == recipe.applied_to(@dials) and @rhythm == recipe.rhythm and goal == recipe.aim()
+}
+
+pub fn Hands.aim_at(edit self, spot: Vec2) {
+  @aim = limited(spot, bag_range)
+  @journey = none
+}
 
 pub fn Hands.squeeze(edit self) { @is_squeezing = true }
 
@@ -43,16 +61,24 @@ pub fn Hands.tick(edit self, seconds: F64) {
   if @rhythm is :bursts {
     @burst_seconds = (@burst_seconds + seconds).floor_mod(burst_ends)
   }
+
+  if edit @journey is some(journey) {
+    journey.seconds += seconds
+    if journey.seconds >= journey_starts { @aim = journey.to }
+    if journey.seconds >= journey_ends { @journey = none }
+  }
 }
 
 pub fn Hands.controls(self) -> Controls {
   var controls = @dials.controls(@aim)
   if not @is_squeezing and not @is_rhythm_squeezing() { controls.squeeze = 0.0 }
-  if @rhythm is :bursts and @burst_seconds >= turn_ends { controls.turns_a_minute = 0.0 }
+  is_piping_burst = @rhythm is :bursts and @burst_seconds >= turn_ends
+  if is_piping_burst or @journey is not none { controls.turns_a_minute = 0.0 }
   controls
 }
 
 fn Hands.is_rhythm_squeezing(self) -> Bool {
+  if @journey is not none { return false }
   match @rhythm {
     :steady => true
     :bursts => squeeze_starts <= @burst_seconds < squeeze_ends

@@ -6,7 +6,10 @@ pub type Pattern = line | waves | loops | coils | rose | tower
 
 // It looks at this much of the newest rope, and says nothing about one that's too short.
 const longest_sample = 220.0
-const shortest_sample = 110.0
+const shortest_sample = 90.0
+
+// A rope crumples as it first touches down, whatever it goes on to do.
+const crumpled_start = 25.0
 
 // A rope that takes longer than this to meet itself has gone round the cake, and isn't a loop.
 const longest_loop = 75.0
@@ -16,13 +19,12 @@ pub fn newest_in(heap: Heap) -> Pattern? {
   (oldest, newest) = (try dabs.first(), try dabs.last())
   length = newest.place.along - oldest.place.along
   if length < shortest_sample { return none }
-  travel = (newest.spot - oldest.spot).length()
   if is_stacked(dabs) {
-    return if oldest.sag > 0.25 { :rose } else { :tower }
+    return if newest.paste.warmth > 0.68 { :rose } else { :tower }
   }
 
   if has_loop(dabs) {
-    return if travel < length * 0.36 { :coils } else { :loops }
+    return if travel(dabs) < length * 0.4 { :coils } else { :loops }
   }
 
   if wiggle(dabs) > 0.8 { :waves } else { :line }
@@ -30,9 +32,10 @@ pub fn newest_in(heap: Heap) -> Pattern? {
 
 fn sample(heap: Heap) -> List<Dab> {
   newest = heap.dabs.last() else return []
+  start = max(newest.place.along - longest_sample, crumpled_start)
   var dabs: List<Dab> = [newest]
   while dabs[dabs.size - 1].place.previous is some(index) {
-    if newest.place.along - heap.dabs[index].place.along > longest_sample { break }
+    if heap.dabs[index].place.along < start { break }
     dabs.push(heap.dabs[index])
   }
 
@@ -45,6 +48,13 @@ fn is_stacked(dabs: [Dab]) -> Bool {
   middle = center(dabs[half..])
   (center(dabs[..half]) - middle).length() < 6.0
     and dabs.all(dab => (dab.spot - middle).length() < 24.0)
+}
+
+// How far a rope gets across the cake, leaving out its detours.
+fn travel(dabs: [Dab]) -> F64 {
+  third = dabs.size / 3
+  middle = center(dabs[third..2 * third])
+  1.5 * ((middle - center(dabs[..third])).length() + (center(dabs[2 * third..]) - middle).length())
 }
 
 fn center(dabs: [Dab]) -> Vec2 {

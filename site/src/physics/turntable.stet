@@ -16,6 +16,9 @@ pub const tallest_pile = 84.0
 const shallow_pile = 8.0
 const clearance = 16.0
 
+// When the squeezing stops, the bag is lifted this far to help the thread break.
+const parting_lift = 14.0
+
 // This is in millimeters a second.
 const fastest_hand = 260.0
 
@@ -36,6 +39,8 @@ pub type Turntable {
   // Like the aim, the nozzle's position doesn't turn with the cake.
   pub readonly nozzle: Nozzle,
   turns_a_minute: F64,
+  // The height is measured from here. It follows the pile slowly, so that the bag doesn't bob.
+  level: F64 = 0.0,
   // The time that's left over from the last frame, which was too short for a step.
   spare_seconds: F64 = 0.0,
 }
@@ -63,7 +68,7 @@ fn Turntable.step(edit self, controls: Controls) {
   @nozzle.speed = eased(@nozzle.speed, if @is_blocked() { 0.0 } else { controls.squeeze }, 0.05)
 
   // A new color has to push the old one out of the nozzle, so the rope shades between the two.
-  color = @nozzle.paste.color.mix(controls.paste.color, F32(@nozzle.speed * step_seconds / 30.0))
+  color = @nozzle.paste.color.mix(controls.paste.color, F32(step_seconds / 0.3))
   @nozzle.paste = Paste { ..controls.paste, color }
   @piping.step(Nozzle { ..@nozzle, position: above(@spot_under_bag(), @nozzle.position.z) })
 }
@@ -72,10 +77,12 @@ fn Turntable.move_bag(edit self, controls: Controls) {
   at = @nozzle.position
   velocity = limited((limited(controls.aim, bag_range) - at.xy()) * 10.0, fastest_hand)
   pile = @pile_under_bag()
+  @level = eased(@level, max(pile - shallow_pile, 0.0), 0.4)
+  lift = if controls.squeeze == 0.0 { parting_lift } else { 0.0 }
   height = if at.z < pile + clearance {
     at.z + fastest_hand * step_seconds
   } else {
-    eased(at.z, min(controls.height + max(pile - shallow_pile, 0.0), ceiling), 0.4)
+    eased(at.z, min(@level + controls.height + lift, ceiling), 0.12)
   }
 
   @nozzle.position = above(at.xy() + velocity * step_seconds, height)

@@ -1,6 +1,5 @@
 // The controls beside the cake.
-import ../controls/dials { Dials, Flavor, coldest, warmest }
-import ../controls/hands { Rhythm }
+import ../controls/dials { Dials, Flavor, Rhythm, coldest, warmest }
 import ../physics/piping { nozzle_area }
 import ../rules/paste { Tip }
 import ../session { set_dials }

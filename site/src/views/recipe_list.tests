@@ -1,0 +1,46 @@
+import test_tabs { becomes_true, css, wait }
+import ../helpers { caption, figures, open_page }
+
+with test_tabs
+
+test "each recipe makes what it's named for" {
+  set_time_limit(120s)
+  (recipe, expected) = each(
+    ("Line", "Pulled into a line"),
+    ("Waves", "Wandering in waves"),
+    ("Loops", "Throwing loops"),
+    ("Coils", "Winding tight coils"),
+    ("Roses", "Slumping into a rose"),
+    ("Tower", "Stacking up a tower"),
+  )
+  tab = open_page()
+  tab.resize(400, 600)
+  tab.click(recipe)
+  wait(5s)
+  expect caption(tab) == expected
+  expect tab.texts(css(".recipes [aria-pressed=true]")) == [recipe]
+}
+
+test "the show moves the sliders, until someone takes one" {
+  set_time_limit(120s)
+  tab = open_page()
+  tab.resize(400, 600)
+  expect becomes_true(18s, () => tab.value("Spin") == "110")
+  tab.type("Height", "60")
+  expect tab.is_visible("Play them all") and tab.count(css(".recipes [aria-pressed=true]")) == 0
+  wait(9s)
+  expect tab.value("Spin") == "110" and tab.value("Height") == "60"
+}
+
+test "stopping the show stops the icing, and playing it starts again" {
+  tab = open_page()
+  wait(1s)
+  tab.click("Stop the show")
+  wait(1s)
+  in_bag = figures(tab).in_bag
+  wait(2s)
+  expect figures(tab).in_bag == in_bag and caption(tab) == "The bag is resting"
+  tab.click("Play them all")
+  wait(1s)
+  expect figures(tab).in_bag < in_bag
+}
