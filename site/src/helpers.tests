@@ -1,10 +1,32 @@
 // What the page tests have in common.
-import test_tabs { BrowserTab, css, open_tab }
+import test_tabs { BrowserTab, css, open_tab, wait }
 
 pub fn open_page() -> BrowserTab {
   tab = open_tab("/")
   tab.set_frame_rate(10)
   tab
+}
+
+// Opens the page with a bare cake that stands still.
+pub fn open_still_page() -> BrowserTab {
+  tab = open_page()
+  tab.type("Spin", "0")
+  tab.click("By hand")
+  wait(1s)
+  tab
+}
+
+pub fn point_at(tab: BrowserTab, x: F64, y: F64, z: F64 = 0.0) {
+  (across, down) = pixel_of(x, y, z)
+  tab.point_at(css("canvas"), across, down)
+}
+
+// How much comes out of the bag in the next second, once it's had time to respond.
+pub fn flow(tab: BrowserTab) -> Int {
+  wait(700ms)
+  before = figures(tab).in_bag
+  wait(1s)
+  before - figures(tab).in_bag
 }
 
 pub data Figures { in_bag: Int, in_air: Int, laid_down: Int }

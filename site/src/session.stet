@@ -3,6 +3,7 @@ import ./controls/dials { Dials, Rhythm }
 import ./controls/hands { Hands }
 import ./controls/recipes { Recipe }
 import ./controls/tour { Tour }
+import ./rules/space { Vec2 }
 import ./studio { Report, Studio }
 
 pub var decorator = Hands()
@@ -30,6 +31,23 @@ pub fn follow(recipe: Recipe) {
 pub fn toggle_tour() {
   if @is_touring { set_rhythm(:by_hand) } else { @show = Tour() }
 }
+
+// Taking the bag from the tour leaves it to be squeezed by hand.
+fn take_over() {
+  if @is_touring { set_rhythm(:by_hand) }
+}
+
+pub fn aim_at(spot: Vec2) {
+  take_over()
+  @decorator.aim_at(spot)
+}
+
+pub fn press() {
+  take_over()
+  @decorator.squeeze()
+}
+
+pub fn release() { @decorator.let_go() }
 
 // Runs the studio for one frame.
 pub fn advance(edit studio: Studio, seconds: F64) {

@@ -65,12 +65,19 @@ fn Turntable.step(edit self, controls: Controls) {
   @turns_a_minute = eased(@turns_a_minute, controls.turns_a_minute, 0.25)
   @angle = (@angle + @turns_a_minute * tau / 60.0 * step_seconds).floor_mod(tau)
   @move_bag(controls)
-  @nozzle.speed = eased(@nozzle.speed, if @is_blocked() { 0.0 } else { controls.squeeze }, 0.05)
+  @nozzle.speed =
+    eased(@nozzle.speed, if @may_pipe(controls.aim) { controls.squeeze } else { 0.0 }, 0.05)
 
   // A new color has to push the old one out of the nozzle, so the rope shades between the two.
   color = @nozzle.paste.color.mix(controls.paste.color, F32(step_seconds / 0.3))
   @nozzle.paste = Paste { ..controls.paste, color }
   @piping.step(Nozzle { ..@nozzle, position: above(@spot_under_bag(), @nozzle.position.z) })
+}
+
+// A new rope doesn't start until the bag has got to where it's aimed.
+fn Turntable.may_pipe(self, aim: Vec2) -> Bool {
+  is_there = (limited(aim, bag_range) - @nozzle.position.xy()).length() < 20.0
+  (is_there or @nozzle.speed > 1.0) and not @is_blocked()
 }
 
 fn Turntable.move_bag(edit self, controls: Controls) {

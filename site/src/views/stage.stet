@@ -1,5 +1,6 @@
 // The canvas, and the loop that runs the studio and draws each frame.
 import browser
+import ./gestures
 import ../canvas/easel { Easel }
 import ../picture/camera { Camera }
 import ../rules/space { vec2 }
@@ -24,5 +25,17 @@ fn animate(canvas: HTMLCanvasElement) {
 }
 
 pub view Stage() {
-  <canvas role="img" aria-label="The cake" on.mount={await animate(element)}></canvas>
+  <canvas
+    role="application"
+    aria-label="The cake. The arrow keys move the bag, and the space bar presses."
+    tabindex="0"
+    on.mount={await animate(element)}
+    on.pointerdown={gestures.pointer_down(event)}
+    on.pointermove={gestures.pointer_move(event)}
+    on.pointerup={gestures.pointer_up(event)}
+    on.pointercancel={gestures.pointer_up(event)}
+    on.keydown={gestures.key_down(event)}
+    on.keyup={gestures.key_up(event)}
+    on.blur={gestures.end()}
+  ></canvas>
 }

@@ -1,0 +1,56 @@
+// Turns the pointer and the keys on the canvas into what the decorator does.
+import ../picture/camera { Camera }
+import ../rules/space { Vec2, vec2 }
+import ../session
+
+// Only what began a gesture can go on with it or end it, so a second finger does nothing.
+type Holder = pointer(id: Int) | space_bar
+
+var holder: Holder? = none
+
+table nudge_of(key: Str) -> Vec2? {
+  "ArrowLeft"  => vec2(-4.0, 0.0)
+  "ArrowRight" => vec2(4.0, 0.0)
+  "ArrowUp"    => vec2(0.0, 4.0)
+  "ArrowDown"  => vec2(0.0, -4.0)
+  else         => none
+}
+
+pub fn pointer_down(event: PointerEvent) {
+  if event.button != 0 or @holder is not none { return }
+  @holder = :pointer(event.id)
+  session.press()
+  pointer_move(event)
+}
+
+pub fn pointer_move(event: PointerEvent) {
+  if @holder != :pointer(event.id) { return }
+  camera = Camera.fitting(vec2(event.width, event.height), 0.0)
+  session.aim_at(camera.spot_at(vec2(event.x, event.y)))
+}
+
+pub fn pointer_up(event: PointerEvent) {
+  if @holder == :pointer(event.id) { end() }
+}
+
+pub fn key_down(event: KeyEvent) {
+  if event.alt or event.ctrl or event.meta { return }
+  if nudge_of(event.key) is some(nudge) {
+    event.prevent_default()
+    session.aim_at(session.decorator.aim + nudge)
+  } else if event.key == " " {
+    event.prevent_default()
+    if @holder is not none { return }
+    @holder = :space_bar
+    session.press()
+  }
+}
+
+pub fn key_up(event: KeyEvent) {
+  if event.key == " " and @holder == :space_bar { end() }
+}
+
+pub fn end() {
+  @holder = none
+  session.release()
+}

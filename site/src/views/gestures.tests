@@ -1,0 +1,64 @@
+import test_tabs { css, wait }
+import ../helpers { flow, open_page, open_still_page, point_at, seen_at }
+
+with test_tabs
+
+test "pressing pipes where the pointer is, and letting go stops" {
+  tab = open_still_page()
+  point_at(tab, -50.0, -30.0)
+  tab.pointer_down()
+  expect flow(tab) > 2000
+  tab.pointer_up()
+  expect flow(tab) == 0
+  expect any x in 40..60 { seen_at(tab, -F64(x), -30.0) == "pink" }
+
+  // The bag came this way, and didn't dribble.
+  expect every x in 0..20 { seen_at(tab, F64(x), -6.0) == "chocolate" }
+}
+
+test "dragging draws a rope" {
+  tab = open_still_page()
+  tab.type("Height", "20")
+  tab.type("Squeeze", "60")
+  point_at(tab, 60.0, -40.0)
+  tab.pointer_down()
+  wait(500ms)
+  for step in 1..=15 {
+    point_at(tab, 60.0 - F64(step) * 8.0, -40.0)
+    wait(100ms)
+  }
+
+  expect every x in [-10.0, 5.0, 20.0] { seen_at(tab, x, -40.0) == "pink" }
+  expect seen_at(tab, 0.0, -50.0) == "chocolate"
+}
+
+test "taking the bag ends the show, but a steady flow goes on after a drag" {
+  tab = open_page()
+  tab.click(css("canvas"))
+  expect tab.is_visible("Play them all") and flow(tab) == 0
+  tab.click("Steady")
+  tab.click(css("canvas"))
+  expect flow(tab) > 2000
+}
+
+test "the keys move the bag and squeeze it" {
+  tab = open_still_page()
+  tab.focus(css("canvas"))
+  for _ in 0..19 { tab.press("left") }
+  for _ in 0..14 { tab.press("down") }
+  tab.key_down("space")
+  expect flow(tab) > 2000
+  tab.key_up("space")
+  expect flow(tab) == 0
+  expect any x in -10..10 { seen_at(tab, F64(x), -41.0) == "pink" }
+}
+
+test "a click doesn't end the space bar's squeeze, but losing the focus does" {
+  tab = open_still_page()
+  tab.focus(css("canvas"))
+  tab.key_down("space")
+  tab.click(css("canvas"))
+  expect flow(tab) > 2000
+  tab.focus("Height")
+  expect flow(tab) == 0
+}
