@@ -31,6 +31,15 @@ h1 em { font-weight: 400 }
 
 .caption { margin-top: 0.4rem; font: italic 1.2rem var(--font-heading); color: #1f524c }
 
+.stage canvas:focus-visible { outline-offset: -4px }
+.using-pipe canvas { cursor: crosshair }
+.using-poke canvas { cursor: pointer }
+
+.toolbar { position: absolute; inset: 6.6rem auto auto 2rem; pointer-events: none }
+.toolbar .segmented { background: #1f524c1f; pointer-events: auto }
+.toolbar button { color: #173f3a }
+.toolbar p { margin: 0.45rem 0 0; color: #1f524c }
+
 /* The panel */
 
 .panel {
@@ -97,6 +106,7 @@ h1 em { font-weight: 400 }
 
 @media (max-width: 56rem), (max-height: 32rem) {
   .stage header { inset: 0.8rem auto auto 1rem }
+  .toolbar { inset: 4.1rem auto auto 1rem }
   h1 { font-size: 1.3rem }
   .caption { margin-top: 0.1rem; font-size: 1rem }
 }

@@ -4,17 +4,19 @@ import ./views/panel { Flavors, Rhythms, Sliders, Tips }
 import ./views/readout { Caption, Ledger }
 import ./views/recipe_list { RecipeList, TourButton }
 import ./views/stage { Stage }
+import ./views/toolbar { Toolbar }
 
 const config = site.Config { base: "./", wasm: ["site/src/studio"] }
 
 view Page() {
   <main class="light">
-    <div class="stage">
+    <div class="stage using-{session.tool.name}">
       <Stage/>
       <header>
         <h1>"Icing " <em>"on the"</em> " Turntable"</h1>
         <Caption activity={session.report.activity}/>
       </header>
+      <Toolbar/>
     </div>
     <div class="panel">
       <section>

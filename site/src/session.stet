@@ -3,11 +3,26 @@ import ./controls/dials { Dials, Rhythm }
 import ./controls/hands { Hands }
 import ./controls/recipes { Recipe }
 import ./controls/tour { Tour }
-import ./rules/space { Vec2 }
-import ./studio { Report, Studio }
+import ./physics/touch { Sight }
+import ./rules/space { Vec2, vec2 }
+import ./studio { Order, Report, Studio }
+
+pub table Tool | label: Str | hint: Str {
+  pipe | "Pipe" | "Press and drag on the cake to pipe."
+  poke | "Poke" | "Tap a tower, or swipe across it."
+}
+
+// A tap pushes mostly sideways, where a sway is easiest to see, and a swipe the way that it goes.
+const prod = vec2(130.0, 50.0)
+const push_per_mm = 9.0
 
 pub var decorator = Hands()
 pub var report = Report {}
+pub var tool = Tool.pipe
+
+// Where the tool is being pressed, and what the studio has to do in the next frame.
+var pressed: Sight? = none
+var orders: List<Order> = []
 
 // The page opens with the tour, which ends as soon as the person takes any of its controls.
 var show: Tour? = Tour()
@@ -37,20 +52,45 @@ fn take_over() {
   if @is_touring { set_rhythm(:by_hand) }
 }
 
+pub fn pick_up(chosen: Tool) {
+  release()
+  @tool = chosen
+}
+
 pub fn aim_at(spot: Vec2) {
   take_over()
   @decorator.aim_at(spot)
 }
 
-pub fn press() {
-  take_over()
-  @decorator.squeeze()
+pub fn press(sight: Sight) {
+  @pressed = sight
+  match @tool {
+    :pipe => {
+      aim_at(sight.spot)
+      @decorator.squeeze()
+    }
+    :poke => @orders.push(:poke(sight, prod))
+  }
 }
 
-pub fn release() { @decorator.let_go() }
+pub fn drag(sight: Sight) {
+  before = @pressed else return
+  @pressed = sight
+  match @tool {
+    :pipe => aim_at(sight.spot)
+    :poke => @orders.push(:poke(sight, (sight.spot - before.spot) * push_per_mm))
+  }
+}
+
+pub fn release() {
+  @pressed = none
+  @decorator.let_go()
+}
 
 // Runs the studio for one frame.
 pub fn advance(edit studio: Studio, seconds: F64) {
+  for order in @orders { studio.carry_out(order) }
+  @orders.clear()
   if edit @show is some(show) and not show.guide(edit @decorator, seconds) { @show = none }
   @report = studio.advance(@decorator.controls(), seconds)
   @decorator.tick(seconds)

@@ -2,14 +2,19 @@
 // the icing stays on this side, so only the controls and the finished picture cross over.
 import ./physics/pattern { Pattern }
 import ./physics/piping { Nozzle }
+import ./physics/touch { Sight }
 import ./physics/turntable { Controls, Turntable }
 import ./picture/camera { Camera }
 import ./picture/painter { Painting }
 import ./picture/rope
 import ./rules/icing { Tally }
 import ./rules/paste { batch }
+import ./rules/space { Vec2 }
 
 pub unique type Studio { table: Turntable }
+
+// Something to do to the icing, besides piping.
+pub type Order = poke(Sight, Vec2)
 
 pub type Activity = resting | falling | making(Pattern) | blocked | empty
 
@@ -22,6 +27,12 @@ pub data Report {
 pub data Scene { painting: Painting, angle: F64, nozzle: Nozzle, in_bag: Int }
 
 export fn Studio.new(controls: Controls) -> Studio { Studio { table: Turntable(controls) } }
+
+export fn Studio.carry_out(edit self, order: Order) {
+  match order {
+    :poke(sight, push) => @table.poke(sight, push)
+  }
+}
 
 export fn Studio.advance(edit self, controls: Controls, seconds: F64) -> Report {
   @table.advance(controls, seconds)
@@ -40,6 +51,6 @@ fn Studio.activity(self, controls: Controls) -> Activity {
 
 export fn Studio.scene(self, camera: Camera) -> Scene {
   icing = @table.piping.icing
-  painting = painter.paint(rope.pieces_of(icing, @table.angle), camera)
+  painting = painter.paint(rope.pieces_of(icing, @table.sway, @table.angle), camera)
   Scene { painting, angle: @table.angle, nozzle: @table.nozzle, in_bag: icing.in_bag }
 }

@@ -1,6 +1,8 @@
 // The turning cake and the bag above it, which follow the controls as a steady hand would.
 import math { tau }
 import ./piping { Nozzle, Piping, step_seconds }
+import ./sway { Sway }
+import ./touch { Sight }
 import ../rules/paste { Paste }
 import ../rules/space { Vec2, Vec3, above, cake_radius, limited, turned }
 
@@ -35,6 +37,7 @@ pub data Controls {
 
 pub type Turntable {
   pub readonly piping: Piping = Piping(),
+  pub readonly sway: Sway = Sway(),
   pub readonly angle: F64 = 0.0,
   // Like the aim, the nozzle's position doesn't turn with the cake.
   pub readonly nozzle: Nozzle,
@@ -59,11 +62,18 @@ pub fn Turntable.advance(edit self, controls: Controls, seconds: F64) {
   }
 }
 
+pub fn Turntable.poke(edit self, sight: Sight, push: Vec2) {
+  heap = @piping.icing.heap
+  touched = sight.turned_by(-@angle).first_dab(heap) else return
+  @sway.poke(heap, touched, turned(push, -@angle))
+}
+
 pub fn Turntable.is_blocked(self) -> Bool { @pile_under_bag() > tallest_pile }
 
 fn Turntable.step(edit self, controls: Controls) {
   @turns_a_minute = eased(@turns_a_minute, controls.turns_a_minute, 0.25)
   @angle = (@angle + @turns_a_minute * tau / 60.0 * step_seconds).floor_mod(tau)
+  @sway.step(step_seconds)
   @move_bag(controls)
   @nozzle.speed =
     eased(@nozzle.speed, if @may_pipe(controls.aim) { controls.squeeze } else { 0.0 }, 0.05)

@@ -1,4 +1,5 @@
 import shading { Rgb, rgb }
+import ../physics/sway { Sway }
 import ../rules/icing { Icing }
 import ../rules/paste { Paste }
 import ../rules/space { Vec2 }
@@ -19,7 +20,7 @@ fn crossed_lines(angle: F64) -> Painting {
   var icing = Icing()
   lay_line(edit icing, vec2(25.0, 20.0), vec2(1.5, 0.0), rgb(1, 0, 0))
   lay_line(edit icing, vec2(40.0, 5.0), vec2(0.0, 1.5), rgb(0, 0, 1))
-  paint(rope.pieces_of(icing, angle), overhead)
+  paint(rope.pieces_of(icing, Sway(), angle), overhead)
 }
 
 fn pixel_at(layer: Layer, x: Int, y: Int) -> List<u8> {

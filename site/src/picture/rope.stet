@@ -1,5 +1,6 @@
 // Turns the dabs and beads into pieces of rope, placed as the camera sees them.
 import shading { Rgb }
+import ../physics/sway { Sway }
 import ../rules/heap { Dab }
 import ../rules/icing { Icing }
 import ../rules/paste { Paste }
@@ -19,9 +20,10 @@ pub data Knot {
 pub data Piece { from: Knot, to: Knot, color: Rgb, ridges: F64, gloss: F64 }
 
 // Gives a piece for each dab and then one for each bead, on a cake that has turned by `angle`.
-pub fn pieces_of(icing: Icing, angle: F64) -> List<Piece> {
+pub fn pieces_of(icing: Icing, sway: Sway, angle: F64) -> List<Piece> {
   turn = vec2(angle.cos(), angle.sin())
   var laid = laid_knots(icing.heap.dabs)
+  for edit knot in laid { knot.position = sway.moved(knot.position) }
   var falling = falling_knots(icing.thread, laid)
   for edit knot in laid { knot.turn(turn) }
   for edit knot in falling { knot.turn(turn) }
@@ -82,13 +84,13 @@ fn laid_knots(dabs: [Dab]) -> List<Knot> {
   knots
 }
 
-// A root's dab may have settled away from where its bead touched. The next beads bend to meet it.
+// A root's dab may have settled or swayed away from where its bead touched. The next beads bend to meet it.
 fn falling_knots(thread: Thread, laid: [Knot]) -> List<Knot> {
   var knots = List<Knot>(), shift = Vec3.zero()
   for i, bead in thread.beads {
     shift = match bead.link {
       :loose => Vec3.zero()
-      :joined => shift * 0.8
+      :joined => shift * 0.85
       :rooted(root) => (laid[root.dab].position - root.position) * 0.9
     }
 

@@ -1,6 +1,7 @@
 // Turns the pointer and the keys on the canvas into what the decorator does.
+import ../physics/touch { Sight }
 import ../picture/camera { Camera }
-import ../rules/space { Vec2, vec2 }
+import ../rules/space { Vec2, vec2, vec3 }
 import ../session
 
 // Only what began a gesture can go on with it or end it, so a second finger does nothing.
@@ -19,14 +20,21 @@ table nudge_of(key: Str) -> Vec2? {
 pub fn pointer_down(event: PointerEvent) {
   if event.button != 0 or @holder is not none { return }
   @holder = :pointer(event.id)
-  session.press()
-  pointer_move(event)
+  session.press(sight_of(event))
 }
 
 pub fn pointer_move(event: PointerEvent) {
-  if @holder != :pointer(event.id) { return }
+  if @holder == :pointer(event.id) { session.drag(sight_of(event)) }
+}
+
+fn sight_of(event: PointerEvent) -> Sight {
   camera = Camera.fitting(vec2(event.width, event.height), 0.0)
-  session.aim_at(camera.spot_at(vec2(event.x, event.y)))
+  Sight { spot: camera.spot_at(vec2(event.x, event.y)), toward: camera.toward() }
+}
+
+// The keys press straight down from the bag.
+fn under_bag() -> Sight {
+  Sight { spot: session.decorator.aim, toward: vec3(0.0, 0.0, 1.0) }
 }
 
 pub fn pointer_up(event: PointerEvent) {
@@ -38,11 +46,12 @@ pub fn key_down(event: KeyEvent) {
   if nudge_of(event.key) is some(nudge) {
     event.prevent_default()
     session.aim_at(session.decorator.aim + nudge)
+    if @holder == :space_bar { session.drag(under_bag()) }
   } else if event.key == " " {
     event.prevent_default()
     if @holder is not none { return }
     @holder = :space_bar
-    session.press()
+    session.press(under_bag())
   }
 }
 

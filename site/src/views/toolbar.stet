@@ -1,0 +1,20 @@
+// The choice of what pressing on the cake does.
+import icons { Icon }
+import ../session { Tool }
+
+pub view Toolbar() {
+  <div class="toolbar">
+    <div class="segmented" role="group" aria-label="Tool">
+      for tool in Tool.all {
+        <button aria-pressed={session.tool == tool} on.click={session.pick_up(tool)}>
+          match tool {
+            :pipe => <Icon name={icons.signature}/>
+            :poke => <Icon name={icons.pointer}/>
+          }
+          {tool.label}
+        </button>
+      }
+    </div>
+    <p>{session.tool.hint}</p>
+  </div>
+}
