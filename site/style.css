@@ -33,6 +33,7 @@ h1 em { font-weight: 400 }
 
 .stage canvas:focus-visible { outline-offset: -4px }
 .using-pipe canvas { cursor: crosshair }
+.using-melt canvas { cursor: cell }
 .using-poke canvas { cursor: pointer }
 
 .toolbar { position: absolute; inset: 6.6rem auto auto 2rem; pointer-events: none }

@@ -10,6 +10,7 @@ import ./studio { Order, Report, Studio }
 pub table Tool | label: Str | hint: Str {
   pipe | "Pipe" | "Press and drag on the cake to pipe."
   poke | "Poke" | "Tap a tower, or swipe across it."
+  melt | "Melt" | "Hold on some icing to warm it."
 }
 
 // A tap pushes mostly sideways, where a sway is easiest to see, and a swipe the way that it goes.
@@ -23,6 +24,7 @@ pub var tool = Tool.pipe
 // Where the tool is being pressed, and what the studio has to do in the next frame.
 var pressed: Sight? = none
 var orders: List<Order> = []
+pub live torch = if @tool is :melt { @pressed } else { none }
 
 // The page opens with the tour, which ends as soon as the person takes any of its controls.
 var show: Tour? = Tour()
@@ -70,6 +72,7 @@ pub fn press(sight: Sight) {
       @decorator.squeeze()
     }
     :poke => @orders.push(:poke(sight, prod))
+    :melt => {}
   }
 }
 
@@ -79,6 +82,7 @@ pub fn drag(sight: Sight) {
   match @tool {
     :pipe => aim_at(sight.spot)
     :poke => @orders.push(:poke(sight, (sight.spot - before.spot) * push_per_mm))
+    :melt => {}
   }
 }
 
@@ -89,6 +93,7 @@ pub fn release() {
 
 // Runs the studio for one frame.
 pub fn advance(edit studio: Studio, seconds: F64) {
+  if @torch is some(sight) { @orders.push(:warm(sight, seconds)) }
   for order in @orders { studio.carry_out(order) }
   @orders.clear()
   if edit @show is some(show) and not show.guide(edit @decorator, seconds) { @show = none }

@@ -14,7 +14,7 @@ import ./rules/space { Vec2 }
 pub unique type Studio { table: Turntable }
 
 // Something to do to the icing, besides piping.
-pub type Order = poke(Sight, Vec2)
+pub type Order = poke(Sight, Vec2) | warm(Sight, F64)
 
 pub type Activity = resting | falling | making(Pattern) | blocked | empty
 
@@ -31,6 +31,7 @@ export fn Studio.new(controls: Controls) -> Studio { Studio { table: Turntable(c
 export fn Studio.carry_out(edit self, order: Order) {
   match order {
     :poke(sight, push) => @table.poke(sight, push)
+    :warm(sight, seconds) => @table.warm(sight, seconds)
   }
 }
 

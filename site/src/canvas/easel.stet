@@ -6,7 +6,7 @@ import ./shapes { Pen }
 import ./stand
 import ../picture/camera { Camera }
 import ../picture/painter { Layer }
-import ../rules/space { cake_radius }
+import ../rules/space { Vec2, cake_radius, vec2 }
 import ../studio { Scene }
 
 const wall_color = "#a9d3c9"
@@ -34,6 +34,10 @@ pub fn Easel.draw(edit self, scene: Scene, camera: Camera, detail: F64) {
   @draw_shadow(scene.painting.shadow, camera)
   @draw_icing(scene.painting.icing, detail)
   bag.draw(@pen, camera, scene.nozzle, scene.in_bag)
+}
+
+pub fn Easel.draw_torch(self, spot: Vec2, camera: Camera) {
+  shapes.fill_glow(@pen, vec2(spot.x, -spot.y * camera.sin), vec2(24.0, 24.0), "255 176 72", 0.5)
 }
 
 // The backdrop's gradients are slow to fill, so it's only drawn when the view changes.

@@ -5,7 +5,7 @@ import ./slump { Slump }
 import ../rules/heap { Dab }
 import ../rules/icing { Icing }
 import ../rules/paste { Paste }
-import ../rules/space { Vec3, above, cake_radius, limited, vec3 }
+import ../rules/space { Vec2, Vec3, above, cake_radius, limited, vec3 }
 import ../rules/thread { Motion }
 
 pub const step_seconds = 1.0 / 480.0
@@ -60,6 +60,8 @@ pub fn Piping.step(edit self, nozzle: Nozzle) {
     if @icing.thread.length(i) > longest_bead { @icing.halve(i) }
   }
 }
+
+pub fn Piping.warm(edit self, spot: Vec2, seconds: F64) { slump.warm(edit @icing, spot, seconds) }
 
 fn Piping.extrude(edit self, nozzle: Nozzle) {
   if @icing.in_bag == 0 { return }

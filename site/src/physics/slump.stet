@@ -21,6 +21,9 @@ const sinking_in = 0.5
 // A load is a depth of icing. Any more than this makes no difference.
 const heaviest_load = 7.0
 
+const torch_radius = 22.0
+const torch_rate = 1.6
+
 // Finding a dab's neighbors is the slow part, so the dabs take turns.
 const dabs_checked_a_step = 120
 
@@ -45,6 +48,17 @@ pub fn Slump.step(edit self, edit icing: Icing, grid: Grid, seconds: F64) {
       top,
       spot: limited(spot, cake_radius - dab.radius),
     })
+  }
+}
+
+// Holds a torch over a spot. It warms the icing there all the way down, and less toward the edge.
+pub fn warm(edit icing: Icing, spot: Vec2, seconds: F64) {
+  for i in 0..icing.heap.dabs.size {
+    var dab = copy icing.heap.dabs[i]
+    closeness = 1.0 - (dab.spot - spot).length_squared() / (torch_radius * torch_radius)
+    if closeness <= 0.0 { continue }
+    dab.paste.warmth = min(dab.paste.warmth + torch_rate * closeness * seconds, 1.0)
+    icing.settle(i, dab)
   }
 }
 

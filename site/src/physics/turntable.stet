@@ -68,6 +68,12 @@ pub fn Turntable.poke(edit self, sight: Sight, push: Vec2) {
   @sway.poke(heap, touched, turned(push, -@angle))
 }
 
+pub fn Turntable.warm(edit self, sight: Sight, seconds: F64) {
+  on_cake = sight.turned_by(-@angle)
+  spot = on_cake.first_dab(@piping.icing.heap)?.spot else on_cake.spot
+  @piping.warm(spot, seconds)
+}
+
 pub fn Turntable.is_blocked(self) -> Bool { @pile_under_bag() > tallest_pile }
 
 fn Turntable.step(edit self, controls: Controls) {

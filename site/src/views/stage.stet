@@ -21,6 +21,7 @@ fn animate(canvas: HTMLCanvasElement) {
     size = vec2(F64(canvas.client_width), F64(canvas.client_height))
     camera = Camera.fitting(size * window.device_pixel_ratio, 0.0)
     easel.draw(studio.scene(camera.scaled(1.5)), camera, 1.5)
+    if session.torch is some(sight) { easel.draw_torch(sight.spot, camera) }
   }
 }
 

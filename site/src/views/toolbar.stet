@@ -10,6 +10,7 @@ pub view Toolbar() {
           match tool {
             :pipe => <Icon name={icons.signature}/>
             :poke => <Icon name={icons.pointer}/>
+            :melt => <Icon name={icons.flame}/>
           }
           {tool.label}
         </button>

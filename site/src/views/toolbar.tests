@@ -51,3 +51,18 @@ test "a poked tower leans one way and then the other, and a poke that misses doe
 
   expect figures(tab).in_bag == in_bag
 }
+
+test "melting brings a tower down, and none of it is lost" {
+  set_time_limit(120s)
+  tab = open_with_tower()
+  before = figures(tab)
+  expect middle_at(tab, 70.0) is not none
+  tab.click("Melt")
+  point_at(tab, -40.0, 0.0, z: 20.0)
+  tab.pointer_down()
+  wait(2s)
+  tab.pointer_up()
+  wait(3s)
+  expect middle_at(tab, 70.0) is none and middle_at(tab, 10.0) is not none
+  expect figures(tab) == before
+}
