@@ -46,8 +46,8 @@ h1 em { font-weight: 400 }
 .panel {
   display: flex;
   flex-direction: column;
-  gap: 1.3rem;
-  padding: 1.4rem 1.5rem;
+  gap: 1.1rem;
+  padding: 1.1rem 1.5rem;
   overflow-y: auto;
 }
 
@@ -99,6 +99,10 @@ h1 em { font-weight: 400 }
 .ledger dl > :nth-child(2) { text-align: center }
 .ledger dl > :nth-child(3) { text-align: end }
 .ledger dt { font-size: 0.78rem; color: var(--soft-cocoa) }
+
+.actions { display: grid; grid-template-columns: 1fr 1fr; gap: 0.45rem; margin-top: auto }
+.scrape { grid-column: 1 / -1 }
+.toasts { --toasts-inset: auto auto 1rem 1rem }
 
 /* On a phone the cake stays in sight, and the controls scroll under it. */
 @media (max-width: 56rem) and (orientation: portrait) {

@@ -1,5 +1,7 @@
 import site
+import widgets/toasts
 import ./session
+import ./views/actions { Actions }
 import ./views/panel { Flavors, Rhythms, Sliders, Tips }
 import ./views/readout { Caption, Ledger }
 import ./views/recipe_list { RecipeList, TourButton }
@@ -34,6 +36,8 @@ view Page() {
         <Tips now={session.decorator.dials}/>
         <Ledger tally={session.report.tally}/>
       </section>
+      <Actions/>
     </div>
+    <toasts.ToastList/>
   </main>
 }

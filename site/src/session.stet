@@ -1,9 +1,11 @@
 // The page's state, apart from the icing itself, which the studio keeps.
+import widgets/toasts
 import ./controls/dials { Dials, Rhythm }
 import ./controls/hands { Hands }
 import ./controls/recipes { Recipe }
 import ./controls/tour { Tour }
 import ./physics/touch { Sight }
+import ./picture/camera { Camera }
 import ./rules/space { Vec2, vec2 }
 import ./studio { Order, Report, Studio }
 
@@ -20,6 +22,12 @@ const push_per_mm = 9.0
 pub var decorator = Hands()
 pub var report = Report {}
 pub var tool = Tool.pipe
+var scrapes = 0
+
+// The tilt goes from 0 to 1 as the camera swings overhead.
+pub var is_overhead = false
+var tilt = 0.0
+const tilt_seconds = 0.7
 
 // Where the tool is being pressed, and what the studio has to do in the next frame.
 var pressed: Sight? = none
@@ -91,6 +99,21 @@ pub fn release() {
   @decorator.let_go()
 }
 
+pub action scrape() {
+  overlap if running
+
+  @scrapes += 1
+  id = @scrapes
+  @orders.push(:scrape(id))
+  @report = Report {}
+  is_undone = await toasts.show_with_button("It’s all back in the bag.", "Undo")
+  @orders.push(if is_undone { :restore(id) } else { :forget(id) })
+}
+
+pub fn toggle_overhead() { @is_overhead = not @is_overhead }
+
+pub fn camera_for(size: Vec2) -> Camera { Camera.fitting(size, @tilt * @tilt * (3.0 - 2.0 * @tilt)) }
+
 // Runs the studio for one frame.
 pub fn advance(edit studio: Studio, seconds: F64) {
   if @torch is some(sight) { @orders.push(:warm(sight, seconds)) }
@@ -99,4 +122,6 @@ pub fn advance(edit studio: Studio, seconds: F64) {
   if edit @show is some(show) and not show.guide(edit @decorator, seconds) { @show = none }
   @report = studio.advance(@decorator.controls(), seconds)
   @decorator.tick(seconds)
+  swing = if @is_overhead { seconds } else { -seconds }
+  @tilt = (@tilt + swing / tilt_seconds).clamp(0.0, 1.0)
 }

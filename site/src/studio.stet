@@ -11,10 +11,14 @@ import ./rules/icing { Tally }
 import ./rules/paste { batch }
 import ./rules/space { Vec2 }
 
-pub unique type Studio { table: Turntable }
+pub unique type Studio {
+  table: Turntable,
+  // Each cake that was scraped is kept for as long as that can be undone.
+  scraped: Map<Int, Turntable> = Map(),
+}
 
 // Something to do to the icing, besides piping.
-pub type Order = poke(Sight, Vec2) | warm(Sight, F64)
+pub type Order = poke(Sight, Vec2) | warm(Sight, F64) | scrape(id: Int) | restore(id: Int) | forget(id: Int)
 
 pub type Activity = resting | falling | making(Pattern) | blocked | empty
 
@@ -32,6 +36,12 @@ export fn Studio.carry_out(edit self, order: Order) {
   match order {
     :poke(sight, push) => @table.poke(sight, push)
     :warm(sight, seconds) => @table.warm(sight, seconds)
+    :scrape(id) => {
+      @scraped[id] = @table
+      @table.scrape()
+    }
+    :restore(id) => @table = @scraped.swap_remove(id) else return
+    :forget(id) => _ = @scraped.swap_remove(id)
   }
 }
 

@@ -74,6 +74,12 @@ pub fn Turntable.warm(edit self, sight: Sight, seconds: F64) {
   @piping.warm(spot, seconds)
 }
 
+// Puts all of the icing back in the bag.
+pub fn Turntable.scrape(edit self) {
+  @piping = Piping()
+  @sway = Sway()
+}
+
 pub fn Turntable.is_blocked(self) -> Bool { @pile_under_bag() > tallest_pile }
 
 fn Turntable.step(edit self, controls: Controls) {

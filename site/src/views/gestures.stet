@@ -1,6 +1,5 @@
 // Turns the pointer and the keys on the canvas into what the decorator does.
 import ../physics/touch { Sight }
-import ../picture/camera { Camera }
 import ../rules/space { Vec2, vec2, vec3 }
 import ../session
 
@@ -28,7 +27,7 @@ pub fn pointer_move(event: PointerEvent) {
 }
 
 fn sight_of(event: PointerEvent) -> Sight {
-  camera = Camera.fitting(vec2(event.width, event.height), 0.0)
+  camera = session.camera_for(vec2(event.width, event.height))
   Sight { spot: camera.spot_at(vec2(event.x, event.y)), toward: camera.toward() }
 }
 

@@ -2,7 +2,6 @@
 import browser
 import ./gestures
 import ../canvas/easel { Easel }
-import ../picture/camera { Camera }
 import ../rules/space { vec2 }
 import ../session
 import ../studio { Studio }
@@ -19,7 +18,7 @@ fn animate(canvas: HTMLCanvasElement) {
     session.advance(edit studio, min((now - last_frame) / 1000.0, longest_frame))
     last_frame = now
     size = vec2(F64(canvas.client_width), F64(canvas.client_height))
-    camera = Camera.fitting(size * window.device_pixel_ratio, 0.0)
+    camera = session.camera_for(size * window.device_pixel_ratio)
     easel.draw(studio.scene(camera.scaled(1.5)), camera, 1.5)
     if session.torch is some(sight) { easel.draw_torch(sight.spot, camera) }
   }

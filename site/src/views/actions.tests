@@ -1,0 +1,65 @@
+import test_tabs { BrowserTab, css, wait }
+import ../helpers { Figures, figures, open_still_page, point_at, seen_at, seen_at_pixel }
+
+with test_tabs
+
+const scrape = "Scrape it back into the bag"
+
+fn pipe_a_dollop(tab: BrowserTab) {
+  tab.pointer_down()
+  wait(2s)
+  tab.pointer_up()
+  wait(3s)
+}
+
+fn has_dollop(tab: BrowserTab) -> Bool {
+  any x in -10..10 { seen_at(tab, F64(x), -50.0) == "pink" }
+}
+
+test "scraping puts every unit back in the bag, and Undo puts the cake back as it was" {
+  tab = open_still_page()
+  expect tab.is_disabled(scrape)
+  point_at(tab, 0.0, -50.0)
+  pipe_a_dollop(tab)
+  before = figures(tab)
+  tab.click(scrape)
+  wait(200ms)
+  expect figures(tab) == Figures { in_bag: 300_000, in_air: 0, laid_down: 0 }
+  expect not has_dollop(tab)
+  tab.click("Undo")
+  wait(200ms)
+  expect figures(tab) == before and has_dollop(tab)
+}
+
+test "scraping twice doesn't lose the first cake" {
+  tab = open_still_page()
+  point_at(tab, 0.0, -50.0)
+  pipe_a_dollop(tab)
+  tab.double_click(scrape)
+  wait(200ms)
+  tab.click("Undo")
+  wait(200ms)
+  expect has_dollop(tab)
+}
+
+test "from above, icing still lands under the pointer" {
+  tab = open_still_page()
+  tab.click("From above")
+  wait(1s)
+
+  // The 800 pixels now show 224 mm, so this is 50 mm in front of the middle.
+  tab.point_at(css("canvas"), 468.0, 578.6)
+  pipe_a_dollop(tab)
+  expect any x in 438..498 by 3 { seen_at_pixel(tab, F64(x), 578.6) == "pink" }
+  tab.click("From above")
+  wait(1s)
+  expect has_dollop(tab)
+}
+
+test "a picture is saved as a PNG" {
+  tab = open_still_page()
+  tab.click("Save a picture")
+  wait(200ms)
+  expect tab.downloads().map(file => file.name) == ["cake.png"]
+  expect tab.downloads()[0].body[1..].starts_with("PNG")
+}
