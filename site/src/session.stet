@@ -10,9 +10,9 @@ import ./rules/space { Vec2, vec2 }
 import ./studio { Order, Report, Studio }
 
 pub table Tool | label: Str | hint: Str {
-  pipe | "Pipe" | "Press and drag on the cake to pipe."
-  poke | "Poke" | "Tap a tower, or swipe across it."
-  melt | "Melt" | "Hold on some icing to warm it."
+  pipe         | "Pipe"     | "Press and drag on the cake to pipe."
+  poke         | "Poke"     | "Tap a tower, or swipe across it."
+  melt         | "Melt"     | "Hold on some icing to warm it."
 }
 
 // A tap pushes mostly sideways, where a sway is easiest to see, and a swipe the way that it goes.
@@ -112,7 +112,9 @@ pub action scrape() {
 
 pub fn toggle_overhead() { @is_overhead = not @is_overhead }
 
-pub fn camera_for(size: Vec2) -> Camera { Camera.fitting(size, @tilt * @tilt * (3.0 - 2.0 * @tilt)) }
+pub fn camera_for(size: Vec2) -> Camera {
+  Camera.fitting(size, @tilt * @tilt * (3.0 - 2.0 * @tilt))
+}
 
 // Runs the studio for one frame.
 pub fn advance(edit studio: Studio, seconds: F64) {

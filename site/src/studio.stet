@@ -18,7 +18,12 @@ pub unique type Studio {
 }
 
 // Something to do to the icing, besides piping.
-pub type Order = poke(Sight, Vec2) | warm(Sight, F64) | scrape(id: Int) | restore(id: Int) | forget(id: Int)
+pub type Order =
+  | poke(Sight, Vec2)
+  | warm(Sight, F64)
+  | scrape(id: Int)
+  | restore(id: Int)
+  | forget(id: Int)
 
 pub type Activity = resting | falling | making(Pattern) | blocked | empty
 

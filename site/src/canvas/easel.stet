@@ -90,5 +90,5 @@ fn load(spare: Pen, layer: Layer) {
 
   // Scaling reads a pixel past the edge, where an earlier layer may have left something.
   spare.clear_rect(0, 0, width + 2, height + 2)
-  spare.put_image_data(ImageData(layer.pixels, width), 0, 0)
+  spare.put_image_data(ImageData(Uint8ClampedArray(Uint32Array(layer.pixels).buffer), width), 0, 0)
 }

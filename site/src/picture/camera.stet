@@ -35,16 +35,17 @@ pub fn Camera.scaled(self, factor: F64) -> Camera {
 
 pub fn Camera.toward(self) -> Vec3 { vec3(0.0, -@cos, @sin) }
 
-// Gives a point's pixel as x and y, and as z its nearness to the camera, also in pixels.
-pub fn Camera.project(self, point: Vec3) -> Vec3 {
-  seen = vec3(point.x, -point.y * @sin - point.z * @cos, point.dot(@toward()))
-  seen * @pixels_per_mm + space.above(@center, 0.0)
+// A direction as the camera sees it, where x is to the right, y is down, and z is toward it.
+pub fn Camera.view_of(self, direction: Vec3) -> Vec3 {
+  vec3(direction.x, -direction.y * @sin - direction.z * @cos, direction.dot(@toward()))
 }
 
-pub fn Camera.unproject(self, pixel: Vec3) -> Vec3 {
-  seen = (pixel - space.above(@center, 0.0)) * (1.0 / @pixels_per_mm)
-  vec3(seen.x, -seen.y * @sin - seen.z * @cos, seen.z * @sin - seen.y * @cos)
+// Gives a point's pixel as x and y, and as z its nearness to the camera, also in pixels.
+pub fn Camera.project(self, point: Vec3) -> Vec3 {
+  @view_of(point) * @pixels_per_mm + space.above(@center, 0.0)
 }
+
+pub fn Camera.nearness_of_cake(self, row: Int) -> F64 { (F64(row) + 0.5 - @center.y) * @cos / @sin }
 
 // The point that a pixel shows, at the level of the cake's top.
 pub fn Camera.spot_at(self, pixel: Vec2) -> Vec2 {
@@ -55,7 +56,6 @@ pub fn Camera.spot_at(self, pixel: Vec2) -> Vec2 {
 test "a pixel leads back to the point that it shows" {
   camera = Camera.fitting(vec2(900.0, 700.0), each(0.0, 0.4, 1.0))
   point = vec3(30.0, -50.0, 20.0)
-  expect (camera.unproject(camera.project(point)) - point).length() < 1e-9
   pixel = camera.project(space.above(point.xy(), 0.0)).xy()
   expect (camera.spot_at(pixel) - point.xy()).length() < 1e-9
 }

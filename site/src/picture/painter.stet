@@ -1,120 +1,101 @@
 // Paints the icing a pixel at a time, along with the shadow that it casts on the cake.
+import shading { Rgb }
 import ./camera { Camera }
-import ../physics/field { Field }
-import ./lighting { Lighting, color_at, to_light }
-import ./raster { Area, Capsule, Raster }
+import ./lighting { Lights, Surface }
+import ./raster { Area, Capsule, Raster, run, visit_runs }
 import ./rope { Piece }
-import ../rules/space { Vec3, above, cake_radius, vec2, vec3, within }
+import ./shadows { Shadows }
+import ../rules/space { within }
 
-// There are four bytes for each pixel: red, green, blue and opacity.
-pub data Layer { area: Area, pixels: List<u8> }
+// From its low byte up, a pixel has red, green, blue and opacity.
+pub data Layer { area: Area, pixels: List<u32> }
 
 // The shadow is seen from above, and covers the square around the cake.
 pub data Painting { icing: Layer, shadow: Layer }
 
-// The map of shadows has a cell for each millimeter.
-const shadow_size = (2.0 * cake_radius).to_int_clamped()
-const shadow_area = Area { left: 0, top: 0, width: shadow_size, height: shadow_size }
-
 pub fn paint(pieces: [Piece], camera: Camera) -> Painting {
-  capsules = capsules_of(pieces, camera.pixels_per_mm, point => camera.project(point))
-  seen = Raster.of(capsules, Area.around(capsules, camera.size))
-  shadows = shadows_of(pieces)
-  Painting { icing: paint_icing(pieces, seen, shadows, camera), shadow: paint_shadow(shadows) }
-}
+  capsules =
+    pieces.map(piece => piece.capsule(camera.pixels_per_mm, point => camera.project(point)))
+  seen =
+    Raster.of(capsules, Area.around(capsules, camera.size), row => camera.nearness_of_cake(row))
+  (cast, lights) = (Shadows.of(pieces), Lights(camera))
+  var openness = List.filled(seen.nearness.size, F32(1))
+  darken_creases(edit openness, seen, camera.pixels_per_mm * 0.7, 0.28)
+  darken_creases(edit openness, seen, camera.pixels_per_mm * 1.9, 0.16)
 
-fn capsules_of(pieces: [Piece], scale: F64, project: fn(Vec3) -> Vec3) -> List<Capsule> {
-  pieces.map(piece => Capsule {
-    from: project(piece.from.position),
-    to: project(piece.to.position),
-    from_radius: piece.from.radius * scale,
-    to_radius: piece.to.radius * scale,
-  })
-}
-
-// For each place on the cake, the height of the icing that's between it and the light.
-fn shadows_of(pieces: [Piece]) -> Field {
-  heights = Raster.of(capsules_of(pieces, 1.0, shadow_of), shadow_area).nearness
-  Field.blurred(shadow_size, shadow_size, 2, (column, row) => {
-    within(F64(heights[row * shadow_size + column]), 1e9)
-  })
-}
-
-// Where a point's shadow falls in the map of shadows, with the point's height as z.
-inline fn shadow_of(point: Vec3) -> Vec3 {
-  spot = point.xy() - to_light.xy() * (point.z * (1.0 / to_light.z))
-  vec3(cake_radius + spot.x, cake_radius - spot.y, point.z)
-}
-
-fn paint_shadow(shadows: Field) -> Layer {
-  var pixels = List.filled(shadows.values.size * 4, u8(0))
-  for i, height in shadows.values {
-    pixels[i * 4] = 24
-    pixels[i * 4 + 3] = u8((height * 34.0).to_int_clamped(0, 105))
+  var pixels = List.filled(seen.nearness.size, u32(0))
+  for i, piece in pieces {
+    paint_piece(
+      edit pixels,
+      seen,
+      openness,
+      u32(i),
+      capsules[i],
+      Surface(piece, camera, cast),
+      lights,
+    )
   }
 
-  Layer { area: shadow_area, pixels }
+  Painting {
+    icing: Layer { area: seen.area, pixels },
+    shadow: Layer { area: shadows.area, pixels: cast.pixels() },
+  }
 }
 
-// The nearness of what's around each pixel, with a cell for every `stride` of them. A pixel that's
-// further away than its surroundings is in a crease.
-fn surroundings_of(seen: Raster, camera: Camera, stride: Int) -> Field {
-  Area { top, width, height, .. } = seen.area
-  Field.blurred(width / stride + 2, height / stride + 2, 3, (column, row) => {
-    (x, y) = (min(column * stride, width - 1), min(row * stride, height - 1))
-    cake = (F64(top + y) - camera.center.y) * camera.cos / camera.sin
-    max(F64(seen.nearness[y * width + x]), cake)
-  })
+// A pixel is in a crease if it's further away than those to either side, or those above and below.
+simd fn darken_creases(edit openness: [F32], seen: Raster, distance: F64, strength: F32) {
+  across = distance.round().to_int_clamped(1)
+  down = across * seen.area.width
+  count = openness.size - 2 * down
+  if count <= 0 { return }
+  edit middle = openness[down..][..count]
+  here = seen.nearness[down..][..count]
+  (left, right) = (seen.nearness[down - across..][..count], seen.nearness[down + across..][..count])
+  (above, below) = (seen.nearness[..count], seen.nearness[2 * down..][..count])
+  per_pixel = 1.0 / F32(across)
+  for i in 0..count {
+    sideways = crease((left[i] + right[i] - 2.0 * here[i]) * per_pixel)
+    upright = crease((above[i] + below[i] - 2.0 * here[i]) * per_pixel)
+    middle[i] *= 1.0 - strength * (sideways + upright)
+  }
 }
 
-fn paint_icing(pieces: [Piece], seen: Raster, shadows: Field, camera: Camera) -> Layer {
-  area = seen.area
-  corner = vec2(F64(area.left) + 0.5, F64(area.top) + 0.5)
-  stride = camera.pixels_per_mm.ceil().to_int_clamped(1)
-  surroundings = surroundings_of(seen, camera, stride)
-  glinting = (to_light + camera.toward()).normalize_or_zero()
-  var pixels = List.filled(area.width * area.height * 4, u8(0))
-  for row in 0..area.height {
-    for column in 0..area.width {
-      at = row * area.width + column
-      if seen.nearness[at] == raster.nothing { continue }
-      pixel = vec2(F64(column), F64(row))
-      nearness = F64(seen.nearness[at])
-      point = camera.unproject(above(corner + pixel, nearness))
+// The slight bend between two pieces of one rope isn't a crease. Nor is the edge of icing that's
+// far in front, or a tower would have a dark halo.
+inline fn crease(bend: F32) -> F32 {
+  within(bend * 2.0 - 0.5, 1.0) * within(1.3 - bend * 0.08, 1.0)
+}
 
-      // Slumped icing is drawn as a wide rope that's partly sunk in the cake.
-      if point.z < 0.0 { continue }
-      hollow = surroundings.at(pixel / F64(stride)) - nearness
-      crease = (hollow + 2.4 * sharpness(seen, at, stride * 2 / 3 + 1)) / camera.pixels_per_mm
-      lighting = Lighting {
-        glinting,
-        window: window_light(shadows, point),
-        room: room_light(crease),
-      }
-
-      color = color_at(pieces[seen.owners[at]], point, lighting)
-      pixels.store_le32(at * 4, color.opaque().to_bytes())
+simd fn paint_piece(
+  edit pixels: [u32],
+  seen: Raster,
+  openness: [F32],
+  owner: u32,
+  capsule: Capsule,
+  surface: Surface,
+  lights: Lights,
+) {
+  visit_runs(seen.area, capsule, (at, x, y) => {
+    owners = seen.owners[at..at + run]
+    var shown: u32 = 0
+    for k in 0..run {
+      shown |= if owners[k] == owner { u32(1) << k } else { 0 }
     }
-  }
 
-  Layer { area, pixels }
+    if shown == 0 { return }
+    (nearness, open) = (seen.nearness[at..at + run], openness[at..at + run])
+    edit painted = pixels[at..at + run]
+    for k in 0..run {
+      offset = shading.vec3(x + F32(k), y, nearness[k] - F32(capsule.from.z))
+      pixel = pixel_of(surface.color_at(offset, open[k], lights))
+      painted[k] = if owners[k] == owner { pixel } else { painted[k] }
+    }
+  })
 }
 
-// How sharp a valley a pixel is in. This finds the seams that are too narrow for the blur to show.
-inline fn sharpness(seen: Raster, at: Int, reach: Int) -> F64 {
-  down = reach * seen.area.width
-  if at < down or at + down >= seen.nearness.size { return 0.0 }
-  here = seen.nearness[at]
-  sideways = (seen.nearness[at - reach] + seen.nearness[at + reach]) * 0.5 - here
-  upright = (seen.nearness[at - down] + seen.nearness[at + down]) * 0.5 - here
-  within(F64(sideways), F64(reach) * 0.3) + within(F64(upright), F64(reach) * 0.3)
+inline fn pixel_of(color: Rgb) -> u32 {
+  byte_of(color.r) | (byte_of(color.g) << 8) | (byte_of(color.b) << 16) | 0xff00_0000
 }
 
-inline fn window_light(shadows: Field, point: Vec3) -> F64 {
-  1.0 - within((shadows.at(shadow_of(point).xy() - vec2(0.5, 0.5)) - point.z) * 0.3, 0.85)
-}
-
-// Icing that's far in front doesn't make a crease, or a tower would have a dark halo.
-inline fn room_light(crease: F64) -> F64 {
-  1.0 - within(crease * 0.36 + 0.1, 0.72) * within(1.5 - crease * 0.15, 1.0)
-}
+// Adding 2^23 leaves a whole number in a float's low bits. In Wasm that's quicker than converting.
+inline fn byte_of(level: F32) -> u32 { (within(level, 1.0) * 255.0 + 8_388_608.0).bits() & 0xff }

@@ -2,7 +2,7 @@ import shading { Rgb, rgb }
 import ../physics/sway { Sway }
 import ../rules/icing { Icing }
 import ../rules/paste { Paste }
-import ../rules/space { Vec2 }
+import ../rules/space { Vec2, above, vec2 }
 
 // This looks straight down, with two pixels to a millimeter.
 const overhead = Camera.fitting(vec2(448.0, 448.0), 1.0)
@@ -26,7 +26,8 @@ fn crossed_lines(angle: F64) -> Painting {
 fn pixel_at(layer: Layer, x: Int, y: Int) -> List<u8> {
   Area { left, top, width, height } = layer.area
   if not (left <= x < left + width and top <= y < top + height) { return [0, 0, 0, 0] }
-  layer.pixels[((y - top) * width + x - left) * 4..][..4]
+  pixel = layer.pixels[(y - top) * width + x - left]
+  [0, 8, 16, 24].map(shift => u8.wrap(pixel >> shift))
 }
 
 fn seen_at(painting: Painting, x: Int, y: Int) -> Text {

@@ -1,5 +1,6 @@
 // Turns the dabs and beads into pieces of rope, placed as the camera sees them.
 import shading { Rgb }
+import ./raster { Capsule }
 import ../physics/sway { Sway }
 import ../rules/heap { Dab }
 import ../rules/icing { Icing }
@@ -19,7 +20,7 @@ pub data Knot {
 // `ridges` and `gloss` go from 0 to 1.
 pub data Piece { from: Knot, to: Knot, color: Rgb, ridges: F64, gloss: F64 }
 
-// Gives a piece for each dab and then one for each bead, on a cake that has turned by `angle`.
+// Gives the laid rope and then the falling thread, on a cake that has turned by `angle`.
 pub fn pieces_of(icing: Icing, sway: Sway, angle: F64) -> List<Piece> {
   turn = vec2(angle.cos(), angle.sin())
   var laid = laid_knots(icing.heap.dabs)
@@ -53,6 +54,15 @@ fn Piece.of(from: Knot, to: Knot, paste: Paste, sag: F64) -> Piece {
   Piece { from, to, color: paste.color, ridges, gloss: max(sag, paste.warmth) }
 }
 
+pub fn Piece.capsule(self, scale: F64, project: fn(Vec3) -> Vec3) -> Capsule {
+  Capsule {
+    from: project(@from.position),
+    to: project(@to.position),
+    from_radius: @from.radius * scale,
+    to_radius: @to.radius * scale,
+  }
+}
+
 fn Knot.turn(edit self, turn: Vec2) {
   @position = above(@position.xy().rotate(turn), @position.z)
   @side = above(@side.xy().rotate(turn), @side.z)
@@ -84,7 +94,8 @@ fn laid_knots(dabs: [Dab]) -> List<Knot> {
   knots
 }
 
-// A root's dab may have settled or swayed away from where its bead touched. The next beads bend to meet it.
+// A root's dab may have settled or swayed away from where its bead touched. The next beads bend to
+// meet it.
 fn falling_knots(thread: Thread, laid: [Knot]) -> List<Knot> {
   var knots = List<Knot>(), shift = Vec3.zero()
   for i, bead in thread.beads {

@@ -23,8 +23,9 @@ pub fn limited(vector: Vec2, limit: F64) -> Vec2 {
 pub fn mix(from: F64, to: F64, share: F64) -> F64 { from + (to - from) * share }
 
 // Keeps a value between 0 and `limit`. In Wasm this is quicker than `clamp`, which looks for NaN.
-pub inline fn within(value: F64, limit: F64) -> F64 {
-  if value < 0.0 { 0.0 } else if value > limit { limit } else { value }
+pub inline fn within<T: Float + Ordered>(value: T, limit: T) -> T {
+  positive = if value < 0.0 { 0.0 } else { value }
+  if limit < positive { limit } else { positive }
 }
 
 expect limited(vec2(6.0, 8.0), 5.0) == vec2(3.0, 4.0)
