@@ -1,6 +1,7 @@
 // The canvas, and the loop that runs the studio and draws each frame.
 import browser
 import ./gestures
+import ../canvas/detail { Detail }
 import ../canvas/easel { Easel }
 import ../rules/space { vec2 }
 import ../session
@@ -11,6 +12,7 @@ const longest_frame = 0.1
 
 fn animate(canvas: HTMLCanvasElement) {
   var easel = Easel(canvas)
+  var fineness = Detail()
   var studio = Studio(session.decorator.controls())
   var last_frame = await Window.next_frame()
   loop {
@@ -18,8 +20,12 @@ fn animate(canvas: HTMLCanvasElement) {
     session.advance(edit studio, min((now - last_frame) / 1000.0, longest_frame))
     last_frame = now
     size = vec2(F64(canvas.client_width), F64(canvas.client_height))
-    camera = session.camera_for(size * window.device_pixel_ratio)
-    easel.draw(studio.scene(camera.scaled(1.5)), camera, 1.5)
+    ratio = min(window.device_pixel_ratio, 2.0)
+    camera = session.camera_for((size * ratio).map(pixels => max(pixels.round(), 1.0)))
+    started = Clock.monotonic()
+    scale = fineness.density() / ratio
+    easel.draw(studio.scene(camera.scaled(scale)), camera, scale)
+    fineness.record(Clock.monotonic() - started)
     if session.torch is some(sight) { easel.draw_torch(sight.spot, camera) }
   }
 }
