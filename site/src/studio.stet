@@ -67,6 +67,7 @@ fn Studio.activity(self, controls: Controls) -> Activity {
 
 export fn Studio.scene(self, camera: Camera) -> Scene {
   icing = @table.piping.icing
-  painting = painter.paint(rope.pieces_of(icing, @table.sway, @table.angle), camera)
+  painting =
+    painter.paint(rope.pieces_of(icing, @table.sway, @table.angle), camera, @table.nozzle.position)
   Scene { painting, angle: @table.angle, nozzle: @table.nozzle, in_bag: icing.in_bag }
 }

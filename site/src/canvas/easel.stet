@@ -34,6 +34,7 @@ pub fn Easel.draw(edit self, scene: Scene, camera: Camera, detail: F64) {
   @draw_shadow(scene.painting.shadow, camera)
   @draw_icing(scene.painting.icing, detail)
   bag.draw(@pen, camera, scene.nozzle, scene.in_bag)
+  if scene.painting.foreground is some(layer) { @draw_icing(layer, detail) }
 }
 
 pub fn Easel.draw_torch(self, spot: Vec2, camera: Camera) {

@@ -5,41 +5,62 @@ import ./lighting { Lights, Surface }
 import ./raster { Area, Capsule, Raster, run, visit_runs }
 import ./rope { Piece }
 import ./shadows { Shadows }
-import ../rules/space { within }
+import ../rules/space { Vec3, vec3, within }
 
 // From its low byte up, a pixel has red, green, blue and opacity.
 pub data Layer { area: Area, pixels: List<u32> }
 
-// The shadow is seen from above, and covers the square around the cake.
-pub data Painting { icing: Layer, shadow: Layer }
+pub data Painting {
+  // This is seen from above, and covers the square around the cake.
+  shadow: Layer,
+  icing: Layer,
+  // This repeats any icing that could hide part of the bag.
+  foreground: Layer?,
+}
 
-pub fn paint(pieces: [Piece], camera: Camera) -> Painting {
-  capsules =
-    pieces.map(piece => piece.capsule(camera.pixels_per_mm, point => camera.project(point)))
-  seen =
-    Raster.of(capsules, Area.around(capsules, camera.size), row => camera.nearness_of_cake(row))
-  (cast, lights) = (Shadows.of(pieces), Lights(camera))
-  var openness = List.filled(seen.nearness.size, F32(1))
-  darken_creases(edit openness, seen, camera.pixels_per_mm * 0.7, 0.28)
-  darken_creases(edit openness, seen, camera.pixels_per_mm * 1.9, 0.16)
+// What shows at each pixel, and how open it is to the light: 1, or less in a crease.
+data Relief { seen: Raster, openness: List<F32>, lights: Lights }
 
-  var pixels = List.filled(seen.nearness.size, u32(0))
+pub fn paint(pieces: [Piece], camera: Camera, nozzle: Vec3) -> Painting {
+  scale = camera.pixels_per_mm
+  capsules = pieces.map(piece => piece.capsule(scale, point => camera.project(point)))
+  relief = Relief.of(capsules, camera)
+  cast = Shadows.of(pieces)
+  var pixels = List.filled(relief.openness.size, u32(0))
   for i, piece in pieces {
-    paint_piece(
-      edit pixels,
-      seen,
-      openness,
-      u32(i),
-      capsules[i],
-      Surface(piece, camera, cast),
-      lights,
-    )
+    paint_piece(edit pixels, relief, u32(i), capsules[i], Surface(piece, camera, cast))
   }
 
   Painting {
-    icing: Layer { area: seen.area, pixels },
     shadow: Layer { area: shadows.area, pixels: cast.pixels() },
+    foreground: in_front_of(nozzle, relief.seen, pixels, camera),
+    icing: Layer { area: relief.seen.area, pixels },
   }
+}
+
+fn Relief.of(capsules: [Capsule], camera: Camera) -> Relief {
+  area = Area.around(capsules, camera.size)
+  seen = Raster.of(capsules, area, row => camera.nearness_of_cake(row))
+  var openness = List.filled(seen.nearness.size, F32(1))
+  darken_creases(edit openness, seen, camera.pixels_per_mm * 0.7, 0.28)
+  darken_creases(edit openness, seen, camera.pixels_per_mm * 1.9, 0.16)
+  Relief { seen, openness, lights: Lights(camera) }
+}
+
+// The bag is drawn flat, so this treats it as an upright card just in front of the nozzle.
+fn in_front_of(nozzle: Vec3, seen: Raster, pixels: [u32], camera: Camera) -> Layer? {
+  card = camera.project(nozzle - vec3(0.0, 8.0, 0.0))
+  height = (card.y - F64(seen.area.top)).to_int_clamped(0, seen.area.height)
+  area = Area { ..seen.area, height }
+  var front = List.filled(area.width * height, u32(0)), has_icing = false
+  for row in 0..height {
+    limit = F32(card.z + (card.y - F64(area.top + row)) * camera.sin / camera.cos)
+    for at in row * area.width..(row + 1) * area.width {
+      if seen.nearness[at] > limit { (front[at], has_icing) = (pixels[at], true) }
+    }
+  }
+
+  if has_icing { Layer { area, pixels: front } } else { none }
 }
 
 // A pixel is in a crease if it's further away than those to either side, or those above and below.
@@ -68,13 +89,12 @@ inline fn crease(bend: F32) -> F32 {
 
 simd fn paint_piece(
   edit pixels: [u32],
-  seen: Raster,
-  openness: [F32],
+  relief: Relief,
   owner: u32,
   capsule: Capsule,
   surface: Surface,
-  lights: Lights,
 ) {
+  Relief { seen, openness, lights } = relief
   visit_runs(seen.area, capsule, (at, x, y) => {
     owners = seen.owners[at..at + run]
     var shown: u32 = 0

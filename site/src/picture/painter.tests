@@ -1,4 +1,5 @@
 import shading { Rgb, rgb }
+import ../physics/slump { coils }
 import ../physics/sway { Sway }
 import ../rules/icing { Icing }
 import ../rules/paste { Paste }
@@ -20,7 +21,7 @@ fn crossed_lines(angle: F64) -> Painting {
   var icing = Icing()
   lay_line(edit icing, vec2(25.0, 20.0), vec2(1.5, 0.0), rgb(1, 0, 0))
   lay_line(edit icing, vec2(40.0, 5.0), vec2(0.0, 1.5), rgb(0, 0, 1))
-  paint(rope.pieces_of(icing, Sway(), angle), overhead)
+  paint(rope.pieces_of(icing, Sway(), angle), overhead, vec3(0.0, 0.0, 50.0))
 }
 
 fn pixel_at(layer: Layer, x: Int, y: Int) -> List<u8> {
@@ -50,4 +51,11 @@ test "a rope's shadow falls on the side that's away from the window" {
   shadow = crossed_lines(0.0).shadow
   expect pixel_at(shadow, 92 + 31, 92 - 23)[3] > 60
   expect pixel_at(shadow, 92 + 31, 92 - 16)[3] < 10
+}
+
+test "a tower is in front of a bag that's behind it, and not of one that's nearer" {
+  pieces = rope.pieces_of(coils([0.0; 16]), Sway(), 0.0)
+  from_front = Camera.fitting(vec2(448.0, 448.0), 0.0)
+  expect paint(pieces, from_front, vec3(0.0, 30.0, 20.0)).foreground is not none
+  expect paint(pieces, from_front, vec3(0.0, -30.0, 20.0)).foreground is none
 }

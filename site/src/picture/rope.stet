@@ -35,7 +35,9 @@ pub fn pieces_of(icing: Icing, sway: Sway, angle: F64) -> List<Piece> {
     pieces.push(Piece.of(laid[dab.place.previous else i], laid[i], dab.paste, dab.sag))
   }
 
-  for i, bead in icing.thread.beads {
+  // The last bead is still hidden in the nozzle.
+  for i in 0..falling.size - 1 {
+    bead = icing.thread.beads[i]
     from = match bead.link {
       :loose => falling[i]
       :joined => falling[i - 1]
