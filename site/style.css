@@ -37,7 +37,7 @@ h1 em { font-weight: 400 }
 .using-poke canvas { cursor: pointer }
 
 .toolbar { position: absolute; inset: 6.6rem auto auto 2rem; pointer-events: none }
-.toolbar .segmented { background: #1f524c1f; pointer-events: auto }
+.toolbar .segmented { background: #9fc6bd; flex: none; pointer-events: auto }
 .toolbar button { color: #173f3a }
 .toolbar p { margin: 0.45rem 0 0; color: #1f524c }
 
@@ -101,17 +101,37 @@ h1 em { font-weight: 400 }
 .ledger dt { font-size: 0.78rem; color: var(--soft-cocoa) }
 
 .actions { display: grid; grid-template-columns: 1fr 1fr; gap: 0.45rem; margin-top: auto }
+.actions button:not(.primary), .panel .segmented { background: #f4e9dc }
+.actions button:not(.primary):hover { background: var(--crumb) }
+.actions button[aria-pressed="true"] { box-shadow: inset 0 0 0 1px var(--primary); color: var(--primary) }
 .scrape { grid-column: 1 / -1 }
 .toasts { --toasts-inset: auto auto 1rem 1rem }
 
 /* On a phone the cake stays in sight, and the controls scroll under it. */
 @media (max-width: 56rem) and (orientation: portrait) {
   main { grid-template: min(135vw, 60dvh) minmax(0, 1fr) / minmax(0, 1fr) }
+  .panel { padding: 0.7rem 1rem 1rem }
+}
+
+@media (max-width: 56rem), (max-height: 49rem) {
+  .panel { gap: 0.7rem }
+  .panel section { gap: 0.5rem }
+  .recipes { grid-template-columns: repeat(6, 1fr); gap: 0.3rem; font-size: 0.78rem }
+  .recipes svg { width: 2.6rem }
 }
 
 @media (max-width: 56rem), (max-height: 32rem) {
   .stage header { inset: 0.8rem auto auto 1rem }
-  .toolbar { inset: 4.1rem auto auto 1rem }
+
+  .toolbar {
+    inset: auto 0.8rem 0.6rem;
+    display: flex;
+    align-items: center;
+    justify-content: space-between;
+    gap: 0.6rem;
+  }
+
+  .toolbar p { margin: 0; font-size: 0.78rem; line-height: 1.2; text-align: end }
   h1 { font-size: 1.3rem }
   .caption { margin-top: 0.1rem; font-size: 1rem }
 }

@@ -10,7 +10,7 @@ import ./rules/space { Vec2, vec2 }
 import ./studio { Order, Report, Studio }
 
 pub table Tool | label: Str | hint: Str {
-  pipe         | "Pipe"     | "Press and drag on the cake to pipe."
+  pipe         | "Pipe"     | "Press or drag on the cake."
   poke         | "Poke"     | "Tap a tower, or swipe across it."
   melt         | "Melt"     | "Hold on some icing to warm it."
 }

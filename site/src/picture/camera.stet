@@ -16,7 +16,7 @@ pub data Camera {
 // straight down.
 pub fn Camera.fitting(size: Vec2, overhead: F64) -> Camera {
   angle = space.mix(41.0, 90.0, overhead).to_radians()
-  above_center = space.mix(130.0, 112.0, overhead)
+  above_center = space.mix(130.0, 138.0, overhead)
   below_center = space.mix(116.0, 112.0, overhead)
   pixels_per_mm = min(size.x / 224.0, size.y / (above_center + below_center))
   center = size / 2.0 + vec2(0.0, (above_center - below_center) / 2.0 * pixels_per_mm)

@@ -6,7 +6,13 @@ import ../rules/paste { Paste }
 import ../rules/space { Vec2, above, vec2 }
 
 // This looks straight down, with two pixels to a millimeter.
-const overhead = Camera.fitting(vec2(448.0, 448.0), 1.0)
+const overhead = Camera {
+  size: vec2(448.0, 448.0),
+  center: vec2(224.0, 224.0),
+  pixels_per_mm: 2.0,
+  cos: 0.0,
+  sin: 1.0,
+}
 
 fn lay_line(edit icing: Icing, from: Vec2, step: Vec2, color: Rgb) {
   for i in 0..20 {

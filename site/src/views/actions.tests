@@ -47,10 +47,10 @@ test "from above, icing still lands under the pointer" {
   tab.click("From above")
   wait(1s)
 
-  // The 800 pixels now show 224 mm, so this is 50 mm in front of the middle.
-  tab.point_at(css("canvas"), 468.0, 578.6)
+  // The 800 pixels now show 250 mm, of which 138 are behind the middle. This is 50 in front.
+  tab.point_at(css("canvas"), 468.0, 601.6)
   pipe_a_dollop(tab)
-  expect any x in 438..498 by 3 { seen_at_pixel(tab, F64(x), 578.6) == "pink" }
+  expect any x in 438..498 by 3 { seen_at_pixel(tab, F64(x), 601.6) == "pink" }
   tab.click("From above")
   wait(1s)
   expect has_dollop(tab)
