@@ -50,14 +50,16 @@ fn Grid.field_of(self, passes: Int, value_of: fn(Cell) -> F64) -> Field {
 
 pub fn cell_point(spot: Vec2) -> Vec2 { spot.map(along => (along + cake_radius) / cell_size - 0.5) }
 
-// Whether a dab has come down as far as it can. This only decides when it lands, and not where.
-pub fn Grid.is_resting(self, heap: Heap, dab: Dab) -> Bool {
-  var is_resting = dab.top <= dab.thickness
+// If a dab has come down as far as the icing under it, or further, this gives the direction that
+// leads away from that icing. It only decides when a dab lands, and the heap decides where.
+pub fn Grid.way_out(self, heap: Heap, dab: Dab) -> Vec2? {
+  var away: Vec2? = none
   @visit(dab.spot, @reach_of(dab), dab.top - dab.thickness, index => {
-    if dab.top <= dab.top_on(heap.dabs[index]) { is_resting = true }
+    other = heap.dabs[index]
+    if dab.top <= dab.top_on(other) { away = (away else Vec2.zero()) + dab.spot - other.spot }
   })
 
-  is_resting
+  away?.normalize_or_zero()
 }
 
 // The height of the tallest icing in the cells that are within `reach` of a spot.

@@ -25,6 +25,12 @@ const top_speed = 900.0
 // A straight thread that's pressed from both ends has no side to buckle to, so the hand shakes.
 const tremor = 0.02
 
+// A bead can hop up a step of this height. Anything taller is a wall, and pushes it away a little
+// in each step. If it landed against a wall, it would have to go on top.
+const highest_step = 5.0
+const wall_gap = 0.5
+const wall_push = 0.15
+
 pub data Nozzle {
   position: Vec3,
   // How fast the icing comes out, in millimeters a second.
@@ -90,18 +96,20 @@ fn Piping.carry(edit self, index: Int, dab: Dab, wanted: Vec3) {
   var to = from + wanted * step_seconds
   if index < @icing.thread.beads.size - beads_in_nozzle {
     to = from.mix(to, min(1.0, top_speed / wanted.length()))
-    spot = if @is_in_wall(dab, to) { from.xy() } else { to.xy() }
+    spot = match @out_of_wall(Dab { ..dab, spot: to.xy(), radius: dab.radius + wall_gap }) {
+      some(away) => from.xy() + away * wall_push
+      none => to.xy()
+    }
+
     to = above(limited(spot, cake_radius - thread.widest_radius), to.z)
   }
 
   @icing.move(index, Motion { position: to, velocity: (to - from) / step_seconds })
 }
 
-// A bead can hop up a step of this height. Anything taller is a wall.
-const highest_step = 5.0
-
-fn Piping.is_in_wall(self, dab: Dab, position: Vec3) -> Bool {
-  @grid.is_resting(@icing.heap, Dab { ..dab, spot: position.xy(), top: dab.top + highest_step })
+// The way out of the pile that a dab is in the side of, if it's in one.
+fn Piping.out_of_wall(self, dab: Dab) -> Vec2? {
+  @grid.way_out(@icing.heap, Dab { ..dab, top: dab.top + highest_step })
 }
 
 // Icing sticks to what it touches. Any of the same piece that's still hanging below comes down
@@ -116,7 +124,10 @@ fn Piping.land_what_touches(edit self) {
 
 fn Piping.first_touching(self) -> Int? {
   dabs = @icing.dabs_to_come()
-  dabs[..max(dabs.size - beads_in_nozzle, 0)].find_where(dab => @grid.is_resting(@icing.heap, dab))
+  dabs[..max(dabs.size - beads_in_nozzle, 0)].find_where(dab => {
+    is_on_cake = dab.top <= dab.thickness
+    is_on_cake or (@grid.way_out(@icing.heap, dab) is not none and @out_of_wall(dab) is none)
+  })
 }
 
 fn Piping.land(edit self, index: Int) {

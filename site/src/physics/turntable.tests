@@ -1,4 +1,6 @@
+import random
 import shading { rgb }
+import ../rules/heap { Dab }
 import ../rules/space { vec2 }
 
 pub const still = Controls {
@@ -45,4 +47,65 @@ test "a new color shades in along the rope" {
   expect greens[0] > 0.99
     and greens.any(green => 0.4 < green < 0.6)
     and greens.any(green => green < 0.05)
+}
+
+// One way to set every control, as a share of its range.
+data Whim { height: u8, squeeze: u8?, spin: u8, warmth: u8, x: i8, y: i8 }
+
+fn Whim.controls(self) -> Controls {
+  Controls {
+    height: 20.0 + F64(@height) * 80.0 / 255.0,
+    squeeze: @squeeze.map(squeeze => 150.0 - F64(squeeze) * 120.0 / 255.0) else 0.0,
+    turns_a_minute: F64(@spin) * 18.0 / 255.0,
+    aim: vec2(F64(@x), F64(@y)),
+    paste: Paste { warmth: F64(@warmth) / 255.0 },
+  }
+}
+
+// This doesn't ask the heap what overlaps. It only lets off the last centimeter of the same rope.
+fn is_on_top(dab: Dab, earlier: [Dab]) -> Bool {
+  earlier.all(other => {
+    is_over = (dab.spot - other.spot).length() < (dab.radius + other.radius) * 0.8
+    is_own_tail = dab.place.rope == other.place.rope and dab.place.along - other.place.along < 10.0
+    not is_over or is_own_tail or dab.top > other.top
+  })
+}
+
+fn check_a_second(edit table: Turntable, controls: Controls) {
+  for _ in 0..480 {
+    laid = table.piping.icing.heap.dabs.size
+    table.step(controls)
+    dabs = table.piping.icing.heap.dabs
+    for i in laid..dabs.size {
+      expect is_on_top(dabs[i], dabs[..i])
+      expect dabs[i].spot.length() < cake_radius and dabs[i].top < ceiling
+    }
+  }
+
+  expect table.piping.icing.thread.beads.size < 400
+}
+
+test "however the controls are thrown about, icing lands on top, and stays on the cake" (
+  whims: [Whim; 6],
+) {
+  set_time_limit(120s)
+  var table = Turntable(whims[0].controls())
+  for whim in whims { check_a_second(edit table, whim.controls()) }
+}
+
+// Thread that slid down the side of a tower used to land on its top, until it was above the bag.
+test "a crowd of chilled towers never grows past the bag" {
+  set_time_limit(120s)
+  var table = Turntable(still), dice = random.new(1)
+  for _ in 0..12 {
+    aim = vec2(dice.float() - 0.5, dice.float() - 0.5) * 80.0
+    controls = Controls {
+      ..still,
+      height: 20.0 + 80.0 * dice.float(),
+      turns_a_minute: 18.0 * dice.float().powi(3),
+      aim,
+    }
+
+    for _ in 0..8 { check_a_second(edit table, controls) }
+  }
 }

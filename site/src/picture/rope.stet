@@ -32,7 +32,7 @@ pub fn pieces_of(icing: Icing, sway: Sway, angle: F64) -> List<Piece> {
 
   var pieces = List<Piece>()
   for i, dab in icing.heap.dabs {
-    pieces.push(Piece.of(laid[dab.place.previous else i], laid[i], dab.paste, dab.sag))
+    pieces.push(Piece.of(laid[dab.place.previous else i], laid[i], dab.paste, dab.sag).drawn_out())
   }
 
   // The last bead is still hidden in the nozzle.
@@ -54,6 +54,15 @@ pub fn pieces_of(icing: Icing, sway: Sway, angle: F64) -> List<Piece> {
 fn Piece.of(from: Knot, to: Knot, paste: Paste, sag: F64) -> Piece {
   ridges = if paste.tip is :star { 1.0 - sag * sag } else { 0.0 }
   Piece { from, to, color: paste.color, ridges, gloss: max(sag, paste.warmth) }
+}
+
+// Where a rope drops off the side of a pile, one dab has a long way to reach, and is thinner for
+// it.
+fn Piece.drawn_out(take self) -> Piece {
+  thinning = min(6.0 / (@to.position - @from.position).length(), 1.0).sqrt()
+  @from.radius *= thinning
+  @to.radius *= thinning
+  self
 }
 
 pub fn Piece.capsule(self, scale: F64, project: fn(Vec3) -> Vec3) -> Capsule {
