@@ -79,6 +79,9 @@ pub fn Heap.land(edit self, dab: Dab) -> ignorable Length {
     if dab.overlap(other) > 0.0 { result >= other.top }
   }
 
+  // Nor does it hang in the air.
+  claim result == (old self).resting_top(dab) or result <= (old self).resting_top(dab) + dab.radius
+
   rest = @resting_top(dab)
   bridge = min(dab.top, rest + dab.radius)
   top: Length = if bridge > rest { bridge } else { rest }

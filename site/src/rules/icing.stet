@@ -87,9 +87,15 @@ fn Icing.place_for(self, index: Int) -> Place {
   Place { rope: before.rope, along: before.along + @thread.length(index), previous: root.dab }
 }
 
-// Lays down the lowest bead of a piece of thread. Taking one from the middle would cut the thread.
+// Lays down the lowest bead of a piece of thread.
 pub fn Icing.land(edit self, index: Int) {
-  require @thread.beads[index].link is not :joined
+  spec dab = (old self).dab_for(index)
+  spec below = old @heap.dabs
+  claim @in_bag == old @in_bag and @heap.units() == old @heap.units() + dab.units
+  claim @heap.dabs.size == below.size + 1
+  claim every other in below {
+    if dab.overlap(other) > 0.0 { @heap.dabs[below.size].top >= other.top }
+  }
 
   @heap.land(@dab_for(index))
   position = @thread.beads[index].position

@@ -39,9 +39,8 @@ pub fn Thread.new() -> Thread { Thread {} }
 
 pub spec fn Thread.units(self) -> Int { @beads.sum(bead => bead.units) }
 
-// There's one of these at the very start of the thread, and one for each break. A loose end stops
-// counting when it lands.
-pub spec fn Thread.loose_ends(self) -> Int { @beads.count(bead => bead.is_loose()) }
+// For each bead, whether the thread is broken just below it.
+pub spec fn Thread.breaks(self) -> [Bool] { @beads.map(bead => bead.is_loose()) }
 
 // Returns none for a loose end, which is just a drop.
 pub fn Thread.lower_end(self, index: Int) -> Vec3? {
@@ -92,14 +91,14 @@ pub fn Thread.snap(edit self) {
 // Adds a bead at the bag's end of the thread.
 pub fn Thread.extend(edit self, units: Units, paste: Paste, position: Vec3) {
   claim @units() == old @units() + units
-  claim @loose_ends() == if old @beads.is_empty() { 1 } else { old @loose_ends() }
+  claim @breaks() == old @breaks() + [old @beads.is_empty()]
 
   link: Link = if @beads.is_empty() { :loose } else { :joined }
   @beads.push(Bead { units, paste, link, position })
 }
 
 pub fn Thread.move(edit self, index: Int, motion: Motion) {
-  claim @units() == old @units() and @loose_ends() == old @loose_ends()
+  claim @units() == old @units() and @breaks() == old @breaks()
 
   @beads[index].position = motion.position
   @beads[index].velocity = motion.velocity
@@ -108,7 +107,9 @@ pub fn Thread.move(edit self, index: Int, motion: Motion) {
 // Cuts a bead into two that are joined, so that a stretched thread can still bend smoothly. It
 // leaves one with an odd count of units whole, since one of its halves would be thinner.
 pub fn Thread.halve(edit self, index: Int) {
-  claim @units() == old @units() and @loose_ends() == old @loose_ends()
+  spec before = old @breaks()
+  claim @units() == old @units()
+  claim @breaks() == before or @breaks() == before[..index + 1] + [false] + before[index + 1..]
 
   lower_end = @lower_end(index) else return
   bead = copy @beads[index]
@@ -118,10 +119,14 @@ pub fn Thread.halve(edit self, index: Int) {
   @beads.insert(index, Bead { ..bead, units, position: lower_end.mix(bead.position, 0.5) })
 }
 
-// Takes out a bead that has landed, and roots the one that hung on to it.
+// Takes out a bead that has landed, and roots the one that hung on to it. It has to be the lowest
+// of its piece, since taking one from the middle would cut the thread.
 pub fn Thread.remove_landed(edit self, index: Int, root: Root) {
+  require @beads[index].link is not :joined
+
+  spec before = old @breaks()
   claim @units() == old @units() - old @beads[index].units
-  claim @loose_ends() <= old @loose_ends()
+  claim @breaks() == before[..index] + before[index + 1..]
 
   _ = @beads.remove(index)
   if index < @beads.size and @beads[index].link is :joined { @beads[index].link = :rooted(root) }
