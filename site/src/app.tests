@@ -53,3 +53,21 @@ test "the page fits a phone, with the cake above the controls" {
     and not tab.overflows_horizontally(css(".panel"))
   expect tab.bounding_box(css("canvas")).width == 360.0
 }
+
+test "the icing waits while the tab is hidden" {
+  tab = open_page()
+  wait(1s)
+  before = figures(tab).in_bag
+  tab.hide()
+  wait(10m)
+  tab.show()
+  wait(200ms)
+  expect 0 < before - figures(tab).in_bag < 1000
+}
+
+test "random clicks don't break it" {
+  set_time_limit(120s)
+  tab = open_page()
+  tab.resize(400, 600)
+  tab.run_random_steps(40)
+}

@@ -59,10 +59,13 @@ fn Studio.activity(self, controls: Controls) -> Activity {
   icing = @table.piping.icing
   if icing.in_bag == 0 { return :empty }
   if @table.is_blocked() { return :blocked }
-  if controls.squeeze == 0.0 { return :resting }
-  is_landing = icing.thread.beads.any(bead => bead.link is :rooted(_))
-  if is_landing and pattern.newest_in(icing.heap) is some(found) { return :making(found) }
-  :falling
+  is_piping = controls.squeeze > 0.0
+  is_landing = is_piping and icing.thread.beads.any(bead => bead.link is :rooted(_))
+  match pattern.newest_in(icing.heap) {
+    // A rose goes on opening after the squeezing has stopped.
+    some(found) if is_landing or (found is :rose and not is_piping) => :making(found)
+    else => if is_piping { :falling } else { :resting }
+  }
 }
 
 export fn Studio.scene(self, camera: Camera) -> Scene {

@@ -11,12 +11,13 @@ const squeeze_starts = 2.4
 const squeeze_ends = 5.2
 const burst_ends = 6.6
 
-// Between two recipes the cake stands still, and the bag waits for its thread to break before it
+// Between two recipes the cake stands still, and the bag lifts to break its thread before it
 // sets off, so that it doesn't trail icing across the cake.
 data Journey { to: Vec2, seconds: F64 = 0.0 }
 
-const journey_starts = 1.1
-const journey_ends = 1.5
+const journey_starts = 1.3
+const journey_ends = 1.7
+const parting_height = 44.0
 
 pub type Hands {
   pub readonly dials: Dials = Dials {},
@@ -72,8 +73,12 @@ pub fn Hands.tick(edit self, seconds: F64) {
 pub fn Hands.controls(self) -> Controls {
   var controls = @dials.controls(@aim)
   if not @is_squeezing and not @is_rhythm_squeezing() { controls.squeeze = 0.0 }
-  is_piping_burst = @rhythm is :bursts and @burst_seconds >= turn_ends
-  if is_piping_burst or @journey is not none { controls.turns_a_minute = 0.0 }
+  if @rhythm is :bursts and @burst_seconds >= turn_ends { controls.turns_a_minute = 0.0 }
+  if @journey is some(journey) and journey.seconds < journey_starts {
+    controls.turns_a_minute = 0.0
+    controls.height = parting_height
+  }
+
   controls
 }
 

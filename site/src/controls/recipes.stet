@@ -7,7 +7,7 @@ import ../rules/space { Vec2, turned, vec2 }
 pub table Recipe | label: Str | height: Int | squeeze: Int | spin: Int | degrees: Degrees
     | rhythm: Rhythm | ring: F64 {
   line  | "Line"  | 22 | 40  | 110 | 11 | :steady | 65.0
-  waves | "Waves" | 22 | 60  | 87  | 14 | :steady | 51.0
+  waves | "Waves" | 22 | 60  | 91  | 14 | :steady | 51.0
   loops | "Loops" | 52 | 50  | 84  | 17 | :steady | 36.0
   coils | "Coils" | 48 | 100 | 35  | 11 | :steady | 77.0
   roses | "Roses" | 44 | 70  | 60  | 35 | :bursts | 31.0

@@ -9,8 +9,8 @@ data Course { recipe: Recipe, flavor: Flavor, tip: Tip, seconds: F64 }
 // Most of these last for one turn of the cake.
 const courses = [
   Course { recipe: :coils, flavor: :rose, tip: :star, seconds: 17.4 },
-  Course { recipe: :line, flavor: :lemon, tip: :round, seconds: 7.3 },
-  Course { recipe: :waves, flavor: :vanilla, tip: :star, seconds: 9.1 },
+  Course { recipe: :line, flavor: :lemon, tip: :round, seconds: 7.6 },
+  Course { recipe: :waves, flavor: :vanilla, tip: :star, seconds: 8.6 },
   Course { recipe: :loops, flavor: :pistachio, tip: :star, seconds: 9.2 },
   Course { recipe: :roses, flavor: :raspberry, tip: :star, seconds: 32.5 },
   Course { recipe: :tower, flavor: :vanilla, tip: :star, seconds: 5.5 },

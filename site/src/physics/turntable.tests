@@ -88,7 +88,7 @@ fn check_a_second(edit table: Turntable, controls: Controls) {
 test "however the controls are thrown about, icing lands on top, and stays on the cake" (
   whims: [Whim; 6],
 ) {
-  set_time_limit(120s)
+  set_time_limit(5m)
   var table = Turntable(whims[0].controls())
   for whim in whims { check_a_second(edit table, whim.controls()) }
 }

@@ -5,8 +5,8 @@ import ./space { Vec3, mix }
 
 // The thinnest cross sections that hold, in square millimeters. Chilled icing is short and snaps
 // early, while warm icing draws out into a string.
-const chilled_strength = 2.2
-const warm_strength = 0.9
+const chilled_strength = 3.0
+const warm_strength = 1.5
 
 // However hard it's pressed together, the thread bulges no further than this.
 pub const widest_radius = 3.2

@@ -1,7 +1,7 @@
 import ./paste { Share }
 import ./space { vec3 }
 
-// Each bead has 18 units, so a chilled one holds up to 8.18 mm, and a warm one up to 20 mm.
+// Each bead has 18 units, so a chilled one holds up to 6 mm, and a warm one up to 12 mm.
 fn hanging(heights: [F64], warmth: Share = 0.0) -> Thread {
   var thread = Thread()
   for height in heights { thread.extend(18, Paste { warmth }, vec3(0.0, 0.0, height)) }
@@ -14,11 +14,11 @@ fn links_after_snap(take thread: Thread) -> List<Link> {
 }
 
 test "it breaks at the bead that's too thin, and nowhere else" {
-  expect links_after_snap(hanging([0.0, 8.1, 16.4, 18.0])) == [:loose, :joined, :loose, :joined]
+  expect links_after_snap(hanging([0.0, 5.9, 12.0, 14.0])) == [:loose, :joined, :loose, :joined]
 }
 
 test "warm icing draws out further before it breaks" {
-  expect links_after_snap(hanging([0.0, 19.9, 40.0], warmth: 1.0)) == [:loose, :joined, :loose]
+  expect links_after_snap(hanging([0.0, 11.9, 24.0], warmth: 1.0)) == [:loose, :joined, :loose]
 }
 
 test "it can be torn from its root" {

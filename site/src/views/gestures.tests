@@ -62,3 +62,14 @@ test "a click doesn't end the space bar's squeeze, but losing the focus does" {
   tab.focus("Height")
   expect flow(tab) == 0
 }
+
+test "a finger pipes for as long as it's down" {
+  tab = test_tabs.open_blank_tab()
+  tab.add_touch_screen()
+  tab.visit("/")
+  tab.set_frame_rate(10)
+  tab.finger_down(css("canvas"), 400.0, 450.0)
+  expect flow(tab) > 2000
+  tab.finger_up()
+  expect flow(tab) == 0
+}

@@ -1,0 +1,46 @@
+import ./controls/hands { Hands }
+import ./controls/tour { Tour }
+import ./rules/space { vec2 }
+
+test "the tour makes each pattern in turn, and then leaves the bag at rest" {
+  set_time_limit(120s)
+  var decorator = Hands(), show = Tour(), made = List<Pattern>()
+  var studio = Studio(decorator.controls())
+  while show.guide(edit decorator, 0.05) {
+    if studio.advance(decorator.controls(), 0.05).activity is :making(found) { made.push(found) }
+    decorator.tick(0.05)
+  }
+
+  // These are the patterns that lasted a second or more, in the order in which they first did.
+  var lasting = List<Pattern>()
+  for i in 20..made.size {
+    if made[i - 20..i].all(found => found == made[i]) and not lasting.has(made[i]) {
+      lasting.push(made[i])
+    }
+  }
+
+  expect lasting == [:coils, :line, :waves, :loops, :rose, :tower]
+  expect studio.advance(decorator.controls(), 0.05).activity == :resting
+}
+
+test "the bag runs out, and scraping fills it again" {
+  set_time_limit(120s)
+  var controls = Controls {
+    height: 30.0,
+    squeeze: 150.0,
+    turns_a_minute: 18.0,
+    aim: vec2(80.0, 0.0),
+  }
+
+  var studio = Studio(controls)
+
+  // At 3.2 mL a second, the bag lasts just under 94 seconds.
+  for second in 1..=100 {
+    controls.aim.x = 80.0 - F64(second % 50)
+    expect (studio.advance(controls, 1.0).activity == :empty) == (second >= 94)
+  }
+
+  expect studio.advance(controls, 0.0).tally.laid_down > 299_900
+  studio.carry_out(:scrape(1))
+  expect studio.advance(controls, 0.0) == Report { activity: :falling }
+}
