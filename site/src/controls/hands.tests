@@ -28,3 +28,19 @@ test "by hand, icing only comes while the bag is squeezed" {
   hands.let_go()
   expect diary(edit hands, 1) == "tt"
 }
+
+test "the dials reach the turntable in its own units" {
+  var hands = Hands()
+  hands.set_dials(Dials {
+    height: 70,
+    squeeze: 45,
+    spin: 125,
+    degrees: 20,
+    flavor: :lemon,
+    tip: :round,
+  })
+
+  controls = hands.controls()
+  expect (controls.height, controls.squeeze, controls.turns_a_minute) == (70.0, 45.0, 12.5)
+  expect controls.paste.warmth == 0.5 and controls.paste.tip == :round
+}

@@ -109,3 +109,14 @@ test "a crowd of chilled towers never grows past the bag" {
     for _ in 0..8 { check_a_second(edit table, controls) }
   }
 }
+
+test "a poke finds a tower where the cake has carried it" {
+  var table = after(Controls { ..still, aim: vec2(40.0, 0.0) }, 4)
+  table.angle = tau / 4.0
+  top = space.vec3(40.0, 0.0, 30.0)
+  for (y, is_hit) in [(-40.0, false), (40.0, true)] {
+    table.poke(Sight { spot: vec2(0.0, y), toward: space.vec3(0.0, 0.0, 1.0) }, vec2(0.0, 100.0))
+    table.sway.step(0.02)
+    expect (table.sway.moved(top).x > 40.1) == is_hit
+  }
+}

@@ -66,3 +66,16 @@ test "melting brings a tower down, and none of it is lost" {
   expect middle_at(tab, 70.0) is none and middle_at(tab, 10.0) is not none
   expect figures(tab) == before
 }
+
+test "a swipe pushes a tower the way that it goes" {
+  set_time_limit(120s)
+  tab = open_with_tower()
+  upright = middle_at(tab, 70.0) else panic("there's no tower")
+  tab.click("Poke")
+  point_at(tab, 0.0, 0.0, z: 60.0)
+  tab.pointer_down()
+  for step in 1..=8 { point_at(tab, F64(step) * -8.0, 0.0, z: 60.0) }
+  tab.pointer_up()
+  wait(100ms)
+  expect (middle_at(tab, 70.0) else panic("the tower has gone")) < upright - 4.0
+}
