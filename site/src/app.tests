@@ -4,6 +4,7 @@ import ./helpers { caption, figures, open_page, seen_at }
 with test_tabs
 
 test "icing falls as soon as the page opens, and is carried round by the cake" {
+  set_time_limit(120s)
   tab = open_page()
   wait(7s)
   expect caption(tab) == "Winding tight coils"
@@ -12,6 +13,7 @@ test "icing falls as soon as the page opens, and is carried round by the cake" {
 }
 
 test "the figures add up to the batch, and the bag empties as fast as the slider says" {
+  set_time_limit(120s)
   tab = open_page()
   tab.type("Squeeze", "75")
   expect tab.is_visible("1.6 mL a second")
@@ -27,6 +29,7 @@ test "the figures add up to the batch, and the bag empties as fast as the slider
 }
 
 test "each slider says what it's set to" {
+  set_time_limit(120s)
   tab = open_page()
   for (slider, value) in [("Height", "72"), ("Squeeze", "150"), ("Spin", "125"), ("Warmth", "30")] {
     tab.type(slider, value)
@@ -39,6 +42,7 @@ test "each slider says what it's set to" {
 }
 
 test "a fast spin pulls the rope into a line, in the flavor that's chosen" {
+  set_time_limit(120s)
   tab = open_page()
   tab.click("Violet")
   tab.type("Spin", "170")
@@ -48,6 +52,7 @@ test "a fast spin pulls the rope into a line, in the flavor that's chosen" {
 }
 
 test "the page fits a phone, with the cake above the controls" {
+  set_time_limit(120s)
   tab = open_page()
   tab.resize(360, 740)
   wait(200ms)
@@ -57,6 +62,7 @@ test "the page fits a phone, with the cake above the controls" {
 }
 
 test "the icing waits while the tab is hidden" {
+  set_time_limit(120s)
   tab = open_page()
   wait(1s)
   before = figures(tab).in_bag

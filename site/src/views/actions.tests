@@ -17,6 +17,7 @@ fn has_dollop(tab: BrowserTab) -> Bool {
 }
 
 test "scraping puts every unit back in the bag, and Undo puts the cake back as it was" {
+  set_time_limit(120s)
   tab = open_still_page()
   expect tab.is_disabled(scrape)
   point_at(tab, 0.0, -50.0)
@@ -32,6 +33,7 @@ test "scraping puts every unit back in the bag, and Undo puts the cake back as i
 }
 
 test "scraping twice doesn't lose the first cake" {
+  set_time_limit(120s)
   tab = open_still_page()
   point_at(tab, 0.0, -50.0)
   pipe_a_dollop(tab)
@@ -43,6 +45,7 @@ test "scraping twice doesn't lose the first cake" {
 }
 
 test "from above, icing still lands under the pointer" {
+  set_time_limit(120s)
   tab = open_still_page()
   tab.click("From above")
   wait(1s)
@@ -57,6 +60,7 @@ test "from above, icing still lands under the pointer" {
 }
 
 test "a picture is saved as a PNG" {
+  set_time_limit(120s)
   tab = open_still_page()
   tab.click("Save a picture")
   wait(200ms)

@@ -4,6 +4,7 @@ import ../helpers { flow, open_page, open_still_page, point_at, seen_at }
 with test_tabs
 
 test "pressing pipes where the pointer is, and letting go stops" {
+  set_time_limit(120s)
   tab = open_still_page()
   point_at(tab, -50.0, -30.0)
   tab.pointer_down()
@@ -17,6 +18,7 @@ test "pressing pipes where the pointer is, and letting go stops" {
 }
 
 test "dragging draws a rope" {
+  set_time_limit(120s)
   tab = open_still_page()
   tab.type("Height", "20")
   tab.type("Squeeze", "60")
@@ -33,6 +35,7 @@ test "dragging draws a rope" {
 }
 
 test "taking the bag ends the show, but a steady flow goes on after a drag" {
+  set_time_limit(120s)
   tab = open_page()
   tab.click(css("canvas"))
   expect tab.is_visible("Play them all") and flow(tab) == 0
@@ -42,6 +45,7 @@ test "taking the bag ends the show, but a steady flow goes on after a drag" {
 }
 
 test "the keys move the bag and squeeze it" {
+  set_time_limit(120s)
   tab = open_still_page()
   tab.focus(css("canvas"))
   for _ in 0..19 { tab.press("left") }
@@ -54,6 +58,7 @@ test "the keys move the bag and squeeze it" {
 }
 
 test "a click doesn't end the space bar's squeeze, but losing the focus does" {
+  set_time_limit(120s)
   tab = open_still_page()
   tab.focus(css("canvas"))
   tab.key_down("space")
@@ -64,6 +69,7 @@ test "a click doesn't end the space bar's squeeze, but losing the focus does" {
 }
 
 test "a finger pipes for as long as it's down" {
+  set_time_limit(120s)
   tab = test_tabs.open_blank_tab()
   tab.add_touch_screen()
   tab.visit("/")

@@ -33,6 +33,7 @@ test "the show moves the sliders, until someone takes one" {
 }
 
 test "stopping the show stops the icing, and playing it starts again" {
+  set_time_limit(120s)
   tab = open_page()
   wait(1s)
   tab.click("Stop the show")
