@@ -7,7 +7,7 @@ import ./physics/turntable { Controls, Turntable }
 import ./picture/camera { Camera }
 import ./picture/painter { Painting }
 import ./picture/rope
-import ./rules/icing { Tally }
+import ./rules/icing { Icing, Tally }
 import ./rules/paste { batch }
 import ./rules/space { Vec2 }
 
@@ -35,9 +35,36 @@ pub data Report {
 // All that's needed to draw one frame.
 pub data Scene { painting: Painting, angle: F64, nozzle: Nozzle, in_bag: Int }
 
-export fn Studio.new(controls: Controls) -> Studio { Studio { table: Turntable(controls) } }
+spec fn Studio.icing(self) -> Icing { @table.piping.icing }
+
+export fn Studio.new(controls: Controls) -> Studio {
+  claim result.icing().is_all_in_bag()
+
+  Studio { table: Turntable(controls) }
+}
 
 export fn Studio.carry_out(edit self, order: Order) {
+  claim if order is :poke(_, _) | :forget(_) { identical(@icing(), old @icing()) }
+  claim if order is :warm(_, _) {
+    @icing().in_bag == old @icing().in_bag and identical(@icing().thread, old @icing().thread)
+  }
+
+  // After a scrape, the page shows a blank report until the next frame.
+  claim if order is :scrape(id) {
+    @icing().is_all_in_bag()
+      and Report {}.tally.is_true_of(@icing())
+      and identical(@scraped.get(id), some(old @table))
+  }
+
+  // Undo brings back just what was scraped, which no other order has touched.
+  claim if order is :restore(id) { identical(@table, (old @scraped).get(id) else old @table) }
+  claim every id, cake in old @scraped {
+    order == :scrape(id)
+      or order == :restore(id)
+      or order == :forget(id)
+      or identical(@scraped.get(id), some(cake))
+  }
+
   match order {
     :poke(sight, push) => @table.poke(sight, push)
     :warm(sight, seconds) => @table.warm(sight, seconds)
@@ -51,6 +78,12 @@ export fn Studio.carry_out(edit self, order: Order) {
 }
 
 export fn Studio.advance(edit self, controls: Controls, seconds: F64) -> Report {
+  claim result.tally.is_true_of(@icing())
+  claim result.tally.in_bag + result.tally.in_air + result.tally.laid_down == 300_000
+  claim result.tally.in_bag <= old @icing().in_bag
+  claim result.tally.laid_down >= old @icing().heap.units()
+  claim identical(@scraped, old @scraped)
+
   @table.advance(controls, seconds)
   Report { tally: @table.piping.icing.tally(), activity: @activity(controls) }
 }
@@ -69,6 +102,8 @@ fn Studio.activity(self, controls: Controls) -> Activity {
 }
 
 export fn Studio.scene(self, camera: Camera) -> Scene {
+  claim result.in_bag == @icing().in_bag
+
   icing = @table.piping.icing
   painting =
     painter.paint(rope.pieces_of(icing, @table.sway, @table.angle), camera, @table.nozzle.position)

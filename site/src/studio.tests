@@ -1,5 +1,6 @@
 import ./controls/hands { Hands }
 import ./controls/tour { Tour }
+import ./physics/turntable { still }
 import ./rules/space { vec2 }
 
 test "the tour makes each pattern in turn, and then leaves the bag at rest" {
@@ -43,4 +44,19 @@ test "the bag runs out, and scraping fills it again" {
   expect studio.advance(controls, 0.0).tally.laid_down > 299_900
   studio.carry_out(:scrape(1))
   expect studio.advance(controls, 0.0) == Report { activity: :falling }
+}
+
+test "each scrape can be undone once, in any order, until it's forgotten" {
+  var studio = Studio(still), tallies = List<Tally>()
+  for id in 0..3 {
+    tallies.push(studio.advance(still, 0.6 + 0.2 * F64(id)).tally)
+    studio.carry_out(:scrape(id))
+  }
+
+  expect 0 < tallies[0].laid_down < tallies[1].laid_down < tallies[2].laid_down
+  studio.carry_out(:forget(1))
+  for (undone, shown) in [(0, 0), (1, 0), (2, 2), (0, 2)] {
+    studio.carry_out(:restore(undone))
+    expect studio.advance(still, 0.0).tally == tallies[shown]
+  }
 }

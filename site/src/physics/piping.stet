@@ -46,6 +46,7 @@ pub type Piping {
   emerged: F64 = 0.0,
   steps: Int = 0,
 }
+  claim every method { @icing.flows_from(old @icing) }
 
 pub fn Piping.new() -> Piping { Piping {} }
 

@@ -47,6 +47,7 @@ pub type Turntable {
   // The time that's left over from the last frame, which was too short for a step.
   spare_seconds: F64 = 0.0,
 }
+  claim every method except [scrape] { @piping.icing.flows_from(old @piping.icing) }
 
 pub fn Turntable.new(controls: Controls) -> Turntable {
   position = above(limited(controls.aim, bag_range), controls.height)

@@ -16,12 +16,25 @@ pub type Icing {
   pub readonly heap: Heap = Heap(),
 }
   claim @in_bag + @thread.units() + @heap.units() == batch
+  claim every method { @flows_from(old self) }
 
 pub fn Icing.new() -> Icing { Icing {} }
 
+// Nothing has gone back into the bag, or come up off the cake.
+pub spec fn Icing.flows_from(self, earlier: Icing) -> Bool {
+  @in_bag <= earlier.in_bag and @heap.units() >= earlier.heap.units()
+}
+
+pub spec fn Icing.is_all_in_bag(self) -> Bool {
+  @in_bag == batch and @thread.beads.is_empty() and @heap.dabs.is_empty()
+}
+
+pub spec fn Tally.is_true_of(self, icing: Icing) -> Bool {
+  @in_bag == icing.in_bag and @in_air == icing.thread.units() and @laid_down == icing.heap.units()
+}
+
 pub fn Icing.tally(self) -> Tally {
-  claim result.in_bag == @in_bag
-  claim result.in_air == @thread.units() and result.laid_down == @heap.units()
+  claim result.is_true_of(self)
   claim result.in_bag + result.in_air + result.laid_down == batch
 
   Tally {
