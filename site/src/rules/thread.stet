@@ -30,10 +30,21 @@ pub data Motion { position: Vec3, velocity: Vec3 }
 
 pub fn Bead.is_loose(self) -> Bool { @link is :loose }
 
-pub fn Bead.strength(self) -> F64 { mix(chilled_strength, warm_strength, @paste.warmth) }
+pub fn Bead.strength(self) -> F64 {
+  claim (result - (3.0 - 1.5 * @paste.warmth)).abs() <= 1e-12
+
+  mix(chilled_strength, warm_strength, @paste.warmth)
+}
+
+// A bead's volume is fixed, so its cross section is its units divided by its length.
+fn Bead.is_too_thin(self, lower_end: Vec3) -> Bool {
+  F64(@units) < @strength() * (@position - lower_end).length()
+}
 
 // The beads are in the order in which they left the bag, so the lowest comes first.
 pub type Thread { pub readonly beads: List<Bead> = [] }
+  // Otherwise the thread could have a loose end that wasn't counted as a break.
+  claim @beads.is_empty() or @beads[0].link is not :joined
 
 pub fn Thread.new() -> Thread { Thread {} }
 
@@ -44,6 +55,11 @@ pub spec fn Thread.breaks(self) -> [Bool] { @beads.map(bead => bead.is_loose()) 
 
 // Returns none for a loose end, which is just a drop.
 pub fn Thread.lower_end(self, index: Int) -> Vec3? {
+  spec link = @beads[index].link
+  claim (result is none) == (link is :loose)
+  claim if link is :joined { identical(result, some(@beads[index - 1].position)) }
+  claim if link is :rooted(root) { identical(result, some(root.position)) }
+
   match @beads[index].link {
     :loose => none
     :joined => @beads.get(index - 1)?.position
@@ -51,11 +67,34 @@ pub fn Thread.lower_end(self, index: Int) -> Vec3? {
   }
 }
 
-// A bead's volume is fixed, so its cross section is its units divided by its length.
 pub fn Thread.is_too_thin(self, index: Int) -> Bool {
-  bead = @beads[index]
+  claim if @beads[index].is_loose() { not result }
+
   lower_end = @lower_end(index) else return false
-  F64(bead.units) < bead.strength() * (bead.position - lower_end).length()
+  @beads[index].is_too_thin(lower_end)
+}
+
+pub spec fn Thread.is_sound(self) -> Bool {
+  every i in 0..@beads.size { not @is_too_thin(i) }
+}
+
+// Says what "too thin" means in square millimeters. The margin is for rounding.
+pub proof fn too_thin_in_figures(thread: Thread, index: Int, from: Vec3) {
+  require 0 <= index < thread.beads.size, identical(thread.lower_end(index), some(from))
+
+  spec bead = thread.beads[index]
+  spec length = (bead.position - from).length()
+  spec strength = 3.0 - 1.5 * bead.paste.warmth
+  claim if 0.001 <= length <= 1e9 {
+    cross_section = F64(bead.units) / length
+    if thread.is_too_thin(index) {
+      cross_section < strength + 1e-9
+    } else {
+      cross_section > strength - 1e-9
+    }
+  }
+
+  claim if 0.0 <= length < 0.001 and bead.units > 0 { not thread.is_too_thin(index) }
 }
 
 // A loose end is as long as it's wide.
@@ -81,6 +120,7 @@ pub fn Thread.snap(edit self) {
   }
 
   claim @units() == old @units()
+  claim @is_sound()
 
   are_too_thin = List.filled_by(@beads.size, i => @is_too_thin(i))
   for i, is_too_thin in are_too_thin {
@@ -92,31 +132,65 @@ pub fn Thread.snap(edit self) {
 pub fn Thread.extend(edit self, units: Units, paste: Paste, position: Vec3) {
   claim @units() == old @units() + units
   claim @breaks() == old @breaks() + [old @beads.is_empty()]
+  claim identical(
+    @beads,
+    old @beads + [
+      Bead { units, paste, position, link: if old @beads.is_empty() { :loose } else { :joined } },
+    ],
+  )
 
   link: Link = if @beads.is_empty() { :loose } else { :joined }
   @beads.push(Bead { units, paste, link, position })
 }
 
+// One bead has a new motion, and nothing else has changed, not even its warmth.
+pub spec fn Thread.is_moved_from(self, earlier: Thread, index: Int, motion: Motion) -> Bool {
+  @beads.size == earlier.beads.size and every i, bead in earlier.beads {
+    moved = Bead { ..bead, position: motion.position, velocity: motion.velocity }
+    identical(@beads[i], if i == index { moved } else { bead })
+  }
+}
+
 pub fn Thread.move(edit self, index: Int, motion: Motion) {
   claim @units() == old @units() and @breaks() == old @breaks()
+  claim @is_moved_from(old self, index, motion)
 
   @beads[index].position = motion.position
   @beads[index].velocity = motion.velocity
 }
 
+// One bead has become two that meet at its middle, each with half of its units and the same paste.
+pub spec fn Thread.is_halved_from(self, earlier: Thread, index: Int) -> Bool {
+  whole = earlier.beads.get(index) else return false
+  lower_end = earlier.lower_end(index) else return false
+  half = Bead { ..whole, units: whole.units / 2 }
+  halves = [
+    Bead { ..half, position: lower_end.mix(whole.position, 0.5) },
+    Bead { ..half, link: :joined },
+  ]
+  whole.units % 2 == 0
+    and identical(@beads, earlier.beads[..index] + halves + earlier.beads[index + 1..])
+}
+
 // Cuts a bead into two that are joined, so that a stretched thread can still bend smoothly. It
-// leaves one with an odd count of units whole, since one of its halves would be thinner.
+// leaves one with an odd count of units whole, since one of its halves would be thinner. Nor does
+// it cut one that only just holds, if rounding would make a half too thin.
 pub fn Thread.halve(edit self, index: Int) {
   spec before = old @breaks()
   claim @units() == old @units()
   claim @breaks() == before or @breaks() == before[..index + 1] + [false] + before[index + 1..]
+  claim identical(self, old self) or @is_halved_from(old self, index)
+  claim if old @is_sound() { @is_sound() }
 
   lower_end = @lower_end(index) else return
   bead = copy @beads[index]
   if bead.units % 2 != 0 { return }
   units = bead.units / 2
-  @beads[index] = Bead { ..bead, units, link: :joined }
-  @beads.insert(index, Bead { ..bead, units, position: lower_end.mix(bead.position, 0.5) })
+  lower = Bead { ..bead, units, position: lower_end.mix(bead.position, 0.5) }
+  upper = Bead { ..bead, units, link: :joined }
+  if lower.is_too_thin(lower_end) or upper.is_too_thin(lower.position) { return }
+  @beads[index] = upper
+  @beads.insert(index, lower)
 }
 
 // Takes out a bead that has landed, and roots the one that hung on to it. It has to be the lowest

@@ -37,3 +37,22 @@ test "a bead's halves are as thick as it was, and an odd bead stays whole" {
   expect thread.beads.map(bead => (Int(bead.units), bead.position.z))
     == [(18, 0.0), (9, 3.0), (9, 6.0)]
 }
+
+test "halving doesn't break a bead that only just holds" {
+  for tenths in 0..100 {
+    bottom = F64(tenths) / 10.0
+    var thread = hanging([bottom, bottom + 6.0])
+    if thread.is_too_thin(1) { continue }
+    thread.halve(1)
+    expect links_after_snap(thread).count(link => link is :loose) == 1
+  }
+}
+
+test "a bead with any strength to spare is halved" (x: i8, y: i8, z: i8, warmth: Share) {
+  direction = vec3(F64(x), F64(y), F64(z)).normalize() else vec3(0.0, 0.0, 1.0)
+  var thread = hanging([0.1], warmth: warmth)
+  length = 18.0 / (3.0 - 1.5 * warmth) - 1e-6
+  thread.extend(18, Paste { warmth }, vec3(0.0, 0.0, 0.1) + direction * length)
+  thread.halve(1)
+  expect links_after_snap(thread) == [:loose, :joined, :joined]
+}
