@@ -47,10 +47,31 @@ pub type Piping {
   steps: Int = 0,
 }
   claim every method { @icing.flows_from(old @icing) }
+  claim every method except [step] { breaks_in(@icing) == breaks_in(old @icing) }
+  // The nozzle never lets go of the thread, which would start a new rope without a break.
+  claim if @icing.thread.beads.is_empty() { @icing.is_all_in_bag() }
 
 pub fn Piping.new() -> Piping { Piping {} }
 
+// How often the thread has broken. The first rope needed no break.
+spec fn breaks_in(icing: Icing) -> Int {
+  if icing.is_all_in_bag() { 0 } else { icing.ropes() - 1 }
+}
+
 pub fn Piping.step(edit self, nozzle: Nozzle) {
+  // The only new breaks are those that one snap finds too thin, once the beads have moved.
+  claim Icing.snap.calls.size == 1
+  claim before Icing.move { not Icing.snap called }
+  claim before Icing.snap(stretched) { breaks_in(stretched) == breaks_in(old @icing) }
+  claim every Icing.snap(snapped) returned _ { breaks_in(@icing) == breaks_in(snapped) }
+  claim @icing.thread.is_sound()
+
+  @fall(nozzle)
+  @icing.snap()
+  @halve_long_beads()
+}
+
+fn Piping.fall(edit self, nozzle: Nozzle) {
   @steps += 1
   if @steps % steps_per_slump == 0 {
     @slump.step(edit @icing, @grid, step_seconds * F64(steps_per_slump))
@@ -62,7 +83,11 @@ pub fn Piping.step(edit self, nozzle: Nozzle) {
   dabs = @icing.dabs_to_come()
   for i, velocity in flow.velocities(@icing.thread, step_seconds) { @carry(i, dabs[i], velocity) }
   @land_what_touches()
-  @icing.snap()
+}
+
+fn Piping.halve_long_beads(edit self) {
+  claim if old @icing.thread.is_sound() { @icing.thread.is_sound() }
+
   for i in reverse 0..@icing.thread.beads.size - 1 {
     if @icing.thread.length(i) > longest_bead { @icing.halve(i) }
   }
@@ -124,6 +149,8 @@ fn Piping.land_what_touches(edit self) {
 }
 
 fn Piping.first_touching(self) -> Int? {
+  claim if result is some(index) { index < @icing.thread.beads.size - beads_in_nozzle }
+
   dabs = @icing.dabs_to_come()
   dabs[..max(dabs.size - beads_in_nozzle, 0)].find_where(dab => {
     is_on_cake = dab.top <= dab.thickness
@@ -132,6 +159,10 @@ fn Piping.first_touching(self) -> Int? {
 }
 
 fn Piping.land(edit self, index: Int) {
+  proved require index < @icing.thread.beads.size - beads_in_nozzle
+
+  claim @icing.thread.beads.size == old @icing.thread.beads.size - 1
+
   @icing.land(index)
   newest = @icing.heap.dabs.size - 1
   @grid.add(newest, @icing.heap.dabs[newest])

@@ -35,6 +35,8 @@ pub type Slump { footings: List<Footing> = [], next_to_check: Int = 0 }
 pub fn Slump.new() -> Slump { Slump {} }
 
 pub fn Slump.step(edit self, edit icing: Icing, grid: Grid, seconds: F64) {
+  claim icing.is_settled_from(old icing)
+
   for dab in icing.heap.dabs[@footings.size..] { @footings.push(Footing { rest: dab.top }) }
   @check_footings(icing.heap, grid)
   depths = grid.depths()
@@ -53,6 +55,8 @@ pub fn Slump.step(edit self, edit icing: Icing, grid: Grid, seconds: F64) {
 
 // Holds a torch over a spot. It warms the icing there all the way down, and less toward the edge.
 pub fn warm(edit icing: Icing, spot: Vec2, seconds: F64) {
+  claim icing.is_settled_from(old icing)
+
   for i in 0..icing.heap.dabs.size {
     var dab = copy icing.heap.dabs[i]
     closeness = 1.0 - (dab.spot - spot).length_squared() / (torch_radius * torch_radius)

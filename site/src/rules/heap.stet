@@ -67,6 +67,8 @@ pub fn Heap.new() -> Heap { Heap {} }
 
 pub spec fn Heap.units(self) -> Int { @dabs.sum(dab => dab.units) }
 
+pub spec fn Heap.loose_ends(self) -> Int { @dabs.count(dab => dab.place.previous is none) }
+
 // Lays a dab on top of whatever is under it. A rope can bridge a small hollow, so a dab that
 // arrives a little higher than that stays where it is. Returns the height of its top.
 pub fn Heap.land(edit self, dab: Dab) -> ignorable Length {
@@ -91,7 +93,7 @@ pub fn Heap.land(edit self, dab: Dab) -> ignorable Length {
 
 // Gives a dab a new shape as it slumps. It keeps its units and its place, and can't rise.
 pub fn Heap.settle(edit self, index: Int, shape: Dab) {
-  claim @units() == old @units()
+  claim @units() == old @units() and @loose_ends() == old @loose_ends()
   claim @dabs[index].top <= old @dabs[index].top
 
   edit dab = @dabs[index]

@@ -3,7 +3,7 @@
 import ./heap { Dab, Heap, Place }
 import ./paste { Paste, Units, batch }
 import ./space { Vec3 }
-import ./thread { Motion, Root, Thread }
+import ./thread { Bead, Link, Motion, Root, Thread }
 
 // A rope beds into what it lands on, so it adds a little less than its two radii to the height.
 pub const thickness_per_radius = 1.7
@@ -17,6 +17,7 @@ pub type Icing {
 }
   claim @in_bag + @thread.units() + @heap.units() == batch
   claim every method { @flows_from(old self) }
+  claim every method except [squeeze, snap] { @ropes() == old @ropes() }
 
 pub fn Icing.new() -> Icing { Icing {} }
 
@@ -24,6 +25,9 @@ pub fn Icing.new() -> Icing { Icing {} }
 pub spec fn Icing.flows_from(self, earlier: Icing) -> Bool {
   @in_bag <= earlier.in_bag and @heap.units() >= earlier.heap.units()
 }
+
+// How many separate lengths of icing have left the bag. Each break makes one more.
+pub spec fn Icing.ropes(self) -> Int { @thread.loose_ends() + @heap.loose_ends() }
 
 pub spec fn Icing.is_all_in_bag(self) -> Bool {
   @in_bag == batch and @thread.beads.is_empty() and @heap.dabs.is_empty()
@@ -47,6 +51,17 @@ pub fn Icing.tally(self) -> Tally {
 // Pushes a bead out of the bag, or what's left if that's less.
 pub fn Icing.squeeze(edit self, wanted: Units, paste: Paste, position: Vec3) {
   claim @in_bag == max(old @in_bag - wanted, 0)
+  claim identical(@heap, old @heap)
+  spec before = old @thread.beads
+  claim if @in_bag == old @in_bag {
+    identical(self, old self)
+  } else {
+    link: Link = if before.is_empty() { :loose } else { :joined }
+    identical(
+      @thread.beads,
+      before + [Bead { units: old @in_bag - @in_bag, paste, link, position }],
+    )
+  }
 
   units = min(wanted, @in_bag)
   if units == 0 { return }
@@ -54,16 +69,47 @@ pub fn Icing.squeeze(edit self, wanted: Units, paste: Paste, position: Vec3) {
   @thread.extend(units, paste, position)
 }
 
-pub fn Icing.move(edit self, index: Int, motion: Motion) { @thread.move(index, motion) }
+pub fn Icing.move(edit self, index: Int, motion: Motion) {
+  claim @thread.is_moved_from(old @thread, index, motion)
+  claim @in_bag == old @in_bag and identical(@heap, old @heap)
 
-pub fn Icing.halve(edit self, index: Int) { @thread.halve(index) }
+  @thread.move(index, motion)
+}
 
-pub fn Icing.snap(edit self) { @thread.snap() }
+pub fn Icing.halve(edit self, index: Int) {
+  claim identical(@thread, old @thread) or @thread.is_halved_from(old @thread, index)
+  claim if old @thread.is_sound() { @thread.is_sound() }
+  claim @in_bag == old @in_bag and identical(@heap, old @heap)
 
-pub fn Icing.settle(edit self, index: Int, shape: Dab) { @heap.settle(index, shape) }
+  @thread.halve(index)
+}
+
+pub fn Icing.snap(edit self) {
+  claim @thread.is_snapped_from(old @thread) and @thread.is_sound()
+  claim @ropes() == old @ropes() + old @thread.too_thin_count()
+  claim @in_bag == old @in_bag and identical(@heap, old @heap)
+
+  @thread.snap()
+}
+
+pub fn Icing.settle(edit self, index: Int, shape: Dab) {
+  claim @is_settled_from(old self)
+
+  @heap.settle(index, shape)
+}
+
+// At most, the dabs have changed their shapes.
+pub spec fn Icing.is_settled_from(self, earlier: Icing) -> Bool {
+  @in_bag == earlier.in_bag
+    and identical(@thread, earlier.thread)
+    and @heap.dabs.size == earlier.heap.dabs.size
+    and @ropes() == earlier.ropes()
+}
 
 // The dab that each bead would make if the whole thread landed now.
 pub fn Icing.dabs_to_come(self) -> List<Dab> {
+  claim result.size == @thread.beads.size
+
   var dabs = List<Dab>()
   for i, bead in @thread.beads {
     var dab = @dab_for(i)
@@ -106,6 +152,7 @@ pub fn Icing.land(edit self, index: Int) {
   spec below = old @heap.dabs
   claim @in_bag == old @in_bag and @heap.units() == old @heap.units() + dab.units
   claim @heap.dabs.size == below.size + 1
+  claim @thread.is_rest_of(old @thread, index)
   claim every other in below {
     if dab.overlap(other) > 0.0 { @heap.dabs[below.size].top >= other.top }
   }

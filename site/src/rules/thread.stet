@@ -53,6 +53,8 @@ pub spec fn Thread.units(self) -> Int { @beads.sum(bead => bead.units) }
 // For each bead, whether the thread is broken just below it.
 pub spec fn Thread.breaks(self) -> [Bool] { @beads.map(bead => bead.is_loose()) }
 
+pub spec fn Thread.loose_ends(self) -> Int { @beads.count(bead => bead.is_loose()) }
+
 // Returns none for a loose end, which is just a drop.
 pub fn Thread.lower_end(self, index: Int) -> Vec3? {
   spec link = @beads[index].link
@@ -109,16 +111,21 @@ pub fn Thread.radius(self, index: Int) -> F64 {
   min((cross_section / pi).sqrt(), widest_radius)
 }
 
+pub spec fn Thread.too_thin_count(self) -> Int {
+  range_list(0, @beads.size).count(i => @is_too_thin(i))
+}
+
+// Each bead that was too thin has come loose, and nothing else has changed.
+pub spec fn Thread.is_snapped_from(self, earlier: Thread) -> Bool {
+  @beads.size == earlier.beads.size and every i, bead in earlier.beads {
+    identical(@beads[i], if earlier.is_too_thin(i) { Bead { ..bead, link: :loose } } else { bead })
+  }
+}
+
 // Breaks the thread wherever it's too thin. Nothing else in this file makes a loose end.
 pub fn Thread.snap(edit self) {
-  claim @beads.size == old @beads.size
-  claim every i, bead in old @beads {
-    identical(
-      @beads[i],
-      if (old self).is_too_thin(i) { Bead { ..bead, link: :loose } } else { bead },
-    )
-  }
-
+  claim @is_snapped_from(old self)
+  claim @loose_ends() == old @loose_ends() + old @too_thin_count()
   claim @units() == old @units()
   claim @is_sound()
 
@@ -193,6 +200,15 @@ pub fn Thread.halve(edit self, index: Int) {
   @beads.insert(index, lower)
 }
 
+// One bead has gone, and each of the others reaches between the same two points as it did.
+pub spec fn Thread.is_rest_of(self, earlier: Thread, index: Int) -> Bool {
+  @beads.size == earlier.beads.size - 1 and every i, bead in @beads {
+    was = if i < index { i } else { i + 1 }
+    identical(bead, Bead { ..earlier.beads[was], link: bead.link })
+      and identical(@lower_end(i), earlier.lower_end(was))
+  }
+}
+
 // Takes out a bead that has landed, and roots the one that hung on to it. It has to be the lowest
 // of its piece, since taking one from the middle would cut the thread.
 pub fn Thread.remove_landed(edit self, index: Int, root: Root) {
@@ -201,6 +217,7 @@ pub fn Thread.remove_landed(edit self, index: Int, root: Root) {
   spec before = old @breaks()
   claim @units() == old @units() - old @beads[index].units
   claim @breaks() == before[..index] + before[index + 1..]
+  claim if identical(root.position, old @beads[index].position) { @is_rest_of(old self, index) }
 
   _ = @beads.remove(index)
   if index < @beads.size and @beads[index].link is :joined { @beads[index].link = :rooted(root) }
