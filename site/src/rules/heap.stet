@@ -5,6 +5,9 @@ import ./space { Vec2, Vec3, above }
 // A length in millimeters. The range is far more than a cake needs, and is there to keep out NaN.
 pub type Length = F64 where 0.0 <= it <= 1e9
 
+// A point on the cake, as it's seen from above. This range also keeps out NaN.
+pub type Spot = Vec2 where it.x.abs() <= 1e9 and it.y.abs() <= 1e9
+
 // Icing is soft, so two dabs squeeze past each other until they're this share of their radii apart.
 pub const firm_share = 0.85
 
@@ -12,7 +15,7 @@ pub const firm_share = 0.85
 pub data Dab {
   units: Units,
   paste: Paste = Paste {},
-  spot: Vec2,
+  spot: Spot,
   // The height of its upper surface.
   top: Length = 0.0,
   radius: Length,
@@ -34,8 +37,8 @@ pub data Place {
 
 pub fn Dab.center(self) -> Vec3 { above(@spot, @top - @radius) }
 
-// How squarely this dab lies over another: 1 if they're in line, and 0 or less if it misses. The
-// dabs within a rope's width along the same rope are one body with it, so it isn't over those.
+// How squarely this dab lies over another: 1 if they're in line, and 0 if it misses. The dabs
+// within a width and a half along the same rope are one body with it, so it isn't over those.
 pub fn Dab.overlap(self, other: Dab) -> F64 {
   width = @radius + other.radius
   if @place.rope == other.place.rope and @place.along - other.place.along < width * 1.5 {
@@ -43,19 +46,39 @@ pub fn Dab.overlap(self, other: Dab) -> F64 {
   }
 
   reach = width * firm_share
-  1.0 - (@spot - other.spot).length_squared() / (reach * reach)
+  distance_squared = (@spot - other.spot).length_squared()
+  if distance_squared >= reach * reach { return 0.0 }
+  1.0 - distance_squared / (reach * reach)
+}
+
+// Says which dabs overlap, and how squarely. The margins are for rounding.
+pub proof fn overlap_in_figures(dab: Dab, other: Dab) {
+  require 0.001 <= dab.radius <= 3.2, other.radius <= 3.2
+
+  spec width = dab.radius + other.radius
+  spec distance = (dab.spot - other.spot).length()
+  spec is_same_rope = dab.place.rope == other.place.rope
+  spec rope_between = dab.place.along - other.place.along
+  spec is_own_tail = is_same_rope and rope_between < 1.5 * width
+  claim if is_own_tail { rope_between < 10.0 and dab.overlap(other) == 0.0 }
+  claim if distance >= 0.851 * width { dab.overlap(other) == 0.0 }
+  claim if not is_own_tail and distance <= 0.849 * width { dab.overlap(other) > 0.0 }
+  claim if not is_own_tail and distance <= 0.5 * width { dab.overlap(other) >= 0.65 }
+  claim if not is_own_tail and distance <= 0.02 * width { dab.overlap(other) >= 0.999 }
 }
 
 // The height of this dab's top if it rested on `other` alone, or 0 if it would miss it.
 pub fn Dab.top_on(self, other: Dab) -> F64 {
   claim if @overlap(other) > 0.0 { result >= other.top } else { result == 0.0 }
+  claim result <= other.top + @thickness
+  claim if @overlap(other) > 0.0 { result == other.top + @thickness * min(@overlap(other), 1.0) }
 
   overlap = @overlap(other)
   if overlap > 0.0 { stacked(other.top, @thickness, min(overlap, 1.0)) } else { 0.0 }
 }
 
 fn stacked(top: Length, thickness: Length, overlap: Share) -> F64 {
-  claim result >= top
+  claim top <= result <= top + thickness
 
   top + thickness * overlap
 }

@@ -28,3 +28,13 @@ test "a dab bridges a small hollow, but doesn't hang in the air" {
   expect tops([Dab { ..dab_at(0.0, 0.0, 1), top: 5.0 }]) == [5.0]
   expect tops([Dab { ..dab_at(0.0, 0.0, 1), top: 50.0 }]) == [6.0]
 }
+
+test "two ropes only brush until they're 85% of their radii apart" {
+  expect tops([dab_at(0.0, 0.0, 1), dab_at(3.41, 0.0, 2)]) == [4.0, 4.0]
+  expect tops([dab_at(0.0, 0.0, 1), dab_at(3.39, 0.0, 2)]) == [4.0, 4.023]
+}
+
+test "a rope is one body with only its last width and a half" {
+  expect tops([dab_at(0.0, 0.0, 1), dab_at(0.0, 0.0, 1, along: 5.99)]) == [4.0, 4.0]
+  expect tops([dab_at(0.0, 0.0, 1), dab_at(0.0, 0.0, 1, along: 6.0)]) == [4.0, 8.0]
+}
