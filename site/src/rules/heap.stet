@@ -1,4 +1,5 @@
 // The icing that has been laid down, and the rule that new icing lands on top of it.
+import ./landing
 import ./paste { Paste, Share, Units }
 import ./space { Vec2, Vec3, above }
 
@@ -85,6 +86,8 @@ fn stacked(top: Length, thickness: Length, overlap: Share) -> F64 {
 
 // The dabs are in the order in which they landed.
 pub type Heap { pub readonly dabs: List<Dab> = [] }
+  // A rope is named for its first dab, so the next index is a name that no rope has yet.
+  claim every i, dab in @dabs { dab.place.rope <= i }
 
 pub fn Heap.new() -> Heap { Heap {} }
 
@@ -95,6 +98,8 @@ pub spec fn Heap.loose_ends(self) -> Int { @dabs.count(dab => dab.place.previous
 // Lays a dab on top of whatever is under it. A rope can bridge a small hollow, so a dab that
 // arrives a little higher than that stays where it is. Returns the height of its top.
 pub fn Heap.land(edit self, dab: Dab) -> ignorable Length {
+  proved require dab.place.rope <= @dabs.size
+
   claim identical(@dabs, old @dabs + [Dab { ..dab, top: result }])
   claim every other in old @dabs { result >= dab.top_on(other) }
 
@@ -106,10 +111,20 @@ pub fn Heap.land(edit self, dab: Dab) -> ignorable Length {
 
   // Nor does it hang in the air.
   claim result == (old self).resting_top(dab) or result <= (old self).resting_top(dab) + dab.radius
+  claim landing.is_held_up(Dab { ..dab, top: result }, old @dabs)
 
   rest = @resting_top(dab)
   bridge = min(dab.top, rest + dab.radius)
   top: Length = if bridge > rest { bridge } else { rest }
+  prove top <= rest + dab.radius
+  prove every other in @dabs {
+    identical(Dab { ..dab, top }.overlap(other), dab.overlap(other))
+  }
+
+  prove every other in @dabs {
+    identical(Dab { ..dab, top }.top_on(other), dab.top_on(other))
+  }
+
   @dabs.push(Dab { ..dab, top })
   top
 }
@@ -127,7 +142,8 @@ pub fn Heap.settle(edit self, index: Int, shape: Dab) {
 pub fn Heap.resting_top(self, dab: Dab) -> F64 {
   claim result >= dab.thickness
   claim every other in @dabs { result >= dab.top_on(other) }
-  claim result == dab.thickness or any other in @dabs { result == dab.top_on(other) }
+  claim result == dab.thickness
+    or any other in @dabs { dab.overlap(other) > 0.0 and result == dab.top_on(other) }
 
   var highest: F64 = dab.thickness
   for other in @dabs {

@@ -1,6 +1,7 @@
 // All of the icing, and the rule that none of it is made or lost. The physics works out where it
 // should go, but can only change it through the methods here.
 import ./heap { Dab, Heap, Place }
+import ./landing
 import ./paste { Paste, Units, batch }
 import ./space { Vec3 }
 import ./thread { Bead, Link, Motion, Root, Thread }
@@ -148,14 +149,15 @@ fn Icing.place_for(self, index: Int) -> Place {
 
 // Lays down the lowest bead of a piece of thread.
 pub fn Icing.land(edit self, index: Int) {
-  spec dab = (old self).dab_for(index)
+  spec bead = old @thread.beads[index]
   spec below = old @heap.dabs
-  claim @in_bag == old @in_bag and @heap.units() == old @heap.units() + dab.units
-  claim @heap.dabs.size == below.size + 1
+  claim @in_bag == old @in_bag and @heap.units() == old @heap.units() + bead.units
   claim @thread.is_rest_of(old @thread, index)
-  claim every other in below {
-    if dab.overlap(other) > 0.0 { @heap.dabs[below.size].top >= other.top }
-  }
+  claim @heap.dabs.size == below.size + 1 and identical(@heap.dabs[..below.size], below)
+  claim landing.is_made_from(@heap.dabs[below.size], bead, (old @thread).radius(index))
+  claim landing.is_on_top(@heap.dabs[below.size], below)
+  claim landing.is_held_up(@heap.dabs[below.size], below)
+  claim landing.is_in_its_rope(@heap.dabs[below.size], bead, below)
 
   @heap.land(@dab_for(index))
   position = @thread.beads[index].position

@@ -28,3 +28,13 @@ test "beads that were joined in the air make one rope, and a break starts anothe
   expect icing.heap.dabs.map(dab => dab.place.rope) == [0, 0, 2]
   expect icing.heap.dabs.map(dab => dab.place.previous) == [none, some(0), none]
 }
+
+test "a bead lands where it was, out of the cake, and doesn't hang in the air" {
+  // A drop of 50 units is 2 mm in radius, so it rests with its top at 3.4 mm.
+  (height, top) = each((-5.0, 3.4), (2.0, 4.0), (40.0, 5.4))
+  var icing = Icing()
+  icing.squeeze(50, Paste {}, vec3(7.0, -3.0, height))
+  icing.land(0)
+  dab = icing.heap.dabs[0]
+  expect (dab.spot.x, dab.spot.y, dab.top.round_to(1)) == (7.0, -3.0, top)
+}

@@ -107,6 +107,12 @@ pub fn Thread.length(self, index: Int) -> F64 {
 }
 
 pub fn Thread.radius(self, index: Int) -> F64 {
+  // Unless it bulges as far as it can, a bead is just thick enough to hold its units.
+  claim if @beads[index].units > 0 and 0.01 <= @length(index) <= 1e4 {
+    volume = pi * result * result * @length(index)
+    0.001 <= result <= 3.2 and (result == 3.2 or (volume - F64(@beads[index].units)).abs() <= 1e-6)
+  }
+
   cross_section = F64(@beads[index].units) / max(@length(index), 0.01)
   min((cross_section / pi).sqrt(), widest_radius)
 }
