@@ -1,7 +1,7 @@
 // The icing that has been laid down, and the rule that new icing lands on top of it.
 import ./landing
 import ./paste { Paste, Share, Units }
-import ./space { Vec2, Vec3, above }
+import ./space { Vec2, Vec3, above, cake_radius }
 
 // A length in millimeters. The range is far more than a cake needs, and is there to keep out NaN.
 pub type Length = F64 where 0.0 <= it <= 1e9
@@ -37,6 +37,9 @@ pub data Place {
 }
 
 pub fn Dab.center(self) -> Vec3 { above(@spot, @top - @radius) }
+
+// The margin is for rounding, so that a dab can slide along the rim.
+pub fn Dab.is_within_rim(self) -> Bool { @spot.length() + @radius <= cake_radius + 1e-9 }
 
 // How squarely this dab lies over another: 1 if they're in line, and 0 if it misses. The dabs
 // within a width and a half along the same rope are one body with it, so it isn't over those.
@@ -88,6 +91,8 @@ fn stacked(top: Length, thickness: Length, overlap: Share) -> F64 {
 pub type Heap { pub readonly dabs: List<Dab> = [] }
   // A rope is named for its first dab, so the next index is a name that no rope has yet.
   claim every i, dab in @dabs { dab.place.rope <= i }
+  // No dab is in the cake. However flat it gets, its middle stays above the cake's top.
+  claim every dab in @dabs { dab.radius <= dab.thickness <= dab.top }
 
 pub fn Heap.new() -> Heap { Heap {} }
 
@@ -98,7 +103,7 @@ pub spec fn Heap.loose_ends(self) -> Int { @dabs.count(dab => dab.place.previous
 // Lays a dab on top of whatever is under it. A rope can bridge a small hollow, so a dab that
 // arrives a little higher than that stays where it is. Returns the height of its top.
 pub fn Heap.land(edit self, dab: Dab) -> ignorable Length {
-  proved require dab.place.rope <= @dabs.size
+  proved require dab.place.rope <= @dabs.size and dab.radius <= dab.thickness
 
   claim identical(@dabs, old @dabs + [Dab { ..dab, top: result }])
   claim every other in old @dabs { result >= dab.top_on(other) }
@@ -129,13 +134,44 @@ pub fn Heap.land(edit self, dab: Dab) -> ignorable Length {
   top
 }
 
-// Gives a dab a new shape as it slumps. It keeps its units and its place, and can't rise.
+// Gives a dab a new shape as it slumps, or as much of that shape as the rules allow.
 pub fn Heap.settle(edit self, index: Int, shape: Dab) {
   claim @units() == old @units() and @loose_ends() == old @loose_ends()
-  claim @dabs[index].top <= old @dabs[index].top
+  claim @dabs.size == old @dabs.size
+  claim every i, other in old @dabs { i == index or identical(@dabs[i], other) }
+  claim @dabs[index].is_slumped_from(old @dabs[index])
+  claim if shape.is_slumped_from(old @dabs[index]) { identical(@dabs[index], shape) }
 
-  edit dab = @dabs[index]
-  dab = Dab { ..shape, units: dab.units, place: dab.place, top: min(shape.top, dab.top) }
+  @dabs[index] = @dabs[index].slumped_toward(shape)
+}
+
+// It's the same icing, and it hasn't risen, or moved to where it would hang over the rim.
+pub spec fn Dab.is_slumped_from(self, was: Dab) -> Bool {
+  @units == was.units
+    and identical(@place, was.place)
+    and identical(@radius, was.radius)
+    and identical(@paste, Paste { ..was.paste, warmth: @paste.warmth })
+    and @radius <= @thickness <= was.thickness
+    and @thickness <= @top <= was.top
+    and (identical(@spot, was.spot) or @is_within_rim())
+}
+
+fn Dab.slumped_toward(self, shape: Dab) -> Dab {
+  proved require @radius <= @thickness <= @top
+
+  claim result.is_slumped_from(self)
+  claim if shape.is_slumped_from(self) { identical(result, shape) }
+
+  var slumped = Dab { ..self, spot: shape.spot, sag: shape.sag }
+  if not slumped.is_within_rim() { slumped.spot = @spot }
+  slumped.paste.warmth = shape.paste.warmth
+  slumped.thickness = between(shape.thickness, @radius, @thickness)
+  slumped.top = between(shape.top, slumped.thickness, @top)
+  slumped
+}
+
+fn between(length: Length, least: Length, most: Length) -> Length {
+  if length < least { least } else if length > most { most } else { length }
 }
 
 // Where a dab's top would come to rest if it were lowered from above.

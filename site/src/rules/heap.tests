@@ -12,29 +12,48 @@ fn tops(dabs: [Dab]) -> List<F64> {
 }
 
 test "dabs stack where they're in line, and lie on the cake where they miss" {
-  expect tops([dab_at(0.0, 0.0, 1), dab_at(0.0, 0.0, 2), dab_at(3.5, 0.0, 3)]) == [4.0, 8.0, 4.0]
+  expect tops([dab_at(0.0, 0.0, 0), dab_at(0.0, 0.0, 1), dab_at(3.5, 0.0, 2)]) == [4.0, 8.0, 4.0]
 }
 
 test "a dab that's half over another rides on its shoulder" {
-  expect tops([dab_at(0.0, 0.0, 1), dab_at(0.0, 1.7, 2)]) == [4.0, 7.0]
+  expect tops([dab_at(0.0, 0.0, 0), dab_at(0.0, 1.7, 1)]) == [4.0, 7.0]
 }
 
 test "a rope lies flat along itself, and climbs where it crosses itself" {
-  rope = [dab_at(0.0, 0.0, 1), dab_at(1.5, 0.0, 1, along: 1.5), dab_at(0.0, 0.0, 1, along: 30.0)]
+  rope = [dab_at(0.0, 0.0, 0), dab_at(1.5, 0.0, 0, along: 1.5), dab_at(0.0, 0.0, 0, along: 30.0)]
   expect tops(rope) == [4.0, 4.0, 8.0]
 }
 
 test "a dab bridges a small hollow, but doesn't hang in the air" {
-  expect tops([Dab { ..dab_at(0.0, 0.0, 1), top: 5.0 }]) == [5.0]
-  expect tops([Dab { ..dab_at(0.0, 0.0, 1), top: 50.0 }]) == [6.0]
+  expect tops([Dab { ..dab_at(0.0, 0.0, 0), top: 5.0 }]) == [5.0]
+  expect tops([Dab { ..dab_at(0.0, 0.0, 0), top: 50.0 }]) == [6.0]
 }
 
 test "two ropes only brush until they're 85% of their radii apart" {
-  expect tops([dab_at(0.0, 0.0, 1), dab_at(3.41, 0.0, 2)]) == [4.0, 4.0]
-  expect tops([dab_at(0.0, 0.0, 1), dab_at(3.39, 0.0, 2)]) == [4.0, 4.023]
+  expect tops([dab_at(0.0, 0.0, 0), dab_at(3.41, 0.0, 1)]) == [4.0, 4.0]
+  expect tops([dab_at(0.0, 0.0, 0), dab_at(3.39, 0.0, 1)]) == [4.0, 4.023]
 }
 
 test "a rope is one body with only its last width and a half" {
-  expect tops([dab_at(0.0, 0.0, 1), dab_at(0.0, 0.0, 1, along: 5.99)]) == [4.0, 4.0]
-  expect tops([dab_at(0.0, 0.0, 1), dab_at(0.0, 0.0, 1, along: 6.0)]) == [4.0, 8.0]
+  expect tops([dab_at(0.0, 0.0, 0), dab_at(0.0, 0.0, 0, along: 5.99)]) == [4.0, 4.0]
+  expect tops([dab_at(0.0, 0.0, 0), dab_at(0.0, 0.0, 0, along: 6.0)]) == [4.0, 8.0]
+}
+
+fn settled(dabs: [Dab], index: Int, shape: Dab) -> Dab {
+  var heap = Heap()
+  for dab in dabs { heap.land(dab) }
+  heap.settle(index, shape)
+  heap.dabs[index]
+}
+
+test "a dab can flatten, but not rise, or sink into the cake" {
+  (asked, given) = each((3.0, 3.0), (9.0, 4.0), (0.0, 2.0))
+  dab = dab_at(0.0, 0.0, 0)
+  after = settled([dab], 0, Dab { ..dab, top: asked, thickness: asked })
+  expect after.top == given and after.thickness == given
+}
+
+test "a dab can creep as far as the rim, and no further" {
+  (asked, given) = each((90.0, 90.0), (90.1, 89.0))
+  expect settled([dab_at(89.0, 0.0, 0)], 0, dab_at(asked, 0.0, 0)).spot.x == given
 }
