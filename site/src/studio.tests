@@ -1,5 +1,6 @@
 import ./controls/hands { Hands }
 import ./controls/tour { Tour }
+import ./physics/slump { buried_count }
 import ./physics/turntable { still }
 import ./rules/space { vec2 }
 
@@ -21,6 +22,7 @@ test "the tour makes each pattern in turn, and then leaves the bag at rest" {
   }
 
   expect lasting == [:coils, :line, :waves, :loops, :rose, :tower]
+  expect buried_count(studio.table.piping.icing.heap.dabs) == 0
   expect studio.advance(decorator.controls(), 0.05).activity == :resting
 }
 

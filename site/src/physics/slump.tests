@@ -61,3 +61,20 @@ test "warm icing doesn't creep off the cake" {
   settled = cooled(coils([1.0; 8], center: vec2(81.0, 0.0)))
   expect settled.heap.dabs.all(dab => dab.spot.length() + dab.radius < cake_radius + 1e-9)
 }
+
+// How many dabs are lower than one that they're over, and that landed before them. This doesn't ask
+// the heap what overlaps.
+pub fn buried_count(dabs: [Dab]) -> Int {
+  var count = 0
+  for i, dab in dabs {
+    is_buried = dabs[..i].any(other => {
+      dab.top < other.top
+        and (dab.spot - other.spot).length() < (dab.radius + other.radius) * 0.84
+        and (dab.place.rope != other.place.rope or dab.place.along - other.place.along >= 10.0)
+    })
+
+    if is_buried { count += 1 }
+  }
+
+  count
+}

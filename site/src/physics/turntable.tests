@@ -1,5 +1,6 @@
 import random
 import shading { rgb }
+import ./slump { buried_count }
 import ../rules/heap { Dab }
 import ../rules/space { vec2 }
 
@@ -83,6 +84,7 @@ fn check_a_second(edit table: Turntable, controls: Controls) {
   }
 
   expect table.piping.icing.thread.beads.size < 400
+  expect buried_count(table.piping.icing.heap.dabs) == 0
 }
 
 test "however the controls are thrown about, icing lands on top, and stays on the cake" (
@@ -108,6 +110,18 @@ test "a crowd of chilled towers never grows past the bag" {
 
     for _ in 0..8 { check_a_second(edit table, controls) }
   }
+}
+
+// Its petals used to creep under older icing.
+test "a rose that opens against an older tower gets under nothing that it landed after" {
+  var table = after(still, 3)
+  beside = Controls { ..still, aim: vec2(20.0, 0.0), paste: Paste { warmth: 1.0 } }
+  run(edit table, Controls { ..still, squeeze: 0.0 }, 2)
+  run(edit table, beside, 5)
+  run(edit table, Controls { ..beside, squeeze: 0.0 }, 8)
+  dabs = table.piping.icing.heap.dabs
+  expect dabs.any(dab => dab.sag > 0.5 and dab.spot.length() < 18.0)
+  expect buried_count(dabs) == 0
 }
 
 test "a poke finds a tower where the cake has carried it" {

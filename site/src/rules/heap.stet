@@ -2,6 +2,8 @@
 import ./landing
 import ./paste { Paste, Share, Units }
 import ./space { Vec2, Vec3, above, cake_radius }
+import ./squares { Squares }
+import ./thread { widest_radius }
 
 // A length in millimeters. The range is far more than a cake needs, and is there to keep out NaN.
 pub type Length = F64 where 0.0 <= it <= 1e9
@@ -87,12 +89,21 @@ fn stacked(top: Length, thickness: Length, overlap: Share) -> F64 {
   top + thickness * overlap
 }
 
+pub spec fn Dab.is_clear_of(self, older: Dab) -> Bool {
+  if @overlap(older) > 0.0 { @top >= older.top }
+}
+
 // The dabs are in the order in which they landed.
-pub type Heap { pub readonly dabs: List<Dab> = [] }
+pub type Heap { pub readonly dabs: List<Dab> = [], squares: Squares = Squares() }
+  // No dab is ever lower than an older one that it overlaps, however they've slumped.
+  claim every later, dab in @dabs {
+    every earlier in 0..later { dab.is_clear_of(@dabs[earlier]) }
+  }
   // A rope is named for its first dab, so the next index is a name that no rope has yet.
   claim every i, dab in @dabs { dab.place.rope <= i }
   // No dab is in the cake. However flat it gets, its middle stays above the cake's top.
   claim every dab in @dabs { dab.radius <= dab.thickness <= dab.top }
+  claim every i, dab in @dabs { dab.radius <= widest_radius and @squares.has(i, dab.spot) }
 
 pub fn Heap.new() -> Heap { Heap {} }
 
@@ -103,7 +114,8 @@ pub spec fn Heap.loose_ends(self) -> Int { @dabs.count(dab => dab.place.previous
 // Lays a dab on top of whatever is under it. A rope can bridge a small hollow, so a dab that
 // arrives a little higher than that stays where it is. Returns the height of its top.
 pub fn Heap.land(edit self, dab: Dab) -> ignorable Length {
-  proved require dab.place.rope <= @dabs.size and dab.radius <= dab.thickness
+  proved require dab.place.rope <= @dabs.size
+  proved require dab.radius <= dab.thickness and dab.radius <= widest_radius
 
   claim identical(@dabs, old @dabs + [Dab { ..dab, top: result }])
   claim every other in old @dabs { result >= dab.top_on(other) }
@@ -130,6 +142,7 @@ pub fn Heap.land(edit self, dab: Dab) -> ignorable Length {
     identical(Dab { ..dab, top }.top_on(other), dab.top_on(other))
   }
 
+  @squares.add(@dabs.size, dab.spot)
   @dabs.push(Dab { ..dab, top })
   top
 }
@@ -140,9 +153,75 @@ pub fn Heap.settle(edit self, index: Int, shape: Dab) {
   claim @dabs.size == old @dabs.size
   claim every i, other in old @dabs { i == index or identical(@dabs[i], other) }
   claim @dabs[index].is_slumped_from(old @dabs[index])
-  claim if shape.is_slumped_from(old @dabs[index]) { identical(@dabs[index], shape) }
+  claim if shape.is_slumped_from(old @dabs[index]) and (old self).has_room_for(index, shape) {
+    identical(@dabs[index], shape)
+  }
 
-  @dabs[index] = @dabs[index].slumped_toward(shape)
+  was = @dabs[index]
+  wanted = was.slumped_toward(shape)
+
+  // A dab that can't creep any further can still sink.
+  dab = @fitted(index, wanted)
+    else @fitted(index, Dab { ..wanted, spot: was.spot })
+    else panic("a dab always has room where it lies")
+  @squares.move(index, was.spot, dab.spot)
+  @dabs[index] = dab
+}
+
+// In this shape, the dab at `index` would be under no older dab, and over no newer one.
+pub spec fn Heap.has_room_for(self, index: Int, shape: Dab) -> Bool {
+  every i, other in @dabs {
+    if i < index { shape.is_clear_of(other) } else { i == index or other.is_clear_of(shape) }
+  }
+}
+
+// Stops a sinking dab at the older ones that are under it. Returns none if it has crept into the
+// side of older icing, or over newer icing.
+fn Heap.fitted(self, index: Int, shape: Dab) -> Dab? {
+  proved require shape.radius <= widest_radius
+
+  claim if result is some(dab) {
+    identical(dab, Dab { ..shape, top: dab.top })
+      and shape.top <= dab.top <= @dabs[index].top
+      and @has_room_for(index, dab)
+  }
+
+  claim if @has_room_for(index, shape) and shape.top <= @dabs[index].top {
+    identical(result, some(shape))
+  }
+
+  neighbors = @squares.near(shape.spot)
+
+  // No dab that matters is left out.
+  prove every i, other in @dabs {
+    if shape.overlap(other) > 0.0 or other.overlap(shape) > 0.0 { neighbors.has(i) }
+  } by {
+    overlaps_are_near(shape, other)
+    overlaps_are_near(other, shape)
+  }
+
+  var lowest = shape.top, highest = @dabs[index].top
+  for at, near in neighbors {
+    invariant lowest >= shape.top and highest <= @dabs[index].top
+    invariant every i, other in @dabs {
+      if neighbors[..at].has(i) and i < index and shape.overlap(other) > 0.0 { lowest >= other.top }
+    }
+
+    invariant every i, other in @dabs {
+      if neighbors[..at].has(i) and i > index and other.overlap(shape) > 0.0 {
+        highest <= other.top
+      }
+    }
+
+    other = @dabs[near]
+    if near < index {
+      if other.top > lowest and shape.overlap(other) > 0.0 { lowest = other.top }
+    } else if near > index {
+      if other.top < highest and other.overlap(shape) > 0.0 { highest = other.top }
+    }
+  }
+
+  if lowest <= highest { Dab { ..shape, top: lowest } } else { none }
 }
 
 // It's the same icing, and it hasn't risen, or moved to where it would hang over the rim.
@@ -188,4 +267,14 @@ pub fn Heap.resting_top(self, dab: Dab) -> F64 {
   }
 
   highest
+}
+
+proof fn overlaps_are_near(a: Dab, b: Dab) {
+  require a.radius <= widest_radius, b.radius <= widest_radius
+
+  claim if a.overlap(b) > 0.0 { squares.are_near(a.spot, b.spot) }
+
+  prove if a.overlap(b) > 0.0 {
+    (a.spot.x - b.spot.x).abs() <= 5.45 and (a.spot.y - b.spot.y).abs() <= 5.45
+  }
 }

@@ -57,3 +57,18 @@ test "a dab can creep as far as the rim, and no further" {
   (asked, given) = each((90.0, 90.0), (90.1, 89.0))
   expect settled([dab_at(89.0, 0.0, 0)], 0, dab_at(asked, 0.0, 0)).spot.x == given
 }
+
+test "a dab sinks as far as the top of an older one, and no further" {
+  (asked, given) = each((5.0, 5.0), (3.0, 4.0))
+  upper = Dab { ..dab_at(0.0, 0.0, 1), thickness: 2.0 }
+  expect settled([dab_at(0.0, 0.0, 0), upper], 1, Dab { ..upper, top: asked }).top == given
+}
+
+test "a dab can't creep under an older one or over a newer one, but can still sink" {
+  // The last of these lies on the cake, beside a stack of two.
+  dabs = [dab_at(0.0, 0.0, 0), dab_at(0.0, 0.0, 1), dab_at(-4.0, 0.0, 2)]
+  (index, asked, given, top) =
+    each((2, -3.5, -3.5, 3.0), (2, -3.0, -4.0, 3.0), (1, -0.5, -0.5, 7.0), (1, -1.0, 0.0, 7.0))
+  after = settled(dabs, index, Dab { ..dab_at(asked, 0.0, index), top, thickness: 3.0 })
+  expect (after.spot.x, after.top) == (given, top)
+}
