@@ -1,4 +1,5 @@
 import shading { Rgb, rgb }
+import ./rope { pipe_on_swaying_tower }
 import ../physics/slump { coils }
 import ../physics/sway { Sway }
 import ../rules/icing { Icing }
@@ -64,4 +65,32 @@ test "a tower is in front of a bag that's behind it, and not of one that's neare
   from_front = Camera.fitting(vec2(448.0, 448.0), 0.0)
   expect paint(pieces, from_front, vec3(0.0, 30.0, 20.0)).foreground is not none
   expect paint(pieces, from_front, vec3(0.0, -30.0, 20.0)).foreground is none
+}
+
+test "icing that lands on a swaying tower is seen on top of it" {
+  set_time_limit(120s)
+  var laid = 0, tower_size = 0, tower_top = 0.0, over_tower = 0
+  pipe_on_swaying_tower(each(20.0, 45.0), (icing, sway) => {
+    dabs = icing.heap.dabs
+    if laid == 0 {
+      (tower_size, tower_top) = (dabs.size, dabs.map(dab => F64(dab.top)).max() else 0.0)
+    }
+
+    newest = dabs[dabs.size - 1]
+    has_landed = dabs.size > laid and newest.top > tower_top - 5.0 and newest.paste.color.b > 0.9
+    laid = dabs.size
+    if not has_landed { return }
+
+    pieces = rope.pieces_of(icing, sway, 0.0)
+    point = pieces[laid - 1].to.position
+    (x, y) = (point.x.round().to_int_clamped(), point.y.round().to_int_clamped())
+    expect seen_at(paint(pieces[..laid], overhead, point), x, y) == "blue"
+    is_leaning = (point.xy() - newest.spot).length() > 6.0
+    if is_leaning and seen_at(paint(pieces[..tower_size], overhead, point), x, y) == "red" {
+      over_tower += 1
+    }
+  })
+
+  // That many landed over the tower itself, while it was leaning by more than a rope's width.
+  expect over_tower >= 5
 }

@@ -1,12 +1,16 @@
 // Turns the dabs and beads into pieces of rope, placed as the camera sees them.
 import shading { Rgb }
 import ./raster { Capsule }
+import ../physics/flow { beads_in_nozzle }
 import ../physics/sway { Sway }
 import ../rules/heap { Dab }
 import ../rules/icing { Icing }
 import ../rules/paste { Paste }
-import ../rules/space { Vec2, Vec3, above, vec2, vec3 }
+import ../rules/space { Vec2, Vec3, above, vec2, vec3, within }
 import ../rules/thread { Thread }
+
+// A thread takes at least this much of its fall to bend from the nozzle to a leaning tower.
+const shortest_bend = 6.0
 
 // A point on a rope's center line. `side` points across the rope, to one of its ridges.
 // `tangent` points along it, and is zero at an end.
@@ -24,8 +28,8 @@ pub data Piece { from: Knot, to: Knot, color: Rgb, ridges: F64, gloss: F64 }
 pub fn pieces_of(icing: Icing, sway: Sway, angle: F64) -> List<Piece> {
   turn = vec2(angle.cos(), angle.sin())
   var laid = laid_knots(icing.heap.dabs)
-  for edit knot in laid { knot.position = sway.moved(knot.position) }
   var falling = falling_knots(icing.thread, laid)
+  lean(edit laid, edit falling, sway)
   for edit knot in laid { knot.turn(turn) }
   for edit knot in falling { knot.turn(turn) }
   line_up_ridges(edit falling)
@@ -105,8 +109,7 @@ fn laid_knots(dabs: [Dab]) -> List<Knot> {
   knots
 }
 
-// A root's dab may have settled or swayed away from where its bead touched. The next beads bend to
-// meet it.
+// A root's dab may have settled away from where its bead touched. The next beads bend to meet it.
 fn falling_knots(thread: Thread, laid: [Knot]) -> List<Knot> {
   var knots = List<Knot>(), shift = Vec3.zero()
   for i, bead in thread.beads {
@@ -120,6 +123,25 @@ fn falling_knots(thread: Thread, laid: [Knot]) -> List<Knot> {
   }
 
   knots
+}
+
+// Icing lands on the upright heap, so any that's low enough to land leans just as the heap does.
+// Above that the thread leans less and less, and not at all in the nozzle.
+fn lean(edit laid: [Knot], edit falling: [Knot], sway: Sway) {
+  var landing_height = 0.0
+  for edit knot in laid {
+    moved = sway.moved(knot.position)
+    if moved == knot.position { continue }
+    landing_height = max(landing_height, knot.position.z + 2.0 * knot.radius)
+    knot.position = moved
+  }
+
+  nozzle_height = falling.get(falling.size - beads_in_nozzle)?.position.z else return
+  bend = max(nozzle_height - landing_height, shortest_bend)
+  for edit knot in falling {
+    share = within((nozzle_height - knot.position.z) / bend, 1.0)
+    knot.position += (sway.moved(knot.position) - knot.position) * share
+  }
 }
 
 // Carries the ridges down from the nozzle without twisting them.
