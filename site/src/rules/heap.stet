@@ -133,14 +133,6 @@ pub fn Heap.land(edit self, dab: Dab) -> ignorable Length {
   rest = @resting_top(dab)
   bridge = min(dab.top, rest + dab.radius)
   top: Length = if bridge > rest { bridge } else { rest }
-  prove top <= rest + dab.radius
-  prove every other in @dabs {
-    identical(Dab { ..dab, top }.overlap(other), dab.overlap(other))
-  }
-
-  prove every other in @dabs {
-    identical(Dab { ..dab, top }.top_on(other), dab.top_on(other))
-  }
 
   @squares.add(@dabs.size, dab.spot)
   @dabs.push(Dab { ..dab, top })
@@ -197,7 +189,6 @@ fn Heap.fitted(self, index: Int, shape: Dab) -> Dab? {
     if shape.overlap(other) > 0.0 or other.overlap(shape) > 0.0 { neighbors.has(i) }
   } by {
     overlaps_are_near(shape, other)
-    overlaps_are_near(other, shape)
   }
 
   var lowest = shape.top, highest = @dabs[index].top

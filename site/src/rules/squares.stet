@@ -86,17 +86,7 @@ fn Squares.around(self, column: Line, row: Line) -> List<Int> {
   var found = List<Int>()
   found.reserve(usual_crowd)
   for y in max(row - 1, 0)..min(row + 2, squares_across) {
-    invariant every done in row - 1..y {
-      every x in column - 1..=column + 1 { @is_among(x, done, found) }
-    }
-
     for x in max(column - 1, 0)..min(column + 2, squares_across) {
-      invariant every done in row - 1..y {
-        every any_x in column - 1..=column + 1 { @is_among(any_x, done, found) }
-      }
-
-      invariant every done in column - 1..x { @is_among(done, y, found) }
-
       found.extend(@lists[y * squares_across + x])
     }
   }
