@@ -1,6 +1,7 @@
 // Finds the dabs near a spot without looking through the whole heap.
 import ./field { Field }
-import ../rules/heap { Dab, Heap, firm_share }
+import ../rules/dab { Dab, firm_share }
+import ../rules/heap { Heap }
 import ../rules/space { Vec2, cake_radius }
 
 const cells_across = 46

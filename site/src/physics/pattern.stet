@@ -1,5 +1,6 @@
 // Names the pattern that the rope has fallen in, by looking at it. Nothing here affects the rope.
-import ../rules/heap { Dab, Heap }
+import ../rules/dab { Dab }
+import ../rules/heap { Heap }
 import ../rules/space { Vec2 }
 
 pub type Pattern = line | waves | loops | coils | rose | tower

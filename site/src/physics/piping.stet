@@ -2,7 +2,7 @@
 import ./flow { beads_in_nozzle }
 import ./grid { Grid }
 import ./slump { Slump }
-import ../rules/heap { Dab }
+import ../rules/dab { Dab }
 import ../rules/icing { Icing }
 import ../rules/paste { Paste }
 import ../rules/space { Vec2, Vec3, above, cake_radius, limited, vec3 }

@@ -3,7 +3,8 @@
 import shading
 import ./field { Field }
 import ./grid { Grid, cell_point }
-import ../rules/heap { Dab, Heap }
+import ../rules/dab { Dab }
+import ../rules/heap { Heap }
 import ../rules/icing { Icing }
 import ../rules/space { Vec2, cake_radius, limited, mix, vec2, within }
 

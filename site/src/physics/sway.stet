@@ -1,6 +1,7 @@
 // How a tower sways when it's poked. It's a spring, and always comes back to where it was laid, so
 // the heap doesn't change. The picture leans it, and the foot of the thread leans with it.
-import ../rules/heap { Dab, Heap }
+import ../rules/dab { Dab }
+import ../rules/heap { Heap }
 import ../rules/space { Vec2, Vec3, above, limited, within }
 
 // A tower leans as a whole out to the first radius, and icing past the second doesn't move.

@@ -1,5 +1,6 @@
 // Finds the icing that someone is pointing at.
-import ../rules/heap { Dab, Heap }
+import ../rules/dab { Dab }
+import ../rules/heap { Heap }
 import ../rules/space { Vec2, Vec3, above, turned }
 
 // A finger is wide, so it touches a dab that it misses by this much.

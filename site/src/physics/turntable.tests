@@ -1,7 +1,7 @@
 import random
 import shading { rgb }
 import ./slump { buried_count }
-import ../rules/heap { Dab }
+import ../rules/dab { Dab }
 import ../rules/space { vec2 }
 
 pub const still = Controls {

@@ -3,7 +3,7 @@ import shading { Rgb }
 import ./raster { Capsule }
 import ../physics/flow { beads_in_nozzle }
 import ../physics/sway { Sway }
-import ../rules/heap { Dab }
+import ../rules/dab { Dab }
 import ../rules/icing { Icing }
 import ../rules/paste { Paste }
 import ../rules/space { Vec2, Vec3, above, vec2, vec3, within }

@@ -1,3 +1,4 @@
+import ./dab { Place }
 import ./space { vec2 }
 
 // Two of these overlap when they're less than 3.4 mm apart.

@@ -1,6 +1,7 @@
 // All of the icing, and the rule that none of it is made or lost. The physics works out where it
 // should go, but can only change it through the methods here.
-import ./heap { Dab, Heap, Place }
+import ./dab { Dab, Place }
+import ./heap { Heap }
 import ./landing
 import ./paste { Paste, Units, batch }
 import ./space { Vec3 }

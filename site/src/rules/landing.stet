@@ -1,5 +1,5 @@
 // What has to be true of the dab that a bead makes as it lands. Only claims use these.
-import ./heap { Dab, Place }
+import ./dab { Dab, Place }
 import ./thread { Bead }
 
 // It has the bead's icing and its width, and lies where the bead was.

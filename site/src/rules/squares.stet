@@ -1,6 +1,6 @@
 // Files each dab's index under the square of the cake that it lies in, so that the heap can find
 // its neighbors. The physics has a grid too, but that's allowed to be out of date, and this isn't.
-import ./heap { Spot }
+import ./dab { Spot }
 import ./space { cake_radius }
 
 // No two dabs overlap if they're further apart than this. A square is a little wider.
