@@ -23,6 +23,7 @@ test "the figures add up to the batch, and the bag empties as fast as the slider
   now = figures(tab)
   expect (before.in_bag - now.in_bag - 4800).abs() <= 32
   expect now.in_bag + now.in_air + now.laid_down == 300_000
+  expect tab.texts(css("dt")) == ["In the bag", "In the air", "Laid down"]
   expect 600 < now.in_air < 1400
   full = tab.bounding_box(css(".gauge div")).width / tab.bounding_box(css(".gauge")).width
   expect full.is_near(F64(now.in_bag) / 300_000.0, 0.001)

@@ -45,9 +45,7 @@ export fn Studio.new(controls: Controls) -> Studio {
 
 export fn Studio.carry_out(edit self, order: Order) {
   claim if order is :poke(_, _) | :forget(_) { identical(@icing(), old @icing()) }
-  claim if order is :warm(_, _) {
-    @icing().in_bag == old @icing().in_bag and identical(@icing().thread, old @icing().thread)
-  }
+  claim if order is :warm(_, _) { @icing().is_settled_from(old @icing()) }
 
   // After a scrape, the page shows a blank report until the next frame.
   claim if order is :scrape(id) {

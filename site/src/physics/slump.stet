@@ -42,6 +42,8 @@ pub fn Slump.step(edit self, edit icing: Icing, grid: Grid, seconds: F64) {
   @check_footings(icing.heap, grid)
   depths = grid.depths()
   for i, footing in @footings {
+    invariant icing.is_settled_from(old icing)
+
     dab = icing.heap.dabs[i]
     if dab.paste.warmth == 0.0 and dab.top < footing.rest + 0.01 { continue }
     top = mix(dab.top, footing.rest, sinking_rate * seconds)

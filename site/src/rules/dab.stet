@@ -38,7 +38,11 @@ pub data Place {
 pub fn Dab.center(self) -> Vec3 { above(@spot, @top - @radius) }
 
 // The margin is for rounding, so that a dab can slide along the rim.
-pub fn Dab.is_within_rim(self) -> Bool { @spot.length() + @radius <= cake_radius + 1e-9 }
+pub fn Dab.is_within_rim(self) -> Bool {
+  claim if result { @spot.length() + @radius <= 92.001 } else { @spot.length() + @radius > 92.0 }
+
+  @spot.length() + @radius <= cake_radius + 1e-9
+}
 
 // How squarely this dab lies over another: 1 if they're in line, and 0 if it misses. The dabs
 // within a width and a half along the same rope are one body with it, so it isn't over those.

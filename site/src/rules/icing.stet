@@ -96,16 +96,18 @@ pub fn Icing.snap(edit self) {
 
 pub fn Icing.settle(edit self, index: Int, shape: Dab) {
   claim @is_settled_from(old self)
+  claim every i, other in old @heap.dabs { i == index or identical(@heap.dabs[i], other) }
 
   @heap.settle(index, shape)
 }
 
-// At most, the dabs have changed their shapes.
+// At most, the dabs have slumped.
 pub spec fn Icing.is_settled_from(self, earlier: Icing) -> Bool {
   @in_bag == earlier.in_bag
     and identical(@thread, earlier.thread)
     and @heap.dabs.size == earlier.heap.dabs.size
     and @ropes() == earlier.ropes()
+    and every i, was in earlier.heap.dabs { @heap.dabs[i].is_slumped_from(was) }
 }
 
 // The dab that each bead would make if the whole thread landed now.
