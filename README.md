@@ -32,36 +32,66 @@ change it through them.
 **Every unit of icing is in the bag, in the air or laid down.** There are 300,000, of a microliter
 each.
 
-- Proved: the three amounts always add up to that, and the tally that the page is given reports
-  each of them. Landing moves just that piece's units to the cake, and slumping changes none.
-- Only tested: that the page shows the tally, and that the bag empties as fast as the slider says.
-  The last drop in the nozzle counts as in the air.
+- Proved: the three amounts always add up to that, and the tally that the page is given in each
+  frame reports each of them. As time passes, none goes back into the bag or comes up off the cake.
+  Landing moves just that piece's units, and slumping, melting and poking move none.
+- Proved: scraping puts it all in the bag. Undo brings back exactly the cake that was scraped, in
+  place of any that's been piped since.
+- Only tested: that the page shows the tally, that its buttons ask for the right scrape and Undo,
+  and that the bag empties as fast as the slider says. The last drop in the nozzle counts as in the
+  air.
 
 **The thread breaks only where it's thinner than its strength allows.** That's a cross section of
-3 mm² when it's chilled, down to 1.5 mm² when it's warm.
+3 mm² when it's chilled, falling evenly to 1.5 mm² when it's warmest. The rule is about the thread
+in the air, and rope that has been laid never parts.
 
-- Proved: the check for breaks cuts every piece that's too thin, and no other. Squeezing, moving,
-  dividing and landing the thread add no break.
-- Only tested: the formula for "too thin". The rule is about the thread in the air, and rope that
-  has been laid never parts.
+- Proved: a piece is too thin just when its volume divided by its length is under that figure, give
+  or take rounding.
+- Proved: each step of the physics moves the thread, and then cuts every piece that's too thin, and
+  no other. Nothing else in a step adds a break, and nor does melting. Moving a piece changes
+  neither its volume nor its warmth, and landing one stretches no other.
+- Proved: a long piece is only ever divided at its middle, into equal halves.
+- Checked on every call: that rounding makes neither half too thin. If it would, the piece stays
+  whole.
+- Only tested: where the physics moves the thread, and so when it gets thin, and that the picture
+  keeps it in the nozzle while a tower sways.
 
-**New icing lands on top of whatever is already there.**
+**New icing lands on top of whatever is already there.** Two pieces overlap if, seen from above,
+their middles are closer than 85% of their two radii added together. Any further apart they only
+brush, and may lie side by side, so two ropes that are 5 mm wide can share 0.75 mm. Nor is a rope
+over its own last width and a half, with which it's one body.
 
-- Proved: as a piece lands, its top is no lower than that of any icing that it overlaps, and it
-  isn't in the cake. It's at most its own radius above where it would rest.
-- Only tested: the formula for what overlaps, and for how much height a piece adds. Icing is soft,
-  so two ropes whose edges just brush lie side by side. Nor is a rope over its own last centimeter,
-  with which it's one body.
+- Proved: those figures, to a thousandth of a width, for any piece that's at least 0.002 mm wide.
+  The length of its own that a rope lets off is always under a centimeter, and after a break it
+  lets off nothing that was laid before.
+- Proved: a piece lands straight above or below where it was, and moves no other. It isn't in the
+  cake, and its top is no lower than that of any icing that it overlaps. It adds nearly its whole
+  thickness to a piece that it's in line with, and at least 65% to one that it's half over. It's at
+  most its own radius above where it would rest.
+- Proved: however it slumps or melts, a piece's top is never lower than that of an older piece that
+  it overlaps, and its middle never sinks into the cake. It never rises, or creeps to where it would
+  hang over the rim. Within those limits, it's free to flatten, sink and creep.
+- Checked on every call: that a piece's position and size are finite, and that one which can't creep
+  has room to stay where it is. Either would panic.
+- Only tested: when a piece lands, that it lands within the rim, and that the picture shows it on
+  top, even on a tower that's swaying. A slump can leave a piece above a hollow, and it's only
+  tested that it then comes down.
 
 The rest is only tested: that each of the three sliders can take the rope through all four
-patterns, the slumping, the swaying, the picture and the controls. So is the absence of panics, and
-the proofs are about calls that finish.
+patterns, that warm coils slump into roses, the swaying, the picture and the controls. So is the
+absence of panics, and the proofs are about calls that finish.
 
 ## What it leaves out
 
-The thread doesn't twist, and doesn't collide with itself in the air. A tower sways but never
-topples, so chilled icing can lean further than it would in a kitchen. The icing is painted without
-the GPU, so a crowded cake on a slow device is drawn less finely, and then less often.
+The thread doesn't twist, and doesn't collide with itself in the air. When it catches on a tower,
+any that hangs below lands at once, which can be a drop of a few centimeters.
+
+A tower sways but never topples, so chilled icing can lean further than it would in a kitchen. It
+sways only in the picture, where the falling thread bends to follow it. So a sway never makes icing
+miss a tower, and a tower can lean through its neighbor.
+
+The icing is painted without the GPU, so a crowded cake on a slow device is drawn less finely, and
+then less often.
 
 ## The code
 
