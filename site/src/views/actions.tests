@@ -44,6 +44,32 @@ test "scraping twice doesn't lose the first cake" {
   expect has_dollop(tab)
 }
 
+test "a cake that Undo takes off the stand can be had back" {
+  set_time_limit(120s)
+  tab = open_still_page()
+  point_at(tab, 0.0, -50.0)
+  pipe_a_dollop(tab)
+  first = figures(tab)
+  tab.click(scrape)
+  tab.click("Steady")
+  wait(1s)
+  tab.click(scrape)
+  tab.click("By hand")
+  wait(200ms)
+
+  // The two notices look alike. The older one brings back the first cake, and the newer one then
+  // puts a second's worth of icing in its place.
+  tab.click(css(".toast:last-child button", text: "Undo"))
+  wait(200ms)
+  expect figures(tab) == first
+  tab.click(css(".toast:last-child button", text: "Undo"))
+  wait(200ms)
+  expect figures(tab).laid_down < first.laid_down
+  tab.click(css(".toast:first-child button", text: "Switch back"))
+  wait(200ms)
+  expect figures(tab) == first and has_dollop(tab)
+}
+
 test "from above, icing still lands under the pointer" {
   set_time_limit(120s)
   tab = open_still_page()
