@@ -47,6 +47,11 @@ export fn Studio.carry_out(edit self, order: Order) {
   claim if order is :poke(_, _) | :forget(_) { identical(@icing(), old @icing()) }
   claim if order is :warm(_, _) { @icing().is_settled_from(old @icing()) }
 
+  // No order loses the cake on the stand. It's still there, if a little warmer, or it's been kept.
+  claim identical(@icing(), old @icing())
+    or @icing().is_settled_from(old @icing())
+    or any _, cake in @scraped { identical(cake, old @table) }
+
   // After a scrape, the page shows a blank report until the next frame.
   claim if order is :scrape(id) {
     @icing().is_all_in_bag()
