@@ -22,7 +22,7 @@ The page decorates a cake by itself, until you change a setting or take the bag.
   warms what's already laid. When the cake has the focus, the arrow keys move the bag, and the space
   bar uses the tool under it.
 - You can look from above, save a picture, or scrape it all back into the bag, which can be undone
-  while its notice shows. The cake isn't kept after a reload.
+  while its notice shows. So can the Undo, with **Switch back**. The cake isn't kept after a reload.
 
 ## The rules
 
@@ -35,9 +35,9 @@ each.
 - Proved: the three amounts always add up to that, and the tally that the page is given in each
   frame reports each of them. As time passes, none goes back into the bag or comes up off the cake.
   Landing moves just that piece's units, and slumping, melting and poking move none.
-- Proved: scraping puts it all in the bag. Undo brings back exactly the cake that was scraped, in
-  place of any that's been piped since.
-- Only tested: that the page shows the tally, that its buttons ask for the right scrape and Undo,
+- Proved: scraping puts it all in the bag. Undo brings back exactly the cake that was scraped, and
+  keeps the one that it takes off the stand.
+- Only tested: that the page shows the tally, that its buttons ask for the right cake,
   and that the bag empties as fast as the slider says. The last drop in the nozzle counts as in the
   air.
 
@@ -106,5 +106,5 @@ then less often.
 | session.stet, views | The page's state, and its markup |
 
 Of Stet's parts, it uses the look, icons and toasts. It leaves widgets/shortcuts, which runs a
-command on a press, since the space bar has to be held. It leaves extra/undo too, since the one
+command on a press, since the space bar has to be held. It leaves extra/undo too, since each
 step that can be undone belongs to its toast, and there's no history.

@@ -106,8 +106,15 @@ pub action scrape() {
   id = @scrapes
   @orders.push(:scrape(id))
   @report = Report {}
-  is_undone = await toasts.show_with_button("It’s all back in the bag.", "Undo")
-  @orders.push(if is_undone { :restore(id) } else { :forget(id) })
+  var is_wanted = await toasts.show_with_button("It’s all back in the bag.", "Undo")
+
+  // There may be another cake on the stand by now, so taking that off can be undone too.
+  while is_wanted {
+    @orders.push(:swap(id))
+    is_wanted = await toasts.show_with_button("The cake is back as it was.", "Switch back")
+  }
+
+  @orders.push(:forget(id))
 }
 
 pub fn toggle_overhead() { @is_overhead = not @is_overhead }

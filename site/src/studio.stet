@@ -13,8 +13,8 @@ import ./rules/space { Vec2 }
 
 pub unique type Studio {
   table: Turntable,
-  // Each cake that was scraped is kept for as long as that can be undone.
-  scraped: Map<Int, Turntable> = Map(),
+  // Each cake that was taken off the stand is kept for as long as that can be undone.
+  kept: Map<Int, Turntable> = Map(),
 }
 
 // Something to do to the icing, besides piping.
@@ -22,7 +22,7 @@ pub type Order =
   | poke(Sight, Vec2)
   | warm(Sight, F64)
   | scrape(id: Int)
-  | restore(id: Int)
+  | swap(id: Int)
   | forget(id: Int)
 
 pub type Activity = resting | falling | making(Pattern) | blocked | empty
@@ -50,33 +50,35 @@ export fn Studio.carry_out(edit self, order: Order) {
   // No order loses the cake on the stand. It's still there, if a little warmer, or it's been kept.
   claim identical(@icing(), old @icing())
     or @icing().is_settled_from(old @icing())
-    or any _, cake in @scraped { identical(cake, old @table) }
+    or any _, cake in @kept { identical(cake, old @table) }
 
   // After a scrape, the page shows a blank report until the next frame.
   claim if order is :scrape(id) {
     @icing().is_all_in_bag()
       and Report {}.tally.is_true_of(@icing())
-      and identical(@scraped.get(id), some(old @table))
+      and identical(@kept.get(id), some(old @table))
   }
 
-  // Undo brings back just what was scraped, which no other order has touched.
-  claim if order is :restore(id) { identical(@table, (old @scraped).get(id) else old @table) }
-  claim every id, cake in old @scraped {
+  // Undo brings back just what was kept, which no other order has touched. The cake that was on the
+  // stand is kept in its place.
+  claim if order is :swap(id) { identical(@table, (old @kept).get(id) else old @table) }
+  claim if order is :swap(id) and (old @kept).has(id) { identical(@kept.get(id), some(old @table)) }
+  claim every id, cake in old @kept {
     order == :scrape(id)
-      or order == :restore(id)
+      or order == :swap(id)
       or order == :forget(id)
-      or identical(@scraped.get(id), some(cake))
+      or identical(@kept.get(id), some(cake))
   }
 
   match order {
     :poke(sight, push) => @table.poke(sight, push)
     :warm(sight, seconds) => @table.warm(sight, seconds)
     :scrape(id) => {
-      @scraped[id] = @table
+      @kept[id] = @table
       @table.scrape()
     }
-    :restore(id) => @table = @scraped.swap_remove(id) else return
-    :forget(id) => _ = @scraped.swap_remove(id)
+    :swap(id) => if edit @kept.get(id) is some(cake) { @table = replace(edit cake, @table) }
+    :forget(id) => _ = @kept.swap_remove(id)
   }
 }
 
@@ -85,7 +87,7 @@ export fn Studio.advance(edit self, controls: Controls, seconds: F64) -> Report 
   claim result.tally.in_bag + result.tally.in_air + result.tally.laid_down == 300_000
   claim result.tally.in_bag <= old @icing().in_bag
   claim result.tally.laid_down >= old @icing().heap.units()
-  claim identical(@scraped, old @scraped)
+  claim identical(@kept, old @kept)
 
   @table.advance(controls, seconds)
   Report { tally: @table.piping.icing.tally(), activity: @activity(controls) }

@@ -48,7 +48,7 @@ test "the bag runs out, and scraping fills it again" {
   expect studio.advance(controls, 0.0) == Report { activity: :falling }
 }
 
-test "each scrape can be undone once, in any order, until it's forgotten" {
+test "each scrape can be undone and switched back, in any order, until it's forgotten" {
   var studio = Studio(still), tallies = List<Tally>()
   for id in 0..3 {
     tallies.push(studio.advance(still, 0.6 + 0.2 * F64(id)).tally)
@@ -57,8 +57,12 @@ test "each scrape can be undone once, in any order, until it's forgotten" {
 
   expect 0 < tallies[0].laid_down < tallies[1].laid_down < tallies[2].laid_down
   studio.carry_out(:forget(1))
-  for (undone, shown) in [(0, 0), (1, 0), (2, 2), (0, 2)] {
-    studio.carry_out(:restore(undone))
+  for (undone, shown) in [(0, 0), (1, 0), (2, 2), (2, 0), (2, 2)] {
+    studio.carry_out(:swap(undone))
     expect studio.advance(still, 0.0).tally == tallies[shown]
   }
+
+  // The first Undo took a bare cake off the stand.
+  studio.carry_out(:swap(0))
+  expect studio.advance(still, 0.0).tally == Report {}.tally
 }
