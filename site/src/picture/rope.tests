@@ -56,3 +56,14 @@ test "a thread stays in the nozzle while its foot sways" {
     expect drawn(icing, sway).falling.last() == drawn(icing, Sway()).falling.last()
   })
 }
+
+test "a flat rope that's poked along its length isn't drawn in the cake" {
+  var icing = Icing(), sway = Sway()
+  for i in -20..=20 { icing.squeeze(32, Paste {}, vec3(1.5 * F64(i), 0.0, 0.0)) }
+  for _ in -20..=20 { icing.land(0) }
+  sway.poke(icing.heap, icing.heap.dabs[20], vec2(130.0, 50.0))
+  for _ in 0..200 {
+    sway.step(step_seconds)
+    for point in drawn(icing, sway).laid { expect point.z > 0.0 }
+  }
+}
