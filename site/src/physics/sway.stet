@@ -11,6 +11,10 @@ const still_radius = 30.0
 // This is a share of the tower's height.
 const furthest_lean = 0.36
 
+// As a layer tips, it drops or rises by at most this share of its own height. Otherwise the edge of
+// a low, wide pile would go into the cake.
+const furthest_dip = 0.25
+
 // The lean and the velocity are those of the tower's top.
 data Wobble {
   center: Vec2,
@@ -69,12 +73,14 @@ pub fn Sway.moved(self, point: Vec3) -> Vec3 {
   for wobble in @wobbles {
     distance = (point.xy() - wobble.center).length()
     share = within((still_radius - distance) / (still_radius - tower_radius), 1.0)
-    up = within(point.z / wobble.height, 1.0)
+    up = within(moved.z / wobble.height, 1.0)
     lean = wobble.lean * (share * up * up)
 
     // As the tower bends, each layer tips toward the lean, and drops a little.
     slope = wobble.lean * (share * 2.0 * up / wobble.height)
-    moved += above(lean, -slope.dot(point.xy() - wobble.center + lean / 3.0))
+    drop = slope.dot(point.xy() - wobble.center + lean / 3.0)
+    room = furthest_dip * up * wobble.height
+    moved += above(lean, -max(min(drop, room), -room))
   }
 
   moved
