@@ -2,12 +2,13 @@ import math { tau }
 import ../rules/paste { Paste, Share }
 import ../rules/space { above, turned }
 
-// Lays a stack of coils, 7 mm in radius, with one for each warmth.
-pub fn coils(warmths: [Share], center: Vec2 = Vec2.zero()) -> Icing {
+// Lays a stack of coils, 7 mm in radius, with one for each warmth. Each is `drift` from the last.
+pub fn coils(warmths: [Share], center: Vec2 = Vec2.zero(), drift: Vec2 = Vec2.zero()) -> Icing {
   var icing = Icing()
-  for warmth in warmths {
+  for layer, warmth in warmths {
     for i in 0..30 {
-      spot = center + turned(vec2(7.0, 0.0), tau * F64(i) / 30.0)
+      turns = F64(i) / 30.0
+      spot = center + drift * (F64(layer) + turns) + turned(vec2(7.0, 0.0), tau * turns)
       icing.squeeze(32, Paste { warmth }, above(spot, 0.0))
     }
   }
@@ -57,6 +58,12 @@ test "chilled coils come down with the warm ones that they stand on, and keep th
   )
 }
 
+test "a leaning tower that's melted at its foot leaves none of its top in the air" {
+  var tower = coils([0.0; 20], drift: vec2(2.0, 0.0))
+  warm(edit tower, vec2(0.0, 0.0), 2.0)
+  expect floating_count(cooled(tower).heap.dabs) == 0
+}
+
 test "warm icing doesn't creep off the cake" {
   settled = cooled(coils([1.0; 8], center: vec2(81.0, 0.0)))
   expect settled.heap.dabs.all(dab => dab.spot.length() + dab.radius < cake_radius + 1e-9)
@@ -74,6 +81,19 @@ pub fn buried_count(dabs: [Dab]) -> Int {
     })
 
     if is_buried { count += 1 }
+  }
+
+  count
+}
+
+// How many dabs are further above all that's under them than they could have landed. The margin is
+// for the last of a dab's sinking.
+pub fn floating_count(dabs: [Dab]) -> Int {
+  var count = 0
+  for i, dab in dabs {
+    gap = dab.top - dab.thickness - dab.radius - 0.1
+    is_held_up = gap <= 0.0 or dabs[..i].any(other => dab.overlap(other) > 0.0 and other.top >= gap)
+    if not is_held_up { count += 1 }
   }
 
   count
