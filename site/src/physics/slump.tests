@@ -5,6 +5,11 @@ import ../rules/space { above, turned }
 // Lays a stack of coils, 7 mm in radius, with one for each warmth. Each is `drift` from the last.
 pub fn coils(warmths: [Share], center: Vec2 = Vec2.zero(), drift: Vec2 = Vec2.zero()) -> Icing {
   var icing = Icing()
+  add_coils(edit icing, warmths, center, drift)
+  icing
+}
+
+fn add_coils(edit icing: Icing, warmths: [Share], center: Vec2, drift: Vec2) {
   for layer, warmth in warmths {
     for i in 0..30 {
       turns = F64(i) / 30.0
@@ -14,16 +19,20 @@ pub fn coils(warmths: [Share], center: Vec2 = Vec2.zero(), drift: Vec2 = Vec2.ze
   }
 
   while not icing.thread.beads.is_empty() { icing.land(0) }
-  icing
 }
 
-fn cooled(take icing: Icing) -> Icing {
-  var slump = Slump(), grid = Grid()
-  for _ in 0..12 * 30 {
+// Each step is a thirtieth of a second.
+fn slump_for(edit slump: Slump, edit icing: Icing, steps: Int) {
+  var grid = Grid()
+  for _ in 0..steps {
     grid.rebuild(icing.heap)
     slump.step(edit icing, grid, 1.0 / 30.0)
   }
+}
 
+fn cooled(take icing: Icing) -> Icing {
+  var slump = Slump()
+  slump_for(edit slump, edit icing, 12 * 30)
   icing
 }
 
@@ -62,6 +71,26 @@ test "a leaning tower that's melted at its foot leaves none of its top in the ai
   var tower = coils([0.0; 20], drift: vec2(2.0, 0.0))
   warm(edit tower, vec2(0.0, 0.0), 2.0)
   expect floating_count(cooled(tower).heap.dabs) == 0
+}
+
+// A few more coils for a tower, how they lean, where the torch goes next, and the wait after that.
+data Story { warmth: Share?, lean: u8, bend: i8, torch_x: i8?, steps: u8 }
+
+test "however a tower is built and melted, all of it ends up resting on something" (
+  stories: [Story; 5],
+) {
+  set_time_limit(120s)
+  var icing = Icing(), slump = Slump(), center = vec2(-30.0, 0.0)
+  for story in stories {
+    drift = vec2(3.0 - F64(story.lean) / 100.0, F64(story.bend) / 100.0)
+    add_coils(edit icing, [story.warmth else 0.0; 4], center, drift)
+    center += drift * 4.0
+    if story.torch_x is some(x) { warm(edit icing, vec2(F64(x) / 4.0 - 30.0, 0.0), 1.0) }
+    slump_for(edit slump, edit icing, story.steps / 16)
+  }
+
+  slump_for(edit slump, edit icing, 13 * 30)
+  expect floating_count(icing.heap.dabs) == 0
 }
 
 test "warm icing doesn't creep off the cake" {
