@@ -28,8 +28,18 @@ const torch_rate = 1.6
 // Finding a dab's neighbors is the slow part, so the dabs take turns.
 const dabs_checked_a_step = 120
 
-// The height that a dab's top is sinking to, and the depth of the icing that lies on it.
-data Footing { rest: F64, load: F64 = 0.0 }
+// A dab that's this close to its rest has finished sinking.
+const last_gap = 0.01
+
+data Footing {
+  // The height that a dab's top is sinking to, and the one that it had when that was worked out.
+  rest: F64,
+  top: F64,
+  // The depth of the icing that lies on it.
+  load: F64 = 0.0,
+  // It has to be checked again, even if there's no warm icing near by then.
+  is_in_doubt: Bool = false,
+}
 
 pub type Slump { footings: List<Footing> = [], next_to_check: Int = 0 }
 
@@ -38,14 +48,17 @@ pub fn Slump.new() -> Slump { Slump {} }
 pub fn Slump.step(edit self, edit icing: Icing, grid: Grid, seconds: F64) {
   claim icing.is_settled_from(old icing)
 
-  for dab in icing.heap.dabs[@footings.size..] { @footings.push(Footing { rest: dab.top }) }
+  for dab in icing.heap.dabs[@footings.size..] {
+    @footings.push(Footing { rest: dab.top, top: dab.top })
+  }
+
   @check_footings(icing.heap, grid)
   depths = grid.depths()
   for i, footing in @footings {
     invariant icing.is_settled_from(old icing)
 
     dab = icing.heap.dabs[i]
-    if dab.paste.warmth == 0.0 and dab.top < footing.rest + 0.01 { continue }
+    if dab.paste.warmth == 0.0 and dab.top < footing.rest + last_gap { continue }
     top = mix(dab.top, footing.rest, sinking_rate * seconds)
     spot = dab.spot + creep(dab, footing.load, depths) * seconds
     icing.settle(i, Dab {
@@ -95,18 +108,30 @@ fn firmness(dab: Dab) -> F64 {
   mix(0.3, 4.4, F64(unevenness))
 }
 
-// Cold dabs are checked too if there's warm icing near, since they may be lying on it.
+// Cold dabs are checked too if there's warm icing near, since they may be lying on it. A tower can
+// lean far from that, so a dab that sinks also puts in doubt all those that it carries.
 fn Slump.check_footings(edit self, heap: Heap, grid: Grid) {
   warmths = grid.warmths()
   var checked = 0
   for _ in 0..@footings.size {
     index = @next_to_check
     @next_to_check = (index + 1) % @footings.size
-    if warmths.at(cell_point(heap.dabs[index].spot)) == 0.0 { continue }
-    @footings[index] = @footing_of(index, heap, grid)
+    is_near_warmth = warmths.at(cell_point(heap.dabs[index].spot)) > 0.0
+    if not is_near_warmth and not @footings[index].is_in_doubt { continue }
+    footing = @footing_of(index, heap, grid)
+    has_sunk = footing.rest + last_gap <= @footings[index].top
+    @footings[index] = Footing { ..footing, is_in_doubt: is_near_warmth or has_sunk }
+    if has_sunk { @doubt_those_on(index, heap, grid) }
     checked += 1
     if checked == dabs_checked_a_step { return }
   }
+}
+
+fn Slump.doubt_those_on(edit self, index: Int, heap: Heap, grid: Grid) {
+  dab = heap.dabs[index]
+  grid.visit(dab.spot, grid.reach_of(dab), dab.top, near => {
+    if near > index and heap.dabs[near].overlap(dab) > 0.0 { @footings[near].is_in_doubt = true }
+  })
 }
 
 // A dab lies on those that landed before it, and carries those that landed after.
@@ -124,5 +149,5 @@ fn Slump.footing_of(self, index: Int, heap: Heap, grid: Grid) -> Footing {
   })
 
   footprint = 4.5 * dab.radius * dab.radius
-  Footing { rest: min(rest, dab.top), load: units_carried / footprint }
+  Footing { rest: min(rest, dab.top), top: dab.top, load: units_carried / footprint }
 }
