@@ -72,6 +72,25 @@ fn is_on_top(dab: Dab, earlier: [Dab]) -> Bool {
   })
 }
 
+// Icing may hop up onto what it lands against, but not by as much as three ropes are thick.
+const highest_hop = 15.0
+
+// Takes a step, and returns the furthest that any icing rose as it landed. Each bead gets its own
+// shade of red, by which its dab is known.
+fn rise_in_a_step(edit table: Turntable, controls: Controls) -> F64 {
+  beads = copy table.piping.icing.thread.beads
+  laid = table.piping.icing.heap.dabs.size
+  table.nozzle.paste.color.r = F32(table.piping.icing.in_bag) / 300_000.0
+  table.step(controls)
+  rises = table.piping.icing.heap.dabs[laid..].map(dab => {
+    bead = beads.filter(bead => bead.paste == dab.paste).max_by(bead => bead.position.z)
+      else panic("it was in the air")
+    dab.center().z - bead.position.z
+  })
+
+  rises.max() else 0.0
+}
+
 fn check_a_second(edit table: Turntable, controls: Controls) {
   for _ in 0..480 {
     laid = table.piping.icing.heap.dabs.size
@@ -110,6 +129,12 @@ test "a crowd of chilled towers never grows past the bag" {
 
     for _ in 0..8 { check_a_second(edit table, controls) }
   }
+}
+
+test "thread that's led down the side of a tower doesn't leap up as it lands" {
+  var table = after(still, 5)
+  beside = Controls { ..still, height: 30.0, aim: vec2(25.0, 0.0) }
+  for _ in 0..3 * 480 { expect rise_in_a_step(edit table, beside) < highest_hop }
 }
 
 // Its petals used to creep under older icing.
