@@ -94,11 +94,11 @@ fn rise_in_a_step(edit table: Turntable, controls: Controls) -> F64 {
 fn check_a_second(edit table: Turntable, controls: Controls) {
   for _ in 0..480 {
     laid = table.piping.icing.heap.dabs.size
-    table.step(controls)
+    expect rise_in_a_step(edit table, controls) < highest_hop
     dabs = table.piping.icing.heap.dabs
     for i in laid..dabs.size {
       expect is_on_top(dabs[i], dabs[..i])
-      expect dabs[i].spot.length() < cake_radius and dabs[i].top < ceiling
+      expect dabs[i].spot.length() + dabs[i].radius < cake_radius + 1e-9 and dabs[i].top < ceiling
     }
   }
 
@@ -112,6 +112,20 @@ test "however the controls are thrown about, icing lands on top, and stays on th
   set_time_limit(5m)
   var table = Turntable(whims[0].controls())
   for whim in whims { check_a_second(edit table, whim.controls()) }
+}
+
+type Seconds = Int where 2 <= it <= 5
+
+test "the same goes for a bag that's waved about near a tower" (
+  seconds: Seconds,
+  whims: [Whim; 3],
+) {
+  set_time_limit(5m)
+  var table = after(still, seconds)
+  for whim in whims {
+    controls = whim.controls()
+    check_a_second(edit table, Controls { ..controls, aim: controls.aim / 3.0 })
+  }
 }
 
 // Thread that slid down the side of a tower used to land on its top, until it was above the bag.
