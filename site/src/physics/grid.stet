@@ -63,6 +63,16 @@ pub fn Grid.way_out(self, heap: Heap, dab: Dab) -> Vec2? {
   away?.normalize_or_zero()
 }
 
+// How far a dab would have to rise to be on top of all that it overlaps.
+pub fn Grid.depth_of(self, heap: Heap, dab: Dab) -> F64 {
+  var depth = 0.0
+  @visit(dab.spot, @reach_of(dab), dab.top - dab.thickness, index => {
+    depth = max(depth, dab.top_on(heap.dabs[index]) - dab.top)
+  })
+
+  depth
+}
+
 // The height of the tallest icing in the cells that are within `reach` of a spot.
 pub fn Grid.peak_near(self, spot: Vec2, reach: F64) -> F64 {
   var peak = 0.0

@@ -1,12 +1,13 @@
 // One step in the life of the thread: it's squeezed out, it falls and bends, and it lands.
+import math { tau }
 import ./flow { beads_in_nozzle }
 import ./grid { Grid }
 import ./slump { Slump }
 import ../rules/dab { Dab }
 import ../rules/icing { Icing }
 import ../rules/paste { Paste }
-import ../rules/space { Vec2, Vec3, above, cake_radius, limited, vec3 }
-import ../rules/thread { Motion }
+import ../rules/space { Vec2, Vec3, above, cake_radius, limited, turned, vec2, vec3 }
+import ../rules/thread { Bead, Motion }
 
 pub const step_seconds = 1.0 / 480.0
 const steps_per_slump = 8
@@ -30,6 +31,12 @@ const tremor = 0.02
 const highest_step = 5.0
 const wall_gap = 0.5
 const wall_push = 0.15
+
+// A bead stays this close to the middle, so that it lands within the rim however wide it gets.
+const bead_range = cake_radius - thread.widest_radius
+
+// A bead that has to land against a wall looks for room in this many directions.
+const ways_aside = 12
 
 pub data Nozzle {
   position: Vec3,
@@ -127,7 +134,7 @@ fn Piping.carry(edit self, index: Int, dab: Dab, wanted: Vec3) {
       none => to.xy()
     }
 
-    to = above(limited(spot, cake_radius - thread.widest_radius), to.z)
+    to = above(limited(spot, bead_range), to.z)
   }
 
   @icing.move(index, Motion { position: to, velocity: (to - from) / step_seconds })
@@ -148,6 +155,31 @@ fn Piping.land_what_touches(edit self) {
   }
 }
 
+// When thread that hangs down a tower lands, each bead is under those that landed before it. Going
+// on top of them would turn the thread into a spike, so it moves aside, if that's a shorter way.
+fn Piping.make_room(edit self, index: Int) {
+  Bead { position, velocity, .. } = copy @icing.thread.beads[index]
+  var best = position, shortest_way = @climb_of(index), distance = 1.0
+  while distance < shortest_way {
+    for way in 0..ways_aside {
+      aside = turned(vec2(distance, 0.0), tau * F64(way) / F64(ways_aside))
+      tried = above(limited(position.xy() + aside, bead_range), position.z)
+      @icing.move(index, Motion { position: tried, velocity })
+      length = distance + @climb_of(index)
+      if length < shortest_way { (best, shortest_way) = (tried, length) }
+    }
+
+    distance += 1.0
+  }
+
+  @icing.move(index, Motion { position: best, velocity })
+}
+
+// How much more than a hop it would take for a bead to land on top of what's there.
+fn Piping.climb_of(self, index: Int) -> F64 {
+  max(@grid.depth_of(@icing.heap, @icing.dab_for(index)) - highest_step, 0.0)
+}
+
 fn Piping.first_touching(self) -> Int? {
   claim if result is some(index) { index < @icing.thread.beads.size - beads_in_nozzle }
 
@@ -163,6 +195,7 @@ fn Piping.land(edit self, index: Int) {
 
   claim @icing.thread.beads.size == old @icing.thread.beads.size - 1
 
+  @make_room(index)
   @icing.land(index)
   newest = @icing.heap.dabs.size - 1
   @grid.add(newest, @icing.heap.dabs[newest])

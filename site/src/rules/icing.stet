@@ -127,7 +127,8 @@ pub fn Icing.dabs_to_come(self) -> List<Dab> {
   dabs
 }
 
-fn Icing.dab_for(self, index: Int) -> Dab {
+// The dab that the lowest bead of a piece would make, before it finds its height.
+pub fn Icing.dab_for(self, index: Int) -> Dab {
   claim result.units == @thread.beads[index].units
 
   bead = @thread.beads[index]
