@@ -163,6 +163,17 @@ pub fn Icing.land(edit self, index: Int) {
   claim landing.is_held_up(@heap.dabs[below.size], below)
   claim landing.is_in_its_rope(@heap.dabs[below.size], bead, below)
 
+  // What hung on to the bead now hangs on to its dab, and no other link changes. With a wrong root,
+  // a rope could take older icing for its own tail, and land in it.
+  claim every i, other in @thread.beads {
+    link = old @thread.beads[if i < index { i } else { i + 1 }].link
+    if i == index and link is :joined {
+      other.link is :rooted(root) and root.dab == below.size
+    } else {
+      identical(other.link, link)
+    }
+  }
+
   @heap.land(@dab_for(index))
   position = @thread.beads[index].position
   behind = @thread.lower_end(index) else position
