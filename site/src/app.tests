@@ -1,4 +1,4 @@
-import test_tabs { css, wait }
+import test_tabs { css, role, wait }
 import ./helpers { caption, figures, open_page, seen_at }
 
 with test_tabs
@@ -50,6 +50,15 @@ test "a fast spin pulls the rope into a line, in the flavor that's chosen" {
   wait(4s)
   expect caption(tab) == "Pulled into a line"
   expect any x in 66..80 { seen_at(tab, -F64(x), 0.0) == "violet" }
+}
+
+test "the keyboard can find out what a flavor is called" {
+  set_time_limit(120s)
+  tab = open_page()
+  tab.focus("Lemon")
+  tab.press("tab")
+  wait(1s)
+  expect tab.is_focused("Pistachio") and tab.texts(role(:tooltip)) == ["Pistachio"]
 }
 
 test "the page fits a phone, with the cake above the controls" {

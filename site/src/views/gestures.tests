@@ -57,6 +57,18 @@ test "the keys move the bag and squeeze it" {
   expect any x in -10..10 { seen_at(tab, F64(x), -41.0) == "pink" }
 }
 
+test "the hint names the keys while the keyboard is on the cake" {
+  set_time_limit(120s)
+  tab = open_still_page()
+  (for_pointer, for_keys) =
+    ("Press or drag on the cake.", "Arrows move the bag, and Space presses.")
+  tab.click(css("canvas"))
+  expect tab.is_visible(for_pointer) and not tab.is_visible(for_keys)
+  tab.focus("Pipe")
+  tab.press("shift+tab")
+  expect tab.is_visible(for_keys) and not tab.is_visible(for_pointer)
+}
+
 test "a click doesn't end the space bar's squeeze, but losing the focus does" {
   set_time_limit(120s)
   tab = open_still_page()
