@@ -105,6 +105,6 @@ then less often.
 | canvas | The stand and the bag, and putting the picture together |
 | session.stet, views | The page's state, and its markup |
 
-Of Stet's parts, it uses the look, icons and toasts. It leaves widgets/shortcuts, which runs a
+Of Stet's parts, it uses the look, icons, toasts and tooltips. It leaves widgets/shortcuts, which runs a
 command on a press, since the space bar has to be held. It leaves extra/undo too, since each
 step that can be undone belongs to its toast, and there's no history.

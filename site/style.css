@@ -40,6 +40,8 @@ h1 em { font-weight: 400 }
 .toolbar .segmented { background: #9fc6bd; flex: none; pointer-events: auto }
 .toolbar button { color: #173f3a }
 .toolbar p { margin: 0.45rem 0 0; color: #1f524c }
+.stage:has(canvas:focus-visible) .for-pointer { display: none }
+.stage:not(:has(canvas:focus-visible)) .for-keys { display: none }
 
 /* The panel */
 

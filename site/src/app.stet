@@ -1,5 +1,7 @@
 import site
+import widgets/floating
 import widgets/toasts
+import widgets/tooltips
 import ./session
 import ./views/actions { Actions }
 import ./views/panel { Flavors, Rhythms, Sliders, Tips }
@@ -39,5 +41,6 @@ view Page() {
       <Actions/>
     </div>
     <toasts.ToastList/>
+    <tooltips.Tooltips placement={floating.Placement { side: :top, align: :center }}/>
   </main>
 }

@@ -58,7 +58,7 @@ test "the keyboard can find out what a flavor is called" {
   tab.focus("Lemon")
   tab.press("tab")
   wait(1s)
-  expect tab.is_focused("Pistachio") and tab.texts(role(:tooltip)) == ["Pistachio"]
+  expect tab.is_focused(role(:button, "Pistachio")) and tab.texts(role(:tooltip)) == ["Pistachio"]
 }
 
 test "the page fits a phone, with the cake above the controls" {

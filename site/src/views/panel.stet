@@ -72,7 +72,7 @@ pub view Flavors(now: Dials) {
       <button
         class="plain swatch"
         aria-label={flavor.label}
-        title={flavor.label}
+        data-tip={flavor.label}
         aria-pressed={now.flavor == flavor}
         style.background-color="rgb({color.r} {color.g} {color.b})"
         on.click={set_dials(Dials { ..now, flavor })}

@@ -16,6 +16,7 @@ pub view Toolbar() {
         </button>
       }
     </div>
-    <p>{session.tool.hint}</p>
+    <p class="for-pointer">{session.tool.hint}</p>
+    <p class="for-keys">"Arrows move the bag, and Space presses."</p>
   </div>
 }
