@@ -111,7 +111,7 @@ pub action scrape() {
   // There may be another cake on the stand by now, so taking that off can be undone too.
   while is_wanted {
     @orders.push(:swap(id))
-    is_wanted = await toasts.show_with_button("The cake is back as it was.", "Switch back")
+    is_wanted = await toasts.show_with_button("The cake is back.", "Switch back")
   }
 
   @orders.push(:forget(id))
