@@ -11,6 +11,24 @@ The page is written in Stet, whose pages are experimental. It has only been trie
     stet test           # runs the tests, and needs Chromium
     stet release        # writes the site to site/dist
 
+## Questions for the owner
+
+The spec doesn't settle these. Each says what the page does today, and then what it could do.
+
+1. **Should hanging thread fall, or stay draped on a tower?** When any of it touches, all that hangs
+   before that lands at once, which beside a tall tower is a drop of up to 9 cm in one frame. To
+   hang on, it would have to stick to the side of older icing, and not lie on top of it.
+2. **Should laid rope break too?** It never does. After such a drop, or a melt, one piece can reach
+   8 cm, and is drawn as a string that's far thinner than the thread could be. It could part there.
+3. **Should a sway move the icing itself?** It's only in the picture, where the falling thread bends
+   to follow it. So it never makes icing miss, and a tall tower can lean about 3 cm, through its
+   neighbor. A real sway would mean judging "on top" against a heap that moves.
+4. **Should the cake outlive a reload?** It's lost, with no warning. The page could save it, or ask.
+5. **Should the last drop fall?** Up to about 70 µL stays in the nozzle and counts as in the air,
+   even when the bag is empty, so "Laid down" never gets to 300,000.
+6. **Is icing that sinks level with older icing still on top?** A slump may go that far, and no
+   further. The rule could keep some height between them.
+
 ## Using it
 
 The page decorates a cake by itself, until you change a setting or take the bag.
@@ -20,9 +38,9 @@ The page decorates a cake by itself, until you change a setting or take the bag.
 - **A recipe** only sets the controls and moves the bag. The caption names what the rope really did.
 - **Press or drag on the cake** to pipe there. With **Poke** that sways a tower, and with **Melt** it
   warms what's already laid. When the cake has the focus, the arrow keys move the bag, and the space
-  bar uses the tool under it.
+  bar uses the tool under it. Choose **By hand** first, to poke or melt there without piping.
 - You can look from above, save a picture, or scrape it all back into the bag, which can be undone
-  while its notice shows. So can the Undo, with **Switch back**. The cake isn't kept after a reload.
+  while its notice shows. So can the Undo, with **Switch back**.
 
 ## The rules
 
@@ -37,9 +55,8 @@ each.
   Landing moves just that piece's units, and slumping, melting and poking move none.
 - Proved: scraping puts it all in the bag. Undo brings back exactly the cake that was scraped, and
   keeps the one that it takes off the stand.
-- Only tested: that the page shows the tally, that its buttons ask for the right cake,
-  and that the bag empties as fast as the slider says. The last drop in the nozzle counts as in the
-  air.
+- Only tested: that the page shows the tally, that its buttons ask for the right cake, and that the
+  bag empties as fast as the slider says.
 
 **The thread breaks only where it's thinner than its strength allows.** That's a cross section of
 3 mm² when it's chilled, falling evenly to 1.5 mm² when it's warmest. The rule is about the thread
@@ -62,8 +79,8 @@ brush, and may lie side by side, so two ropes that are 5 mm wide can share 0.75 
 over its own last width and a half, with which it's one body.
 
 - Proved: those figures, to a thousandth of a width, for any piece that's at least 0.002 mm wide.
-  The length of its own that a rope lets off is always under a centimeter, and after a break it
-  lets off nothing that was laid before.
+  The length of its own that a rope lets off is always under a centimeter, counted back from the
+  piece that's landing, and after a break it lets off nothing that was laid before.
 - Proved: a piece lands straight above or below where it was, and moves no other. It isn't in the
   cake, and its top is no lower than that of any icing that it overlaps. It adds nearly its whole
   thickness to a piece that it's in line with, and at least 65% to one that it's half over. It's at
@@ -73,9 +90,11 @@ over its own last width and a half, with which it's one body.
   hang over the rim. Within those limits, it's free to flatten, sink and creep.
 - Checked on every call: that a piece's position and size are finite, and that one which can't creep
   has room to stay where it is. Either would panic.
-- Only tested: when a piece lands, that it lands within the rim, and that the picture shows it on
-  top, even on a tower that's swaying. A slump can leave a piece above a hollow, and it's only
-  tested that it then comes down.
+- Only tested: when a piece lands, that it's within the rim, and that it rises by less than 15 mm to
+  get on top. Where it would have to climb more than 5 mm, the physics first moves it aside, if
+  that's a shorter way.
+- Only tested: that a piece which a slump leaves above a hollow then comes down, with all that's on
+  it, and that the picture shows new icing on top and out of the cake, even while it sways.
 
 The rest is only tested: that each of the three sliders can take the rope through all four
 patterns, that warm coils slump into roses, the swaying, the picture and the controls. So is the
@@ -83,12 +102,8 @@ absence of panics, and the proofs are about calls that finish.
 
 ## What it leaves out
 
-The thread doesn't twist, and doesn't collide with itself in the air. When it catches on a tower,
-any that hangs below lands at once, which can be a drop of a few centimeters.
-
-A tower sways but never topples, so chilled icing can lean further than it would in a kitchen. It
-sways only in the picture, where the falling thread bends to follow it. So a sway never makes icing
-miss a tower, and a tower can lean through its neighbor.
+The thread doesn't twist, and doesn't collide with itself in the air. A tower sways but never
+topples, so chilled icing can lean further than it would in a kitchen.
 
 The icing is painted without the GPU, so a crowded cake on a slow device is drawn less finely, and
 then less often.
@@ -105,6 +120,6 @@ then less often.
 | canvas | The stand and the bag, and putting the picture together |
 | session.stet, views | The page's state, and its markup |
 
-Of Stet's parts, it uses the look, icons, toasts and tooltips. It leaves widgets/shortcuts, which runs a
-command on a press, since the space bar has to be held. It leaves extra/undo too, since each
+Of Stet's parts, it uses the look, icons, toasts and tooltips. It leaves widgets/shortcuts, which
+runs a command on a press, since the space bar has to be held. It leaves extra/undo too, since each
 step that can be undone belongs to its toast, and there's no history.
