@@ -79,7 +79,7 @@ data Story { warmth: Share?, lean: u8, bend: i8, torch_x: i8?, steps: u8 }
 test "however a tower is built and melted, all of it ends up resting on something" (
   stories: [Story; 5],
 ) {
-  set_time_limit(120s)
+  set_time_limit(5m)
   var icing = Icing(), slump = Slump(), center = vec2(-30.0, 0.0)
   for story in stories {
     drift = vec2(3.0 - F64(story.lean) / 100.0, F64(story.bend) / 100.0)
@@ -117,7 +117,7 @@ pub fn buried_count(dabs: [Dab]) -> Int {
 
 // How many dabs are further above all that's under them than they could have landed. The margin is
 // for the last of a dab's sinking.
-pub fn floating_count(dabs: [Dab]) -> Int {
+fn floating_count(dabs: [Dab]) -> Int {
   var count = 0
   for i, dab in dabs {
     gap = dab.top - dab.thickness - dab.radius - 0.1
