@@ -11,24 +11,6 @@ The page is written in Stet, whose pages are experimental. It has only been trie
     stet test           # runs the tests, and needs Chromium
     stet release        # writes the site to site/dist
 
-## Questions for the owner
-
-The spec doesn't settle these. Each says what the page does today, and then what it could do.
-
-1. **Should hanging thread fall, or stay draped on a tower?** When any of it touches, all that hangs
-   before that lands at once, which beside a tall tower is a drop of up to 9 cm in one frame. To
-   hang on, it would have to stick to the side of older icing, and not lie on top of it.
-2. **Should laid rope break too?** It never does. After such a drop, or a melt, one piece can reach
-   8 cm, and is drawn as a string that's far thinner than the thread could be. It could part there.
-3. **Should a sway move the icing itself?** It's only in the picture, where the falling thread bends
-   to follow it. So it never makes icing miss, and a tall tower can lean about 3 cm, through its
-   neighbor. A real sway would mean judging "on top" against a heap that moves.
-4. **Should the cake outlive a reload?** It's lost, with no warning. The page could save it, or ask.
-5. **Should the last drop fall?** Up to about 70 µL stays in the nozzle and counts as in the air,
-   even when the bag is empty, so "Laid down" never gets to 300,000.
-6. **Is icing that sinks level with older icing still on top?** A slump may go that far, and no
-   further. The rule could keep some height between them.
-
 ## Using it
 
 The page decorates a cake by itself, until you change a setting or take the bag.
@@ -42,13 +24,29 @@ The page decorates a cake by itself, until you change a setting or take the bag.
 - You can look from above, save a picture, or scrape it all back into the bag, which can be undone
   while its notice shows. So can the Undo, with **Switch back**.
 
+## Keeping the cake
+
+- The browser keeps the cake on the stand. A reload or a later visit opens on it, with Pipe and By
+  hand chosen and no tour, and with the sliders, flavor and tip as they were. If all of its icing
+  was in the bag, the page opens with the tour.
+- What comes back is one whole moment, at most two seconds before the page was left. No time passes
+  while it's closed, and then the thread goes on falling and warm icing goes on slumping. A sway
+  isn't kept, and nor is a scrape's Undo.
+- Keeping starts once you pipe, melt, scrape, or choose a recipe, a flow, a flavor, a tip or a
+  slider's setting. Until then a tab overwrites nothing.
+- With several tabs, the cake that's kept is the one whose icing or settings changed last. A stand
+  that only turns is no change, and one tab never changes another's stand.
+- If the browser won't keep the cake, the page says so once a visit, and carries on. If what was
+  kept can't be read, or breaks a rule, the page says so and opens with the tour.
+
 ## The rules
 
 The rules are in site/src/rules. The physics works out where the icing should go, but can only
 change it through them.
 
 **Every unit of icing is in the bag, in the air or laid down.** There are 300,000, of a microliter
-each.
+each. The last drop, of up to about 70 µL, stays in the nozzle and counts as in the air, even when
+the bag is empty. So "Laid down" never gets to 300,000.
 
 - Proved: the three amounts always add up to that, and the tally that the page is given in each
   frame reports each of them. As time passes, none goes back into the bag or comes up off the cake.
@@ -60,7 +58,8 @@ each.
 
 **The thread breaks only where it's thinner than its strength allows.** That's a cross section of
 3 mm² when it's chilled, falling evenly to 1.5 mm² when it's warmest. The rule is about the thread
-in the air, and rope that has been laid never parts.
+in the air. Rope that has been laid never parts, though after a drop or a melt one piece can reach
+8 cm, and is drawn as a string that's far thinner than the thread could be.
 
 - Proved: a piece is too thin just when its volume divided by its length is under that figure, give
   or take rounding.
@@ -76,7 +75,8 @@ in the air, and rope that has been laid never parts.
 **New icing lands on top of whatever is already there.** Two pieces overlap if, seen from above,
 their middles are closer than 85% of their two radii added together. Any further apart they only
 brush, and may lie side by side, so two ropes that are 5 mm wide can share 0.75 mm. Nor is a rope
-over its own last width and a half, with which it's one body.
+over its own last width and a half, with which it's one body. Icing that sinks level with older
+icing is still on top, so a slump may leave no height between their tops, but goes no further.
 
 - Proved: those figures, to a thousandth of a width, for any piece that's at least 0.002 mm wide.
   The length of its own that a rope lets off is always under a centimeter, counted back from the
@@ -90,9 +90,9 @@ over its own last width and a half, with which it's one body.
   hang over the rim. Within those limits, it's free to flatten, sink and creep.
 - Checked on every call: that a piece's position and size are finite, and that one which can't creep
   has room to stay where it is. Either would panic.
-- Only tested: when a piece lands, that it's within the rim, and that it rises by less than 15 mm to
-  get on top. Where it would have to climb more than 5 mm, the physics first moves it aside, if
-  that's a shorter way.
+- Only tested: that a piece lands where it fell, or close beside. In the step in which it lands, it
+  rises by less than 15 mm and moves less than 15 mm sideways, and it ends up within the rim. Where
+  it would have to climb more than 5 mm, the physics first moves it aside, if that's a shorter way.
 - Only tested: that a piece which a slump leaves above a hollow then comes down, with all that's on
   it, and that the picture shows new icing on top and out of the cake, even while it sways.
 
@@ -102,8 +102,13 @@ absence of panics, and the proofs are about calls that finish.
 
 ## What it leaves out
 
-The thread doesn't twist, and doesn't collide with itself in the air. A tower sways but never
-topples, so chilled icing can lean further than it would in a kitchen.
+The thread doesn't twist, and doesn't collide with itself in the air. Nor does it drape on a tower.
+When any of it touches, all that hangs before that lands at once, which beside a tall tower is a
+drop of up to 9 cm in one frame.
+
+A tower sways but never topples, so chilled icing can lean further than it would in a kitchen. The
+sway is only in the picture, where the falling thread bends to follow it. So it never makes icing
+miss, and a tall tower can lean about 3 cm, through its neighbor.
 
 The icing is painted without the GPU, so a crowded cake on a slow device is drawn less finely, and
 then less often.
