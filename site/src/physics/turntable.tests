@@ -72,29 +72,48 @@ fn is_on_top(dab: Dab, earlier: [Dab]) -> Bool {
   })
 }
 
-// Icing may hop up onto what it lands against, but not by as much as three ropes are thick.
-const highest_hop = 15.0
+// Icing may hop up onto what it lands against, or aside, but not by as much as three ropes are
+// thick.
+const longest_hop = 15.0
 
-// Takes a step, and returns the furthest that any icing rose as it landed. Each bead gets its own
-// shade of red, by which its dab is known.
-fn rise_in_a_step(edit table: Turntable, controls: Controls) -> F64 {
+// The furthest that any icing rose as it landed, and the furthest that any went sideways.
+data Hop { up: F64 = 0.0, aside: F64 = 0.0 }
+
+fn Hop.is_short(self) -> Bool { @up < longest_hop and @aside < longest_hop }
+
+// Takes a step. Each bead gets its own shade of red, by which its dab is known. Its halves share
+// that, so they're told apart by what they hang on to.
+fn hop_in_a_step(edit table: Turntable, controls: Controls) -> Hop {
   beads = copy table.piping.icing.thread.beads
   laid = table.piping.icing.heap.dabs.size
   table.nozzle.paste.color.r = F32(table.piping.icing.in_bag) / 300_000.0
   table.step(controls)
-  rises = table.piping.icing.heap.dabs[laid..].map(dab => {
-    bead = beads.filter(bead => bead.paste == dab.paste).max_by(bead => bead.position.z)
-      else panic("it was in the air")
-    dab.center().z - bead.position.z
-  })
+  var hop = Hop {}, sources = List<List<Int>>()
+  for dab in table.piping.icing.heap.dabs[laid..] {
+    found = List.filled_by(beads.size, i => i).filter(i => {
+      is_linked_alike = match beads[i].link {
+        :loose => dab.place.previous is none
+        :rooted(root) => dab.place.previous == root.dab
+        :joined =>
+          dab.place.previous is some(below) and below >= laid and sources[below - laid].has(i - 1)
+      }
 
-  rises.max() else 0.0
+      is_linked_alike and beads[i].paste == dab.paste
+    })
+
+    way = found.map(i => dab.center() - beads[i].position).min_by(way => way.xy().length())
+      else panic("it was in the air")
+    hop = Hop { up: max(hop.up, way.z), aside: max(hop.aside, way.xy().length()) }
+    sources.push(found)
+  }
+
+  hop
 }
 
 fn check_a_second(edit table: Turntable, controls: Controls) {
   for _ in 0..480 {
     laid = table.piping.icing.heap.dabs.size
-    expect rise_in_a_step(edit table, controls) < highest_hop
+    expect hop_in_a_step(edit table, controls).is_short()
     dabs = table.piping.icing.heap.dabs
     for i in laid..dabs.size {
       expect is_on_top(dabs[i], dabs[..i])
@@ -145,10 +164,10 @@ test "a crowd of chilled towers never grows past the bag" {
   }
 }
 
-test "thread that's led down the side of a tower doesn't leap up as it lands" {
+test "thread that's led down the side of a tower doesn't leap up or aside as it lands" {
   var table = after(still, 5)
   beside = Controls { ..still, height: 30.0, aim: vec2(25.0, 0.0) }
-  for _ in 0..3 * 480 { expect rise_in_a_step(edit table, beside) < highest_hop }
+  for _ in 0..3 * 480 { expect hop_in_a_step(edit table, beside).is_short() }
 }
 
 // Its petals used to creep under older icing.
