@@ -38,6 +38,9 @@ const bead_range = cake_radius - thread.widest_radius
 // A bead that has to land against a wall looks for room in this many directions.
 const ways_aside = 12
 
+// With the 1.9 mm that it may already have moved in that step, this makes less than 15 mm.
+const furthest_aside = 13.0
+
 pub data Nozzle {
   position: Vec3,
   // How fast the icing comes out, in millimeters a second.
@@ -151,28 +154,38 @@ fn Piping.land_what_touches(edit self) {
   while @first_touching() is some(index) {
     lowest = @icing.thread.beads[..index + 1].find_last_where(bead => bead.link is not :joined)
       else panic("the first bead has nothing to be joined to")
-    for _ in lowest..=index { @land(lowest) }
+    for _ in lowest..=index {
+      if not @make_room(lowest) { return }
+      @land(lowest)
+    }
   }
 }
 
 // When thread that hangs down a tower lands, each bead is under those that landed before it. Going
 // on top of them would turn the thread into a spike, so it moves aside, if that's a shorter way.
-fn Piping.make_room(edit self, index: Int) {
+// Deep among towers, that can be too far for one step. It then only slides toward the room, and
+// this returns false, since it can't land yet.
+fn Piping.make_room(edit self, index: Int) -> Bool {
   Bead { position, velocity, .. } = copy @icing.thread.beads[index]
-  var best = position, shortest_way = @climb_of(index), distance = 1.0
+  var best = position, best_distance = 0.0, shortest_way = @climb_of(index), distance = 1.0
   while distance < shortest_way {
     for way in 0..ways_aside {
       aside = turned(vec2(distance, 0.0), tau * F64(way) / F64(ways_aside))
       tried = above(limited(position.xy() + aside, bead_range), position.z)
       @icing.move(index, Motion { position: tried, velocity })
       length = distance + @climb_of(index)
-      if length < shortest_way { (best, shortest_way) = (tried, length) }
+      if length < shortest_way {
+        (best, best_distance, shortest_way) = (tried, distance, length)
+      }
     }
 
     distance += 1.0
   }
 
+  is_in_reach = best_distance <= furthest_aside
+  if not is_in_reach { best = position.mix(best, furthest_aside / best_distance) }
   @icing.move(index, Motion { position: best, velocity })
+  is_in_reach
 }
 
 // How much more than a hop it would take for a bead to land on top of what's there.
@@ -195,7 +208,6 @@ fn Piping.land(edit self, index: Int) {
 
   claim @icing.thread.beads.size == old @icing.thread.beads.size - 1
 
-  @make_room(index)
   @icing.land(index)
   newest = @icing.heap.dabs.size - 1
   @grid.add(newest, @icing.heap.dabs[newest])

@@ -170,6 +170,25 @@ test "thread that's led down the side of a tower doesn't leap up or aside as it 
   for _ in 0..3 * 480 { expect hop_in_a_step(edit table, beside).is_short() }
 }
 
+// With this seed, a scrap falls down inside the crowd, to where the nearest room is 19 mm away.
+test "icing that falls deep among towers doesn't leap out to land" {
+  set_time_limit(120s)
+  var table = Turntable(still), dice = random.new(214)
+  for _ in 0..45 {
+    is_away = dice.below(3) == 0
+    height = 20.0 + 80.0 * dice.float()
+    distance = if is_away { 80.0 } else { 20.0 * dice.float().sqrt() }
+    aim = turned(vec2(distance, 0.0), tau * dice.float())
+    longest = if table.is_blocked() { 10 } else { 1500 }
+    steps = if is_away { 100 + dice.below(200) } else { 200 + dice.below(longest) }
+    controls = Controls { ..still, height, squeeze: 150.0, aim }
+    for _ in 0..steps { expect hop_in_a_step(edit table, controls).is_short() }
+  }
+
+  run(edit table, Controls { ..still, squeeze: 0.0 }, 10)
+  expect table.piping.icing.tally().in_air < 200
+}
+
 // Its petals used to creep under older icing.
 test "a rose that opens against an older tower gets under nothing that it landed after" {
   var table = after(still, 3)
