@@ -16,7 +16,57 @@ pub type Heap { pub readonly dabs: List<Dab> = [], squares: Squares = Squares() 
   claim every dab in @dabs { dab.radius <= dab.thickness <= dab.top }
   claim every i, dab in @dabs { dab.radius <= widest_radius and @squares.has(i, dab.spot) }
 
+// Only the dabs are written. Testing every pair of them as they're read would be too slow.
+pub Heap is StandIn {
+  fn stand_in(self) -> List<Dab> { copy @dabs }
+  fn from_stand_in(take dabs: List<Dab>) -> Heap? { Heap.of(dabs) }
+}
+
 pub fn Heap.new() -> Heap { Heap {} }
+
+// Puts dabs back just as they were. Returns none if they break one of the heap's rules.
+pub fn Heap.of(dabs: [Dab]) -> Heap? {
+  claim if result is some(heap) { identical(heap.dabs, dabs) }
+  claim (result is not none) == every i, dab in dabs { may_follow(dab, dabs[..i]) }
+
+  var heap = Heap()
+  for i, dab in dabs {
+    invariant identical(heap.dabs, dabs[..i])
+    invariant every j in 0..i { may_follow(dabs[j], dabs[..j]) }
+
+    if not heap.put_back(dab) { return none }
+  }
+
+  heap
+}
+
+spec fn may_follow(dab: Dab, older: [Dab]) -> Bool {
+  dab.place.rope <= older.size
+    and dab.radius <= widest_radius
+    and dab.radius <= dab.thickness <= dab.top
+    and every other in older { dab.is_clear_of(other) }
+}
+
+fn Heap.put_back(edit self, dab: Dab) -> Bool {
+  claim result == may_follow(dab, old @dabs)
+  claim if result { identical(@dabs, old @dabs + [dab]) }
+
+  if dab.place.rope > @dabs.size or dab.radius > widest_radius { return false }
+  if dab.radius > dab.thickness or dab.thickness > dab.top { return false }
+  neighbors = @squares.near(dab.spot)
+
+  // No dab that matters is left out.
+  prove every i, other in @dabs {
+    if dab.overlap(other) > 0.0 { neighbors.has(i) }
+  } by {
+    overlaps_are_near(dab, other)
+  }
+
+  if neighbors.any(i => dab.top < @dabs[i].top and dab.overlap(@dabs[i]) > 0.0) { return false }
+  @squares.add(@dabs.size, dab.spot)
+  @dabs.push(dab)
+  true
+}
 
 pub spec fn Heap.units(self) -> Int { @dabs.sum(dab => dab.units) }
 

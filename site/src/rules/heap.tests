@@ -73,3 +73,18 @@ test "a dab can't creep under an older one or over a newer one, but can still si
   after = settled(dabs, index, Dab { ..dab_at(asked, 0.0, index), top, thickness: 3.0 })
   expect (after.spot.x, after.top) == (given, top)
 }
+
+test "dabs are put back as they were, unless one is under an older one or in the cake" {
+  (top, is_lawful) = each((8.0, true), (6.0, true), (5.9, false))
+  (lower, upper) = (Dab { ..dab_at(0.0, 0.0, 0), top: 6.0 }, Dab { ..dab_at(3.3, 0.0, 1), top })
+  expect (Heap.of([lower, upper])?.dabs == [lower, upper]) == is_lawful
+  expect (Heap.of([lower, upper]) is none) == not is_lawful
+  expect Heap.of([Dab { ..lower, top: 3.9 }]) is none
+}
+
+test "a dab lands on top of those that were put back, and can't sink under them" {
+  var heap = Heap.of([Dab { ..dab_at(0.0, 0.0, 0), top: 6.0 }]) else panic("it's lawful")
+  expect heap.land(dab_at(0.0, 0.0, 1)) == 10.0
+  heap.settle(1, Dab { ..heap.dabs[1], top: 4.0 })
+  expect heap.dabs[1].top == 6.0
+}

@@ -1,5 +1,6 @@
 // All of the icing, and the rule that none of it is made or lost. The physics works out where it
 // should go, but can only change it through the methods here.
+import bytes { Bytes }
 import ./dab { Dab, Place }
 import ./heap { Heap }
 import ./landing
@@ -20,6 +21,9 @@ pub type Icing {
   claim @in_bag + @thread.units() + @heap.units() == batch
   claim every method { @flows_from(old self) }
   claim every method except [squeeze, snap] { @ropes() == old @ropes() }
+
+// A reader refuses icing that breaks a claim on this type, or on the thread or the heap.
+pub Icing is Bytes
 
 pub fn Icing.new() -> Icing { Icing {} }
 

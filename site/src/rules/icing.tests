@@ -38,3 +38,14 @@ test "a bead lands where it was, out of the cake, and doesn't hang in the air" {
   dab = icing.heap.dabs[0]
   expect (dab.spot.x, dab.spot.y, dab.top.round_to(1)) == (7.0, -3.0, top)
 }
+
+test "icing is read back only if its units add up to the batch" {
+  var icing = Icing()
+  for x in [0.0, 2.0] { icing.squeeze(32, Paste {}, vec3(x, 0.0, 2.0)) }
+  icing.land(0)
+  in_bag = each(299_935, 299_936, 299_937)
+  written = bytes.encode(Unchecked { in_bag, thread: icing.thread, heap: icing.heap })
+  expect bytes.try_decode<Icing>(written) == if in_bag == 299_936 { some(icing) } else { none }
+}
+
+data Unchecked is Bytes { in_bag: Int, thread: Thread, heap: Heap }

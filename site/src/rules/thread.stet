@@ -1,4 +1,5 @@
 // The icing that's in the air, and the rule that it breaks only where it's been stretched too thin.
+import bytes { Bytes }
 import math { pi }
 import ./paste { Paste, Units }
 import ./space { Vec3, mix }
@@ -45,6 +46,8 @@ fn Bead.is_too_thin(self, lower_end: Vec3) -> Bool {
 pub type Thread { pub readonly beads: List<Bead> = [] }
   // Otherwise the thread could have a loose end that wasn't counted as a break.
   claim @beads.is_empty() or @beads[0].link is not :joined
+
+pub Thread is Bytes
 
 pub fn Thread.new() -> Thread { Thread {} }
 
