@@ -1,7 +1,9 @@
 // One step in the life of the thread: it's squeezed out, it falls and bends, and it lands.
+import bytes { Bytes }
 import math { tau }
 import ./flow { beads_in_nozzle }
 import ./grid { Grid }
+import ./intact
 import ./slump { Slump }
 import ../rules/dab { Dab }
 import ../rules/icing { Icing }
@@ -61,7 +63,19 @@ pub type Piping {
   // The nozzle never lets go of the thread, which would start a new rope without a break.
   claim if @icing.thread.beads.is_empty() { @icing.is_all_in_bag() }
 
+pub Piping is Bytes { skip grid }
+
 pub fn Piping.new() -> Piping { Piping {} }
+
+// Readies one that has been read back. Returns none if the physics couldn't have left it so.
+pub fn Piping.resumed(take self) -> Piping? {
+  claim if result is some(piping) { identical(piping.icing, @icing) and @icing.thread.is_sound() }
+
+  is_counting = 0.0 <= @emerged < bead_length and 0 <= @steps < Int.max_value() / 2
+  if not is_counting or not intact.is_intact(@icing) or not @slump.fits(@icing.heap) { return none }
+  @grid.rebuild(@icing.heap)
+  self
+}
 
 // How often the thread has broken. The first rope needed no break.
 spec fn breaks_in(icing: Icing) -> Int {

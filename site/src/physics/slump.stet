@@ -1,8 +1,10 @@
 // What warm icing does once it has landed. Until it cools, it flattens, sinks into the layers
 // below, and creeps out from under those above. That's how a stack of coils opens into a rose.
+import bytes { Bytes }
 import shading
 import ./field { Field }
 import ./grid { Grid, cell_point }
+import ./intact { furthest, largest }
 import ../rules/dab { Dab }
 import ../rules/heap { Heap }
 import ../rules/icing { Icing }
@@ -43,7 +45,20 @@ data Footing {
 
 pub type Slump { footings: List<Footing> = [], next_to_check: Int = 0 }
 
+// The footings are kept with a cake. Without them, cold icing that was sinking would stay in the
+// air, and working them all out again would settle icing that had been left in peace.
+pub Slump is Bytes
+
 pub fn Slump.new() -> Slump { Slump {} }
+
+// Whether one that has been read back can go on with this heap.
+pub fn Slump.fits(self, heap: Heap) -> Bool {
+  @footings.size <= heap.dabs.size
+    and 0 <= @next_to_check < max(@footings.size, 1)
+    and @footings.all(footing => {
+      0.0 <= footing.rest <= furthest and 0.0 <= footing.top <= furthest and 0.0 <= footing.load <= largest
+    })
+}
 
 pub fn Slump.step(edit self, edit icing: Icing, grid: Grid, seconds: F64) {
   claim icing.is_settled_from(old icing)

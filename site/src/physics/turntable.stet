@@ -1,5 +1,7 @@
 // The turning cake and the bag above it, which follow the controls as a steady hand would.
+import bytes { Bytes }
 import math { tau }
+import ./intact { furthest }
 import ./piping { Nozzle, Piping, step_seconds }
 import ./sway { Sway }
 import ./touch { Sight }
@@ -49,10 +51,32 @@ pub type Turntable {
 }
   claim every method except [scrape] { @piping.icing.flows_from(old @piping.icing) }
 
+pub Turntable is Bytes { skip sway }
+
 pub fn Turntable.new(controls: Controls) -> Turntable {
   position = above(limited(controls.aim, bag_range), controls.height)
   nozzle = Nozzle { position, speed: 0.0, paste: controls.paste }
   Turntable { nozzle, turns_a_minute: controls.turns_a_minute }
+}
+
+// Readies one that has been read back, or returns none if it's damaged. Nobody is squeezing the bag
+// any more, so nothing more comes out.
+pub fn Turntable.resumed(take self) -> Turntable? {
+  claim if result is some(table) {
+    identical(table.piping.icing, @piping.icing)
+      and table.piping.icing.thread.is_sound()
+      and identical(table.angle, @angle)
+      and identical(table.nozzle, Nozzle { ..@nozzle, speed: 0.0 })
+  }
+
+  is_intact = 0.0 <= @angle <= tau
+    and intact.is_near(@nozzle.position)
+    and intact.is_intact_paste(@nozzle.paste)
+    and @turns_a_minute.abs() <= furthest
+    and 0.0 <= @level <= furthest
+    and 0.0 <= @spare_seconds < step_seconds
+  if not is_intact { return none }
+  Turntable { ..self, piping: try @piping.resumed(), nozzle: Nozzle { ..@nozzle, speed: 0.0 } }
 }
 
 pub fn Turntable.advance(edit self, controls: Controls, seconds: F64) {

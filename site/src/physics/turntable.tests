@@ -50,6 +50,53 @@ test "a new color shades in along the rope" {
     and greens.any(green => green < 0.05)
 }
 
+fn read_back(table: Turntable) -> Turntable {
+  bytes.try_decode<Turntable>(bytes.encode(table))?.resumed() else panic("it was refused")
+}
+
+pub fn is_alike(a: Turntable, b: Turntable) -> Bool {
+  a.piping.icing.in_bag == b.piping.icing.in_bag
+    and a.piping.icing.thread == b.piping.icing.thread
+    and a.piping.icing.heap.dabs == b.piping.icing.heap.dabs
+    and a.angle == b.angle
+    and a.nozzle.position == b.nozzle.position
+    and a.nozzle.paste == b.nozzle.paste
+}
+
+test "a cake that's read back goes on falling and slumping just as it would have" {
+  controls = Controls { ..still, turns_a_minute: 4.0, paste: Paste { warmth: each(0.0, 1.0) } }
+  var table = after(controls, 3)
+  var back = read_back(table)
+  table.nozzle.speed = 0.0
+  for squeeze in [0.0, 120.0] {
+    run(edit table, Controls { ..controls, squeeze }, 2)
+    run(edit back, Controls { ..controls, squeeze }, 2)
+    expect is_alike(back, table)
+  }
+}
+
+test "chilled icing that's read back while it sinks on a melt comes down as it would have" {
+  resting = Controls { ..still, squeeze: 0.0 }
+  var table = after(still, 3)
+  run(edit table, resting, 2)
+  table.piping.warm(vec2(26.0, 0.0), 1.0)
+  run(edit table, resting, each(1, 4, 7))
+  var back = read_back(table)
+  run(edit table, resting, 4)
+  run(edit back, resting, 4)
+  expect is_alike(back, table)
+}
+
+test "nothing more leaves the bag once it's read back, and the thread holds until it's drawn out" {
+  table = after(still, 3)
+  var back = read_back(table)
+  back.advance(Controls { ..still, squeeze: 0.0 }, 0.02)
+  expect back.piping.icing.thread.beads.all(bead => not bead.is_loose())
+  run(edit back, Controls { ..still, squeeze: 0.0 }, 15)
+  expect back.piping.icing.in_bag == table.piping.icing.in_bag
+  expect back.piping.icing.tally().in_air < 200 < table.piping.icing.tally().in_air
+}
+
 // One way to set every control, as a share of its range.
 data Whim { height: u8, squeeze: u8?, spin: u8, warmth: u8, x: i8, y: i8 }
 
@@ -123,6 +170,7 @@ fn check_a_second(edit table: Turntable, controls: Controls) {
 
   expect table.piping.icing.thread.beads.size < 400
   expect buried_count(table.piping.icing.heap.dabs) == 0
+  expect is_alike(read_back(table), table)
 }
 
 test "however the controls are thrown about, icing lands on top, and stays on the cake" (
