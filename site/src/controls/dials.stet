@@ -19,17 +19,26 @@ pub table Rhythm | label: Str {
   by_hand        | "By hand"
 }
 
+// These are the ends of the sliders.
+pub const lowest = 20
+pub const highest = 100
+pub const gentlest = 30
+pub const hardest = 150
+pub const fastest = 180
 pub const coldest = 5
 pub const warmest = 35
 
+pub type Height = Int where lowest <= it <= highest
+pub type Squeeze = Int where gentlest <= it <= hardest
+pub type Spin = Int where 0 <= it <= fastest
 pub type Degrees = Int where coldest <= it <= warmest
 
 // The height and the squeeze are as in `Controls`.
 pub data Dials {
-  height: Int = 48,
-  squeeze: Int = 100,
+  height: Height = 48,
+  squeeze: Squeeze = 100,
   // This is in tenths of a turn a minute.
-  spin: Int = 35,
+  spin: Spin = 35,
   degrees: Degrees = 11,
   flavor: Flavor = :rose,
   tip: Tip = :star,

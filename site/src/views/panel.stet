@@ -1,5 +1,5 @@
 // The controls beside the cake.
-import ../controls/dials { Dials, Flavor, Rhythm, coldest, warmest }
+import ../controls/dials { Dials, Flavor, Rhythm }
 import ../physics/piping { nozzle_area }
 import ../rules/paste { Tip }
 import ../session { set_dials }
@@ -15,16 +15,16 @@ pub view Sliders(now: Dials) {
     <Slider
       label="Height"
       reading="{now.height} mm"
-      min="20"
-      max="100"
+      min={dials.lowest}
+      max={dials.highest}
       setting={now.height}
       on.slide={set_dials(Dials { ..now, height: value })}
     />
     <Slider
       label="Squeeze"
       reading="{(F64(now.squeeze) * nozzle_area / 1000.0).to_fixed(1)} mL a second"
-      min="30"
-      max="150"
+      min={dials.gentlest}
+      max={dials.hardest}
       step="5"
       setting={now.squeeze}
       on.slide={set_dials(Dials { ..now, squeeze: value })}
@@ -35,15 +35,15 @@ pub view Sliders(now: Dials) {
         if now.spin == 0 { "still" } else { "{(F64(now.spin) / 10.0).to_fixed(1)} turns a minute" }
       }
       min="0"
-      max="180"
+      max={dials.fastest}
       setting={now.spin}
       on.slide={set_dials(Dials { ..now, spin: value })}
     />
     <Slider
       label="Warmth"
       reading="{feel_of(now.degrees)}, {now.degrees} °C"
-      min={coldest}
-      max={warmest}
+      min={dials.coldest}
+      max={dials.warmest}
       setting={now.degrees}
       on.slide={set_dials(Dials { ..now, degrees: value })}
     />
