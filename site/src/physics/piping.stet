@@ -40,8 +40,10 @@ const bead_range = cake_radius - thread.widest_radius
 // A bead that has to land against a wall looks for room in this many directions.
 const ways_aside = 12
 
-// With the 1.9 mm that it may already have moved in that step, this makes less than 15 mm.
+// A bead moves by less than 15 mm, sideways or up, in the step in which it lands. These leave room
+// for the 1.9 mm that it may have moved already, and the second for a hop too.
 const furthest_aside = 13.0
+const highest_climb = 8.0
 
 pub data Nozzle {
   position: Vec3,
@@ -202,9 +204,11 @@ fn Piping.make_room(edit self, index: Int) -> Bool {
   is_in_reach
 }
 
-// How much more than a hop it would take for a bead to land on top of what's there.
+// How much more than a hop it would take for a bead to land on top of what's there. A climb that's
+// too high counts as longer than any way across the cake.
 fn Piping.climb_of(self, index: Int) -> F64 {
-  max(@grid.depth_of(@icing.heap, @icing.dab_for(index)) - highest_step, 0.0)
+  climb = max(@grid.depth_of(@icing.heap, @icing.dab_for(index)) - highest_step, 0.0)
+  if climb > highest_climb { climb + 2.0 * cake_radius } else { climb }
 }
 
 fn Piping.first_touching(self) -> Int? {

@@ -218,19 +218,22 @@ test "thread that's led down the side of a tower doesn't leap up or aside as it 
   for _ in 0..3 * 480 { expect hop_in_a_step(edit table, beside).is_short() }
 }
 
-// With this seed, a scrap falls down inside the crowd, to where the nearest room is 19 mm away.
+// With these seeds, scraps fall down inside the crowd. In the first the nearest room is 19 mm away,
+// and in the second it's 24 mm up.
 test "icing that falls deep among towers doesn't leap out to land" {
   set_time_limit(120s)
-  var table = Turntable(still), dice = random.new(214)
-  for _ in 0..45 {
+  (seed, spread, seconds) = each((214, 20.0, 50), (509, 28.0, 70))
+  var table = Turntable(still), dice = random.new(seed), steps_left = seconds * 480
+  while steps_left > 0 {
     is_away = dice.below(3) == 0
     height = 20.0 + 80.0 * dice.float()
-    distance = if is_away { 80.0 } else { 20.0 * dice.float().sqrt() }
+    distance = if is_away { 80.0 } else { spread * dice.float().sqrt() }
     aim = turned(vec2(distance, 0.0), tau * dice.float())
     longest = if table.is_blocked() { 10 } else { 1500 }
     steps = if is_away { 100 + dice.below(200) } else { 200 + dice.below(longest) }
     controls = Controls { ..still, height, squeeze: 150.0, aim }
     for _ in 0..steps { expect hop_in_a_step(edit table, controls).is_short() }
+    steps_left -= steps
   }
 
   run(edit table, Controls { ..still, squeeze: 0.0 }, 10)
