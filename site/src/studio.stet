@@ -1,5 +1,8 @@
 // The physics and the painter, behind the few calls that the page makes. This runs as Wasm, and
 // the icing stays on this side, so only the controls and the finished picture cross over.
+import ./controls/dials { Dials }
+import ./keepsake { Keepsake }
+import ./physics/flow { beads_in_nozzle }
 import ./physics/pattern { Pattern }
 import ./physics/piping { Nozzle }
 import ./physics/touch { Sight }
@@ -7,6 +10,7 @@ import ./physics/turntable { Controls, Turntable }
 import ./picture/camera { Camera }
 import ./picture/painter { Painting }
 import ./picture/rope
+import ./rules/dab { Dab }
 import ./rules/icing { Icing, Tally }
 import ./rules/paste { batch }
 import ./rules/space { Vec2 }
@@ -15,7 +19,18 @@ pub unique type Studio {
   table: Turntable,
   // Each cake that was taken off the stand is kept for as long as that can be undone.
   kept: Map<Int, Turntable> = Map(),
+  seen: Look,
 }
+
+// How things stood when the page last asked what had changed.
+data Look { in_bag: Int, dabs: List<Dab>, angle: F64, nozzle: Nozzle }
+
+// Icing has changed if it has left the bag, landed, slumped, been melted or been taken off the
+// stand. It's only motion if the stand has turned, or the bag or the thread may have moved.
+pub type Change = nothing | motion | icing
+
+// What the bytes that the browser kept turned out to be. `aim` is where the bag is.
+pub type Homecoming = cake(dials: Dials, aim: Vec2) | bare | damaged
 
 // Something to do to the icing, besides piping.
 pub type Order =
@@ -40,7 +55,47 @@ spec fn Studio.icing(self) -> Icing { @table.piping.icing }
 export fn Studio.new(controls: Controls) -> Studio {
   claim result.icing().is_all_in_bag()
 
-  Studio { table: Turntable(controls) }
+  table = Turntable(controls)
+  Studio { seen: Look.at(table), table }
+}
+
+fn Look.at(table: Turntable) -> Look {
+  icing = table.piping.icing
+  Look { in_bag: icing.in_bag, dabs: icing.heap.dabs, angle: table.angle, nozzle: table.nozzle }
+}
+
+// Says what has changed since it was last called.
+export fn Studio.take_change(edit self) -> Change {
+  claim identical(@table, old @table) and identical(@kept, old @kept)
+
+  icing = @table.piping.icing
+  if icing.in_bag != @seen.in_bag or icing.heap.dabs != @seen.dabs {
+    @seen = Look.at(@table)
+    return :icing
+  }
+
+  is_still = @table.angle == @seen.angle and @table.nozzle.position == @seen.nozzle.position
+  (@seen.angle, @seen.nozzle) = (@table.angle, @table.nozzle)
+  if is_still and icing.thread.beads.size <= beads_in_nozzle { :nothing } else { :motion }
+}
+
+export fn Studio.keepsake(self, dials: Dials) -> List<u8> {
+  Keepsake { dials, table: @table }.written()
+}
+
+// Puts a cake that the browser kept on the stand, unless it's damaged or all in the bag.
+export fn Studio.bring_back(edit self, written: [u8]) -> Homecoming {
+  claim if result is :cake(_, _) {
+    @icing().thread.is_sound() and @icing().in_bag < 300_000
+  } else {
+    identical(@table, old @table)
+  }
+
+  Keepsake { dials, table } = Keepsake.read(written) else return :damaged
+  if table.piping.icing.in_bag == batch { return :bare }
+  @seen = Look.at(table)
+  @table = table
+  :cake(dials, @table.nozzle.position.xy())
 }
 
 export fn Studio.carry_out(edit self, order: Order) {

@@ -2,6 +2,7 @@ import ./controls/hands { Hands }
 import ./controls/tour { Tour }
 import ./physics/slump { buried_count }
 import ./physics/turntable { still }
+import ./rules/paste { Paste }
 import ./rules/space { vec2 }
 
 test "the tour makes each pattern in turn, and then leaves the bag at rest" {
@@ -65,4 +66,41 @@ test "each scrape can be undone and switched back, in any order, until it's forg
   // The first Undo took a bare cake off the stand.
   studio.carry_out(:swap(0))
   expect studio.advance(still, 0.0).tally == Report {}.tally
+}
+
+const resting = Controls { ..still, squeeze: 0.0 }
+
+test "a cake is brought back with its settings and the bag's place, unless it's bare or damaged" {
+  beside = Controls { ..still, aim: vec2(30.0, -20.0) }
+  var first = Studio(beside), second = Studio(still)
+  expect second.bring_back(first.keepsake(Dials {})) == :bare
+  tally = first.advance(beside, 1.0).tally
+  written = first.keepsake(Dials { spin: 7 })
+  expect second.bring_back(written[..written.size / 2]) == :damaged
+  expect second.advance(resting, 0.0).tally == Report {}.tally
+  expect second.bring_back(written) == :cake(Dials { spin: 7 }, vec2(30.0, -20.0))
+  expect second.take_change() != :icing and second.advance(resting, 0.0).tally == tally
+}
+
+fn change_in(edit studio: Studio, controls: Controls, seconds: F64) -> Change {
+  _ = studio.advance(controls, seconds)
+  studio.take_change()
+}
+
+test "piping, slumping, melting, scraping and Undo change the icing, and turning and poking don't" {
+  var studio = Studio(still)
+  expect change_in(edit studio, Controls { ..still, paste: Paste { warmth: 1.0 } }, 2.0) == :icing
+  _ = change_in(edit studio, resting, 5.0)
+  expect change_in(edit studio, resting, 0.1) == :icing
+  _ = change_in(edit studio, resting, 15.0)
+  expect change_in(edit studio, resting, 1.0) == :nothing
+  expect change_in(edit studio, Controls { ..resting, turns_a_minute: 18.0 }, 20.0) == :motion
+
+  middle = Sight { spot: vec2(0.0, 0.0), toward: space.vec3(0.0, 0.0, 1.0) }
+  studio.carry_out(:poke(middle, vec2(100.0, 0.0)))
+  expect change_in(edit studio, resting, 1.0) == :motion
+  for order in [Order.warm(middle, 0.1), :scrape(1), :swap(1)] {
+    studio.carry_out(order)
+    expect studio.take_change() == :icing and studio.take_change() != :icing
+  }
 }
