@@ -4,6 +4,7 @@ import ./controls/dials { Dials, Rhythm }
 import ./controls/hands { Hands }
 import ./controls/recipes { Recipe }
 import ./controls/tour { Tour }
+import ./keeper
 import ./physics/touch { Sight }
 import ./picture/camera { Camera }
 import ./rules/space { Vec2, vec2 }
@@ -38,28 +39,44 @@ pub live torch = if @tool is :melt { @pressed } else { none }
 var show: Tour? = Tour()
 pub live is_touring = @show is not none
 
+// If the browser has kept a cake, the page opens on that, and there's no tour.
+pub fn open(edit studio: Studio) {
+  :cake(dials, aim) = await keeper.bring_back(edit studio) else return
+  stop_tour()
+  @decorator.set_dials(dials)
+  @decorator.aim_at(aim)
+  @report = studio.advance(@decorator.controls(), 0.0)
+}
+
 pub fn set_dials(dials: Dials) {
+  keeper.start()
+  if dials != @decorator.dials { keeper.note(:decoration) }
   @show = none
   @decorator.set_dials(dials)
 }
 
 pub fn set_rhythm(rhythm: Rhythm) {
+  keeper.start()
+  if rhythm != @decorator.rhythm { keeper.note(:decoration) }
   @show = none
   @decorator.set_rhythm(rhythm)
 }
 
 pub fn follow(recipe: Recipe) {
+  keeper.start()
+  if not @decorator.is_following(recipe) { keeper.note(:decoration) }
   @show = none
   @decorator.follow(recipe)
 }
 
 pub fn toggle_tour() {
-  if @is_touring { set_rhythm(:by_hand) } else { @show = Tour() }
+  if @is_touring { stop_tour() } else { @show = Tour() }
 }
 
 // Taking the bag from the tour leaves it to be squeezed by hand.
-fn take_over() {
-  if @is_touring { set_rhythm(:by_hand) }
+fn stop_tour() {
+  @show = none
+  @decorator.set_rhythm(:by_hand)
 }
 
 pub fn pick_up(chosen: Tool) {
@@ -68,12 +85,13 @@ pub fn pick_up(chosen: Tool) {
 }
 
 pub fn aim_at(spot: Vec2) {
-  take_over()
+  if @is_touring { stop_tour() }
   @decorator.aim_at(spot)
 }
 
 pub fn press(sight: Sight) {
   @pressed = sight
+  if @tool is not :poke { keeper.start() }
   match @tool {
     :pipe => {
       aim_at(sight.spot)
@@ -102,6 +120,7 @@ pub fn release() {
 pub action scrape() {
   overlap if running
 
+  keeper.start()
   @scrapes += 1
   id = @scrapes
   @orders.push(:scrape(id))
@@ -123,6 +142,8 @@ pub fn camera_for(size: Vec2) -> Camera {
   Camera.fitting(size, @tilt * @tilt * (3.0 - 2.0 * @tilt))
 }
 
+pub fn keep(studio: Studio) { keeper.save(studio, @decorator.dials) }
+
 // Runs the studio for one frame.
 pub fn advance(edit studio: Studio, seconds: F64) {
   if @torch is some(sight) { @orders.push(:warm(sight, seconds)) }
@@ -130,6 +151,8 @@ pub fn advance(edit studio: Studio, seconds: F64) {
   @orders.clear()
   if edit @show is some(show) and not show.guide(edit @decorator, seconds) { @show = none }
   @report = studio.advance(@decorator.controls(), seconds)
+  keeper.note(studio.take_change())
+  if keeper.is_due() { keep(studio) }
   @decorator.tick(seconds)
   swing = if @is_overhead { seconds } else { -seconds }
   @tilt = (@tilt + swing / tilt_seconds).clamp(0.0, 1.0)

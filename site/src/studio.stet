@@ -25,9 +25,9 @@ pub unique type Studio {
 // How things stood when the page last asked what had changed.
 data Look { in_bag: Int, dabs: List<Dab>, angle: F64, nozzle: Nozzle }
 
-// Icing has changed if it has left the bag, landed, slumped, been melted or been taken off the
-// stand. It's only motion if the stand has turned, or the bag or the thread may have moved.
-pub type Change = nothing | motion | icing
+// The decoration has changed if a setting has, or if icing has left the bag, landed, slumped, melted
+// or come off the stand. It's only motion if the stand, the bag or the thread may have moved.
+pub type Change = nothing | motion | decoration
 
 // What the bytes that the browser kept turned out to be. `aim` is where the bag is.
 pub type Homecoming = cake(dials: Dials, aim: Vec2) | bare | damaged
@@ -71,7 +71,7 @@ export fn Studio.take_change(edit self) -> Change {
   icing = @table.piping.icing
   if icing.in_bag != @seen.in_bag or icing.heap.dabs != @seen.dabs {
     @seen = Look.at(@table)
-    return :icing
+    return :decoration
   }
 
   is_still = @table.angle == @seen.angle and @table.nozzle.position == @seen.nozzle.position

@@ -79,7 +79,7 @@ test "a cake is brought back with its settings and the bag's place, unless it's 
   expect second.bring_back(written[..written.size / 2]) == :damaged
   expect second.advance(resting, 0.0).tally == Report {}.tally
   expect second.bring_back(written) == :cake(Dials { spin: 7 }, vec2(30.0, -20.0))
-  expect second.take_change() != :icing and second.advance(resting, 0.0).tally == tally
+  expect second.take_change() != :decoration and second.advance(resting, 0.0).tally == tally
 }
 
 fn change_in(edit studio: Studio, controls: Controls, seconds: F64) -> Change {
@@ -89,9 +89,9 @@ fn change_in(edit studio: Studio, controls: Controls, seconds: F64) -> Change {
 
 test "piping, slumping, melting, scraping and Undo change the icing, and turning and poking don't" {
   var studio = Studio(still)
-  expect change_in(edit studio, Controls { ..still, paste: Paste { warmth: 1.0 } }, 2.0) == :icing
+  expect change_in(edit studio, Controls { ..still, paste: Paste { warmth: 1.0 } }, 2.0) == :decoration
   _ = change_in(edit studio, resting, 5.0)
-  expect change_in(edit studio, resting, 0.1) == :icing
+  expect change_in(edit studio, resting, 0.1) == :decoration
   _ = change_in(edit studio, resting, 15.0)
   expect change_in(edit studio, resting, 1.0) == :nothing
   expect change_in(edit studio, Controls { ..resting, turns_a_minute: 18.0 }, 20.0) == :motion
@@ -101,6 +101,6 @@ test "piping, slumping, melting, scraping and Undo change the icing, and turning
   expect change_in(edit studio, resting, 1.0) == :motion
   for order in [Order.warm(middle, 0.1), :scrape(1), :swap(1)] {
     studio.carry_out(order)
-    expect studio.take_change() == :icing and studio.take_change() != :icing
+    expect studio.take_change() == :decoration and studio.take_change() != :decoration
   }
 }

@@ -14,9 +14,15 @@ fn animate(canvas: HTMLCanvasElement) {
   var easel = Easel(canvas)
   var fineness = Detail()
   var studio = Studio(session.decorator.controls())
+  await session.open(edit studio)
   var last_frame = await Window.next_frame()
   loop {
-    now = await Window.next_frame()
+    // A tab that's been hidden may never get another frame, so this is its last chance to save.
+    now = await next_frame_in_view() else {
+      session.keep(studio)
+      continue
+    }
+
     session.advance(edit studio, min((now - last_frame) / 1000.0, longest_frame))
     last_frame = now
     size = vec2(F64(canvas.client_width), F64(canvas.client_height))
@@ -28,6 +34,14 @@ fn animate(canvas: HTMLCanvasElement) {
     fineness.record(Clock.monotonic() - started)
     if session.torch is some(sight) { easel.draw_torch(sight.spot, camera) }
   }
+}
+
+// Returns none if the tab is hidden or shown first.
+fn next_frame_in_view() -> F64? {
+  await race(() => some(await Window.next_frame()), () => {
+    await Window.wait_for(["visibilitychange"])
+    none
+  })
 }
 
 pub view Stage() {

@@ -1,0 +1,82 @@
+// Has the browser keep the cake, and fetches it back. It goes in a file, since a whole bag's worth
+// takes megabytes, and a file is written without holding up the page.
+import widgets/toasts
+import ./controls/dials { Dials }
+import ./studio { Change, Homecoming, Studio }
+
+const cake_key = "icing-cake"
+
+// This leaves a second for the writing, before what's kept is two seconds old.
+const pause_between_saves = 1s
+
+// A browser that doesn't answer mustn't keep the page from starting.
+const longest_fetch = 10s
+
+// Nothing is kept for someone who has only watched.
+var is_keeping = false
+var is_saved = false
+var next_save = Clock.monotonic()
+var has_warned = false
+
+pub fn start() { @is_keeping = true }
+
+pub fn note(change: Change) {
+  if change is not :nothing { @is_saved = false }
+}
+
+pub fn is_due() -> Bool { not write.running and Clock.monotonic() >= @next_save }
+
+pub fn save(studio: Studio, dials: Dials) {
+  if not @is_keeping or @is_saved { return }
+  @is_saved = true
+  @next_save = Clock.monotonic() + pause_between_saves
+  write(Files.from_bytes("cake", "application/octet-stream", studio.keepsake(dials)))
+}
+
+action write(file: File) {
+  overlap if running
+
+  if await Storage.set_file(cake_key, file) { return }
+  @is_saved = false
+  warn()
+}
+
+fn warn() {
+  if not @has_warned {
+    toasts.show("This browser can’t keep your cake.", kind: :warning)
+  }
+
+  @has_warned = true
+}
+
+pub fn bring_back(edit studio: Studio) -> Homecoming {
+  fetched = await race(
+    () => await fetch(),
+    () => {
+      await sleep(longest_fetch)
+      Fetched.unreadable
+    },
+  )
+
+  homecoming: Homecoming = match fetched {
+    :found(written) => studio.bring_back(written)
+    :nothing => :bare
+    :unreadable => :damaged
+  }
+
+  if homecoming is :damaged {
+    toasts.show("The last cake couldn’t be brought back.", kind: :warning)
+  }
+
+  homecoming
+}
+
+type Fetched = found(List<u8>) | nothing | unreadable
+
+fn fetch() -> Fetched {
+  match await Storage.get_file(cake_key) {
+    :found(file) => :found(await Files.read_bytes(file) else return :unreadable)
+    :missing => :nothing
+    :failed(_) => :unreadable
+  }
+}

@@ -1,0 +1,220 @@
+import test_tabs { BrowserTab, becomes_true, css, wait }
+import ./helpers { Figures, caption, figures, open_page, open_still_page, point_at, seen_at }
+import ./keepsake { Keepsake, with_units_added }
+import ./rules/dab { Dab }
+
+with test_tabs
+
+const scrape = "Scrape it back into the bag"
+const cannot_keep = "This browser can’t keep your cake."
+const not_back = "The last cake couldn’t be brought back."
+
+fn pipe_a_dollop(tab: BrowserTab, x: F64, y: F64) {
+  point_at(tab, x, y)
+  tab.pointer_down()
+  wait(2s)
+  tab.pointer_up()
+  wait(15s)
+}
+
+fn shows(tab: BrowserTab, color: Str, x: F64, y: F64) -> Bool {
+  any dx in -10..10 { seen_at(tab, x + F64(dx), y) == color }
+}
+
+fn reload(tab: BrowserTab) {
+  tab.reload()
+  wait(300ms)
+}
+
+fn notices(tab: BrowserTab) -> Int { tab.count(css(".toast")) }
+
+fn is_touring_afresh(tab: BrowserTab) -> Bool {
+  tab.is_visible("Stop the show") and figures(tab).in_bag > 299_000
+}
+
+fn kept_bytes(tab: BrowserTab) -> List<u8> {
+  tab.stored_file(cake_key)?.body else panic("nothing is kept")
+}
+
+fn kept(tab: BrowserTab) -> Keepsake { Keepsake.read(kept_bytes(tab)) else panic("it's damaged") }
+
+fn kept_dabs(tab: BrowserTab) -> List<Dab> { copy kept(tab).table.piping.icing.heap.dabs }
+
+test "two dollops and the settings come back, and a third lands on top" {
+  set_time_limit(5m)
+  tab = open_still_page()
+  pipe_a_dollop(tab, -50.0, -30.0)
+  for choice in ["Violet", "Round tip"] { tab.click(choice) }
+  tab.type("Height", "30")
+  pipe_a_dollop(tab, 50.0, -30.0)
+  tab.click("Melt")
+  (before, dabs) = (figures(tab), kept_dabs(tab))
+  reload(tab)
+  expect figures(tab) == before and notices(tab) == 0 and tab.is_visible("Play them all")
+  expect shows(tab, "pink", -50.0, -30.0) and shows(tab, "violet", 50.0, -30.0)
+  expect tab.texts(css(".segmented [aria-pressed=true]")) == ["Pipe", "By hand", "Round tip"]
+  expect tab.attribute("Violet", "aria-pressed") == "true"
+  expect tab.value("Height") == "30" and tab.value("Spin") == "0"
+  wait(10s)
+  expect figures(tab) == before
+
+  pipe_a_dollop(tab, -50.0, -30.0)
+  now = kept_dabs(tab)
+  expect now[..dabs.size] == dabs
+  var over_pink = 0
+  for dab in now[dabs.size..] {
+    for older in dabs.filter(older => (older.spot - dab.spot).length() < 1.0) {
+      expect dab.top >= older.top
+      over_pink += 1
+    }
+  }
+
+  expect over_pink > 20
+}
+
+test "someone who has only watched gets the tour again" {
+  set_time_limit(5m)
+  tab = open_page()
+  tab.resize(400, 600)
+  wait(20s)
+  reload(tab)
+  expect is_touring_afresh(tab) and notices(tab) == 0
+}
+
+test "poking, looking, aiming and stopping the show don't start the keeping" {
+  set_time_limit(5m)
+  tab = open_page()
+  wait(1s)
+  for button in ["Melt", "Poke", css("canvas"), "From above", "Stop the show", "Play them all"] {
+    tab.click(button)
+  }
+
+  tab.press_in(css("canvas"), "left")
+  wait(2s)
+  expect tab.is_visible("Play them all") and tab.stored_file(cake_key) is none
+}
+
+test "piping, melting, scraping and each kind of choice start the keeping" {
+  set_time_limit(5m)
+  tab = open_page()
+  tab.resize(400, 600)
+  wait(1s)
+  match each("Pipe", "Melt", scrape, "Coils", "Steady", "Rose", "Round tip", "Warmth") {
+    "Pipe" => tab.click(css("canvas"))
+    "Melt" => for target in ["Melt", css("canvas")] { tab.click(target) }
+    "Warmth" => tab.type("Warmth", "20")
+    button => tab.click(button)
+  }
+
+  wait(2s)
+  reload(tab)
+  expect tab.is_visible("Play them all") and figures(tab).laid_down > 0
+}
+
+test "a reload in the middle of a tower brings back a recent moment, and the thread comes down" {
+  set_time_limit(5m)
+  tab = open_page()
+  tab.click("Tower")
+  wait(4s)
+  var recent = [figures(tab).in_bag].list()
+  for _ in 0..20 {
+    wait(100ms)
+    recent.push(figures(tab).in_bag)
+  }
+
+  tab.reload()
+  expect becomes_true(1s, () => tab.is_visible("Play them all"))
+  back = figures(tab)
+  expect recent.has(back.in_bag) and back.in_bag + back.in_air + back.laid_down == 300_000
+  expect back.in_air > 400 and tab.attribute("By hand", "aria-pressed") == "true"
+  wait(15s)
+  expect figures(tab).in_air < 200 and figures(tab).in_bag == back.in_bag
+}
+
+test "the cake that Undo brings back is kept, and a scraped one opens with the tour" {
+  set_time_limit(5m)
+  tab = open_still_page()
+  pipe_a_dollop(tab, 0.0, -50.0)
+  before = figures(tab)
+  tab.click(scrape)
+  wait(1500ms)
+  tab.click("Undo")
+  wait(3s)
+  reload(tab)
+  expect figures(tab) == before and shows(tab, "pink", 0.0, -50.0) and notices(tab) == 0
+  tab.click(scrape)
+  wait(3s)
+  expect tab.is_visible("Undo")
+  reload(tab)
+  expect is_touring_afresh(tab) and notices(tab) == 0 and tab.value("Spin") == "35"
+}
+
+test "a stand that only turns comes back at a recent angle, and no time passes while it's closed" {
+  set_time_limit(5m)
+  tab = open_still_page()
+  pipe_a_dollop(tab, 0.0, -50.0)
+
+  // A quarter of a turn takes 15 seconds, and brings the dollop round to the right.
+  tab.type("Spin", "10")
+  wait(15s)
+  tab.close()
+  wait(30s)
+  later = open_page()
+  wait(300ms)
+  expect shows(later, "pink", 50.0, -3.0) and not shows(later, "pink", 0.0, -50.0)
+}
+
+test "a change that's made just before the tab is hidden is kept" {
+  set_time_limit(5m)
+  tab = open_still_page()
+  pipe_a_dollop(tab, 0.0, -50.0)
+  tab.click("Lemon")
+  expect becomes_true(2s, () => kept(tab).dials.flavor == :lemon)
+  tab.click("Violet")
+  wait(200ms)
+  expect kept(tab).dials.flavor == :lemon
+  tab.hide()
+  wait(1m)
+  expect kept(tab).dials.flavor == :violet
+}
+
+test "a browser that won't keep the cake says so once, and the piping goes on" {
+  set_time_limit(5m)
+  tab = open_page()
+  tab.set_storage_full(true)
+  wait(1s)
+  expect notices(tab) == 0
+  tab.type("Spin", "0")
+  tab.click("By hand")
+  wait(3s)
+  expect tab.is_visible(cannot_keep) and notices(tab) == 1
+  wait(10s)
+  always(
+    () => notices(tab) == 0,
+    () => {
+      for x in [-50.0, 50.0] { pipe_a_dollop(tab, x, -30.0) }
+    },
+  )
+
+  expect shows(tab, "pink", -50.0, -30.0) and shows(tab, "pink", 50.0, -30.0)
+}
+
+test "a damaged cake opens with the tour and a notice, and the next one is kept" {
+  set_time_limit(5m)
+  tab = open_still_page()
+  pipe_a_dollop(tab, 0.0, -50.0)
+  written = kept_bytes(tab)
+  tab.store_file(cake_key, match each("halved", "300,001") {
+    "halved" => written[..written.size / 2].list()
+    else => with_units_added(written, 1)
+  })
+
+  reload(tab)
+  expect is_touring_afresh(tab) and tab.is_visible(not_back) and notices(tab) == 1
+  tab.type("Spin", "0")
+  tab.click("By hand")
+  pipe_a_dollop(tab, -50.0, -30.0)
+  before = figures(tab)
+  reload(tab)
+  expect figures(tab) == before and shows(tab, "pink", -50.0, -30.0) and notices(tab) == 0
+}
