@@ -6,6 +6,10 @@ import ./studio { Change, Homecoming, Studio }
 
 const cake_key = "icing-cake"
 
+// This holds the time of the last change in any tab that's keeping its cake. Only the tab that made
+// that change may save.
+const change_key = "icing-changed-at"
+
 // This leaves a second for the writing, before what's kept is two seconds old.
 const pause_between_saves = 1s
 
@@ -14,20 +18,37 @@ const longest_fetch = 10s
 
 // Nothing is kept for someone who has only watched.
 var is_keeping = false
+var changed_at = Clock.now().ms()
 var is_saved = false
 var next_save = Clock.monotonic()
 var has_warned = false
 
-pub fn start() { @is_keeping = true }
+// Choosing what was already chosen starts the keeping, but doesn't outrank another tab's change.
+pub fn start() {
+  if @is_keeping { return }
+  @is_keeping = true
+  if last_change() is some(other) and other > @changed_at { return }
+  announce_change()
+}
 
 pub fn note(change: Change) {
-  if change is not :nothing { @is_saved = false }
+  if change is :nothing { return }
+  @is_saved = false
+  if change is :motion { return }
+  @changed_at = Clock.now().ms()
+  if @is_keeping { announce_change() }
 }
+
+fn announce_change() {
+  if not Storage.set(:local, change_key, "{@changed_at}") { warn() }
+}
+
+fn last_change() -> Int? { Storage.get(:local, change_key)?.to_int() }
 
 pub fn is_due() -> Bool { not write.running and Clock.monotonic() >= @next_save }
 
 pub fn save(studio: Studio, dials: Dials) {
-  if not @is_keeping or @is_saved { return }
+  if not @is_keeping or @is_saved or last_change() != @changed_at { return }
   @is_saved = true
   @next_save = Clock.monotonic() + pause_between_saves
   write(Files.from_bytes("cake", "application/octet-stream", studio.keepsake(dials)))
@@ -77,6 +98,7 @@ fn fetch() -> Fetched {
   match await Storage.get_file(cake_key) {
     :found(file) => :found(await Files.read_bytes(file) else return :unreadable)
     :missing => :nothing
-    :failed(_) => :unreadable
+    // A browser that allows no storage at all had no last cake.
+    :failed(_) => if last_change() is none { :nothing } else { :unreadable }
   }
 }

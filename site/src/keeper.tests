@@ -218,3 +218,95 @@ test "a damaged cake opens with the tour and a notice, and the next one is kept"
   reload(tab)
   expect figures(tab) == before and shows(tab, "pink", -50.0, -30.0) and notices(tab) == 0
 }
+
+// The page is small, since each tab has to be painted.
+fn open_small_page() -> BrowserTab {
+  tab = open_page()
+  tab.resize(400, 600)
+  wait(300ms)
+  tab
+}
+
+fn pipe_by_keys(tab: BrowserTab, key: Str) {
+  for _ in 0..8 { tab.press_in(css("canvas"), key) }
+  tab.key_down("space")
+  wait(2s)
+  tab.key_up("space")
+  wait(15s)
+}
+
+fn open_with_a_dollop() -> BrowserTab {
+  tab = open_small_page()
+  tab.type("Spin", "0")
+  tab.click("By hand")
+  pipe_by_keys(tab, "left")
+  tab
+}
+
+test "the tab whose icing changed last is kept, though another's stand goes on turning" {
+  set_time_limit(5m)
+  first = open_with_a_dollop()
+  one = figures(first)
+  first.type("Spin", "30")
+  wait(3s)
+  second = open_small_page()
+  expect figures(second) == one
+  pipe_by_keys(second, "down")
+  two = figures(second)
+  expect two.laid_down > one.laid_down + 3000 and figures(first) == one
+  second.close()
+  wait(5s)
+  first.close()
+  expect figures(open_small_page()) == two
+}
+
+test "a setting takes the keeping back for an older tab, but choosing the same again doesn't" {
+  set_time_limit(5m)
+  first = open_with_a_dollop()
+  (second, third) = (open_small_page(), open_small_page())
+  second.click("Lemon")
+  wait(2s)
+  for tab in [first, third] { tab.click("Rose") }
+  wait(2s)
+  expect kept(first).dials.flavor == :lemon
+  first.click("Violet")
+  wait(2s)
+  expect kept(first).dials.flavor == :violet
+  expect second.attribute("Lemon", "aria-pressed") == "true"
+}
+
+test "a tab that's only watched overwrites nothing, though its tour goes on piping" {
+  set_time_limit(5m)
+  watched = open_small_page()
+  other = open_with_a_dollop()
+  before = figures(other)
+  other.close()
+  wait(3s)
+  watched.close()
+  expect figures(open_small_page()) == before
+}
+
+test "of two tabs that pipe at once, the one that stops last is kept" {
+  set_time_limit(5m)
+  tabs = [open_small_page(), open_small_page()]
+  tabs[0].click("Line")
+  tabs[1].click("Tower")
+  wait(3s)
+  (early, late) = each((0, 1), (1, 0))
+  tabs[early].click("By hand")
+  wait(8s)
+  tabs[late].click("Violet")
+  tabs[late].click("By hand")
+  wait(8s)
+  expect kept(tabs[0]).dials.flavor == :violet
+  expect kept(tabs[0]).table.piping.icing.tally().laid_down == figures(tabs[late]).laid_down
+}
+
+test "a time of change that's damaged, or in the future, doesn't stop the keeping" {
+  set_time_limit(5m)
+  tab = open_small_page()
+  tab.store(:local, change_key, each("soon", "9000000000000000"))
+  tab.click("Tower")
+  wait(3s)
+  expect kept_dabs(tab).size > 50 and notices(tab) == 0
+}
