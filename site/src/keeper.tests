@@ -2,6 +2,7 @@ import test_tabs { BrowserTab, becomes_true, css, wait }
 import ./helpers { Figures, caption, figures, open_page, open_still_page, point_at, seen_at }
 import ./keepsake { Keepsake, with_units_added }
 import ./rules/dab { Dab }
+import ./rules/space { vec2 }
 
 with test_tabs
 
@@ -309,4 +310,28 @@ test "a time of change that's damaged, or in the future, doesn't stop the keepin
   tab.click("Tower")
   wait(3s)
   expect kept_dabs(tab).size > 50 and notices(tab) == 0
+}
+
+// The page would be slow to pipe all of it, so it's given a cake that lacks the last few seconds.
+test "a whole bag's worth is kept, and comes back" {
+  set_time_limit(10m)
+  dials = Dials { height: 30, squeeze: 150, spin: 60 }
+  var studio = Studio(dials.controls(vec2(80.0, 0.0)))
+  for second in 0..90 {
+    _ = studio.advance(dials.controls(vec2(80.0 - F64(second % 50), 0.0)), 1.0)
+  }
+
+  tab = open_small_page()
+  tab.store_file(cake_key, studio.keepsake(dials))
+  reload(tab)
+  tab.click("Steady")
+  expect becomes_true(6s, () => caption(tab) == "The bag is empty")
+  wait(15s)
+  before = figures(tab)
+  expect kept_dabs(tab).size > 9300
+  reload(tab)
+  expect figures(tab) == before and caption(tab) == "The bag is empty" and notices(tab) == 0
+  tab.click(scrape)
+  wait(200ms)
+  expect figures(tab) == Figures { in_bag: 300_000, in_air: 0, laid_down: 0 }
 }
