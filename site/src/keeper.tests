@@ -287,20 +287,19 @@ test "a tab that's only watched overwrites nothing, though its tour goes on pipi
   expect figures(open_small_page()) == before
 }
 
-test "of two tabs that pipe at once, the one that stops last is kept" {
+test "of two tabs that pipe at once, the one that goes on longer is kept" {
   set_time_limit(5m)
   tabs = [open_small_page(), open_small_page()]
   tabs[0].click("Line")
-  tabs[1].click("Tower")
-  wait(3s)
-  (early, late) = each((0, 1), (1, 0))
+  tabs[1].click("Loops")
+  wait(2s)
+  (early, late, height) = each((0, 1, 52), (1, 0, 22))
   tabs[early].click("By hand")
-  wait(8s)
-  tabs[late].click("Violet")
-  tabs[late].click("By hand")
-  wait(8s)
-  expect kept(tabs[0]).dials.flavor == :violet
-  expect kept(tabs[0]).table.piping.icing.tally().laid_down == figures(tabs[late]).laid_down
+  wait(6s)
+  for _ in 0..10 {
+    wait(200ms)
+    expect kept(tabs[late]).dials.height == height
+  }
 }
 
 test "a time of change that's damaged, or in the future, doesn't stop the keeping" {
