@@ -33,11 +33,18 @@ The page decorates a cake by itself, until you change a setting or take the bag.
   while it's closed, and then the thread goes on falling and warm icing goes on slumping. A sway
   isn't kept, and nor is a scrape's Undo.
 - Keeping starts once you pipe, melt, scrape, or choose a recipe, a flow, a flavor, a tip or a
-  slider's setting. Until then a tab overwrites nothing.
-- With several tabs, the cake that's kept is the one whose icing or settings changed last. A stand
-  that only turns is no change, and one tab never changes another's stand.
+  slider's setting. Until then a tab overwrites nothing, so if you only watch a cake that came back,
+  the next reload opens on the same moment.
+- With several tabs, the cake that's kept is the one whose icing or settings changed last. Icing
+  that slumps is a change, and a stand that only turns isn't. One tab never changes another's stand.
 - If the browser won't keep the cake, the page says so once a visit, and carries on. If what was
-  kept can't be read, or breaks a rule, the page says so and opens with the tour.
+  kept can't be read, or breaks a rule, the page says so and opens with the tour. It does the same
+  if the browser hasn't handed the cake over in ten seconds.
+
+The cake is one file in the browser's IndexedDB. It's written once a second while anything moves,
+and when the tab is hidden. A whole bag of about 9,400 pieces takes 1.4 MB. In Chromium, writing
+that added 4 ms to a frame of 29, and it was back 0.3 seconds after a reload. Piped thin, into about
+24,000 pieces, the figures were 3.7 MB, 8 ms in 52, and 0.5 seconds.
 
 ## The rules
 
@@ -97,6 +104,18 @@ icing is still on top, so a slump may leave no height between their tops, but go
 - Only tested: that a piece which a slump leaves above a hollow then comes down, with all that's on
   it, and that the picture shows new icing on top and out of the cake, even while it sways.
 
+**A cake that comes back is exactly one that stood on the stand.**
+
+- Proved: whatever the browser hands over, a cake is only put on the stand if its three amounts add
+  up to 300,000, no piece is under an older one, and its thread is nowhere too thin. Those are
+  checked each time that one is read. The proofs above then hold for it too, so new icing lands on
+  top of it.
+- Proved: laid pieces that keep the rules are put back unchanged, and readying a cake to go on
+  changes none of its icing.
+- Only tested: that what's read is what was written, that a real cake is never refused, and that it
+  goes on falling and slumping as it would have. So are the checksum that refuses a damaged cake,
+  that a forged one can't break the page, when a cake is saved, and which tab's it is.
+
 The rest is only tested: that each of the three sliders can take the rope through all four
 patterns, that warm coils slump into roses, the swaying, the picture and the controls. So is the
 absence of panics, and the proofs are about calls that finish.
@@ -122,10 +141,12 @@ then less often.
 | physics | How the thread falls, how the heap slumps and sways, and the turntable |
 | picture | The camera, and the painter for the icing |
 | studio.stet | The calls through which the page runs those three, as Wasm |
+| keepsake.stet, keeper.stet | A cake as bytes, and when the browser is given it |
 | controls | The dials, the recipes and the tour |
 | canvas | The stand and the bag, and putting the picture together |
 | session.stet, views | The page's state, and its markup |
 
 Of Stet's parts, it uses the look, icons, toasts and tooltips. It leaves widgets/shortcuts, which
 runs a command on a press, since the space bar has to be held. It leaves extra/undo too, since each
-step that can be undone belongs to its toast, and there's no history.
+step that can be undone belongs to its toast, and there's no history. The cake is too
+large for `storage.slot`, and both that and `storage.records` would bring in other tabs' changes.
