@@ -295,7 +295,9 @@ test "of two tabs that pipe at once, the one that goes on longer is kept" {
   wait(2s)
   (early, late, height) = each((0, 1, 52), (1, 0, 22))
   tabs[early].click("By hand")
-  wait(6s)
+
+  // Its icing goes on changing for just over seven seconds, as it comes down and slumps.
+  wait(9s)
   for _ in 0..10 {
     wait(200ms)
     expect kept(tabs[late]).dials.height == height
