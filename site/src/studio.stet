@@ -25,8 +25,9 @@ pub unique type Studio {
 // How things stood when the page last asked what had changed.
 data Look { in_bag: Int, dabs: List<Dab>, angle: F64, nozzle: Nozzle }
 
-// The decoration has changed if a setting has, or if icing has left the bag, landed, slumped, melted
-// or come off the stand. It's only motion if the stand, the bag or the thread may have moved.
+// The decoration has changed if a setting has, or if icing has left the bag, landed, slumped,
+// melted or come off the stand. It's only motion if the stand, the bag or the thread may have
+// moved.
 pub type Change = nothing | motion | decoration
 
 // What the bytes that the browser kept turned out to be. `aim` is where the bag is.

@@ -89,7 +89,8 @@ fn change_in(edit studio: Studio, controls: Controls, seconds: F64) -> Change {
 
 test "piping, slumping, melting, scraping and Undo change the icing, and turning and poking don't" {
   var studio = Studio(still)
-  expect change_in(edit studio, Controls { ..still, paste: Paste { warmth: 1.0 } }, 2.0) == :decoration
+  expect change_in(edit studio, Controls { ..still, paste: Paste { warmth: 1.0 } }, 2.0)
+    == :decoration
   _ = change_in(edit studio, resting, 5.0)
   expect change_in(edit studio, resting, 0.1) == :decoration
   _ = change_in(edit studio, resting, 15.0)

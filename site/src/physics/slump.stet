@@ -56,7 +56,9 @@ pub fn Slump.fits(self, heap: Heap) -> Bool {
   @footings.size <= heap.dabs.size
     and 0 <= @next_to_check < max(@footings.size, 1)
     and @footings.all(footing => {
-      0.0 <= footing.rest <= furthest and 0.0 <= footing.top <= furthest and 0.0 <= footing.load <= largest
+      0.0 <= footing.rest <= furthest
+        and 0.0 <= footing.top <= furthest
+        and 0.0 <= footing.load <= largest
     })
 }
 

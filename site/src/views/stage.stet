@@ -38,10 +38,13 @@ fn animate(canvas: HTMLCanvasElement) {
 
 // Returns none if the tab is hidden or shown first.
 fn next_frame_in_view() -> F64? {
-  await race(() => some(await Window.next_frame()), () => {
-    await Window.wait_for(["visibilitychange"])
-    none
-  })
+  await race(
+    () => some(await Window.next_frame()),
+    () => {
+      await Window.wait_for(["visibilitychange"])
+      none
+    },
+  )
 }
 
 pub view Stage() {
