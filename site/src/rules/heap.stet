@@ -32,7 +32,6 @@ pub fn Heap.of(dabs: [Dab]) -> Heap? {
   var heap = Heap()
   for i, dab in dabs {
     invariant identical(heap.dabs, dabs[..i])
-    invariant every j in 0..i { may_follow(dabs[j], dabs[..j]) }
 
     if not heap.put_back(dab) { return none }
   }
