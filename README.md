@@ -99,8 +99,9 @@ icing is still on top, so a slump may leave no height between their tops, but go
   has room to stay where it is. Either would panic.
 - Only tested: that a piece lands where it fell, or close beside. In the step in which it lands, it
   rises by less than 15 mm and moves less than 15 mm sideways, and it ends up within the rim. Where
-  it would have to climb more than 5 mm, the physics first moves it aside, if that's a shorter way.
-  Deep among towers, where that's over 13 mm, it slides toward the room and lands in a later step.
+  it would have to climb more than 5 mm, the physics first moves it aside, if that's a shorter way
+  or the climb is over 13 mm. Deep among towers, the room can be over 13 mm away. It then slides
+  toward it in the air, by up to 13 mm a step, and lands in a later step.
 - Only tested: that a piece which a slump leaves above a hollow then comes down, with all that's on
   it, and that the picture shows new icing on top and out of the cake, even while it sways.
 
