@@ -24,6 +24,24 @@ The page decorates a cake by itself, until you change a setting or take the bag.
 - You can look from above, save a picture, or scrape it all back into the bag, which can be undone
   while its notice shows. So can the Undo, with **Switch back**.
 
+## Taking back a stroke
+
+- A stroke begins with each press with Pipe or Melt, with each scrape, Undo or Switch back, and
+  whenever the bag starts being squeezed by itself: Steady, a recipe, each burst, and so the tour.
+  It lasts until the next begins. Changing to Steady or to a recipe begins one even if the bag
+  doesn't pause, and choosing what's already chosen doesn't.
+- It counts only once it has itself squeezed out, melted, scraped or swapped some icing. One that
+  never does is no stroke, and doesn't end the one before. So Melt on bare cake doesn't divide a
+  steady flow.
+- **Take back** returns to the moment just before the last stroke began, and so on through the last
+  20. **Put back** returns to the moment at which Take back was pressed, until a new stroke counts.
+  Ctrl+Z or ⌘Z takes back, and with Shift puts back.
+- After either, nothing leaves the bag, which stays over its spot, while the thread comes down and
+  warm icing slumps. The tour ends, By hand is chosen, a press that's still held does nothing more,
+  and any Undo or Switch back notice goes. The tool, sliders, flavor, tip and view stay as they are.
+  The stand goes back to its angle but keeps its speed, and a sway doesn't come back.
+- Strokes belong to one tab and one visit, so a cake that comes back after a reload has none.
+
 ## Keeping the cake
 
 - The browser keeps the cake on the stand. A reload or a later visit opens on it, with Pipe and By
@@ -32,19 +50,23 @@ The page decorates a cake by itself, until you change a setting or take the bag.
 - What comes back is one whole moment, at most two seconds before the page was left. No time passes
   while it's closed, and then the thread goes on falling and warm icing goes on slumping. A sway
   isn't kept, and nor is a scrape's Undo.
-- Keeping starts once you pipe, melt, scrape, or choose a recipe, a flow, a flavor, a tip or a
-  slider's setting. Until then a tab overwrites nothing, so if you only watch a cake that came back,
-  the next reload opens on the same moment.
+- While the icing is at rest and no setting changes, nothing is written until the tab is hidden, so
+  the stand's angle and the bag's place may be older than that. A last drop that hangs less than
+  5 mm from the nozzle is at rest. A save that the browser refused is still tried again.
+- Keeping starts once you pipe, melt, scrape, take or put back, or choose a recipe, a flow, a
+  flavor, a tip or a slider's setting. Until then a tab overwrites nothing, so if you only watch a
+  cake that came back, the next reload opens on the same moment.
 - With several tabs, the cake that's kept is the one whose icing or settings changed last. Icing
-  that slumps is a change, and a stand that only turns isn't. One tab never changes another's stand.
+  that slumps is a change, and so is taking or putting back, but a stand that only turns isn't. One
+  tab never changes another's stand.
 - If the browser won't keep the cake, the page says so once a visit, and carries on. If what was
   kept can't be read, or breaks a rule, the page says so and opens with the tour. It does the same
   if the browser hasn't handed the cake over in ten seconds.
 
-The cake is one file in the browser's IndexedDB. It's written once a second while anything moves,
-and when the tab is hidden. A whole bag of about 9,400 pieces takes 1.4 MB. In Chromium, writing
-that added 4 ms to a frame of 29, and it was back 0.3 seconds after a reload. Piped thin, into about
-24,000 pieces, the figures were 3.7 MB, 8 ms in 52, and 0.5 seconds.
+The cake is one file in the browser's IndexedDB. It's written once a second while the icing moves
+or a setting changes, and when the tab is hidden. A whole bag of about 9,400 pieces takes 1.4 MB. In
+Chromium, writing that added 4 ms to a frame of 29, and it was back 0.3 seconds after a reload.
+Piped thin, into about 24,000 pieces, the figures were 3.7 MB, 8 ms in 52, and 0.5 seconds.
 
 ## The rules
 
