@@ -20,6 +20,9 @@ const longest_fetch = 10s
 var is_keeping = false
 var changed_at = Clock.now().ms()
 var is_saved = false
+
+// A stand or a bag that has only moved isn't worth megabytes, until the tab is hidden.
+var can_wait = false
 var next_save = Clock.monotonic()
 var has_warned = false
 
@@ -35,6 +38,8 @@ pub fn note(change: Change) {
   if change is :nothing { return }
   @is_saved = false
   if change is :motion { return }
+  @can_wait = false
+  if change is :falling { return }
   @changed_at = Clock.now().ms()
   if @is_keeping { announce_change() }
 }
@@ -45,11 +50,13 @@ fn announce_change() {
 
 fn last_change() -> Int? { Storage.get(:local, change_key)?.to_int() }
 
-pub fn is_due() -> Bool { not write.running and Clock.monotonic() >= @next_save }
+pub fn is_due() -> Bool {
+  not @can_wait and not write.running and Clock.monotonic() >= @next_save
+}
 
 pub fn save(studio: Studio, dials: Dials) {
   if not @is_keeping or @is_saved or last_change() != @changed_at { return }
-  @is_saved = true
+  (@is_saved, @can_wait) = (true, true)
   @next_save = Clock.monotonic() + pause_between_saves
   write(Files.from_bytes("cake", "application/octet-stream", studio.keepsake(dials)))
 }
@@ -58,7 +65,7 @@ action write(file: File) {
   overlap if running
 
   if await Storage.set_file(cake_key, file) { return }
-  @is_saved = false
+  (@is_saved, @can_wait) = (false, false)
   warn()
 }
 

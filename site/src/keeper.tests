@@ -150,7 +150,7 @@ test "the cake that Undo brings back is kept, and a scraped one opens with the t
   expect is_touring_afresh(tab) and notices(tab) == 0 and tab.value("Spin") == "35"
 }
 
-test "a stand that only turns comes back at a recent angle, and no time passes while it's closed" {
+test "a stand that only turns is kept as the tab is hidden, and no time passes while it's closed" {
   set_time_limit(5m)
   tab = open_still_page()
   pipe_a_dollop(tab, 0.0, -50.0)
@@ -158,11 +158,61 @@ test "a stand that only turns comes back at a recent angle, and no time passes w
   // A quarter of a turn takes 15 seconds, and brings the dollop round to the right.
   tab.type("Spin", "10")
   wait(15s)
+  tab.hide()
+  wait(1s)
   tab.close()
   wait(30s)
   later = open_page()
   wait(300ms)
   expect shows(later, "pink", 50.0, -3.0) and not shows(later, "pink", 0.0, -50.0)
+}
+
+test "while the icing is at rest, nothing is written until a setting changes or the tab is hidden" {
+  set_time_limit(5m)
+  tab = open_with_a_dollop()
+  tab.type("Spin", "60")
+  wait(2s)
+  (written, changed) = (kept_bytes(tab), tab.stored(:local, change_key))
+  tab.press_in(css("canvas"), "down")
+  wait(10s)
+  expect kept_bytes(tab) == written and tab.stored(:local, change_key) == changed
+  if each(true, false) { tab.hide() } else { tab.click("Lemon") }
+  expect becomes_true(1s, () => kept_bytes(tab) != written)
+}
+
+test "thread that's still on its way down is kept as it falls" {
+  set_time_limit(5m)
+  tab = open_small_page()
+  for (slider, value) in [("Spin", "0"), ("Height", "100"), ("Warmth", "5")] {
+    tab.type(slider, value)
+  }
+
+  tab.click("By hand")
+  wait(15s)
+  tab.press_in(css("canvas"), "left")
+  tab.key_down("space")
+  wait(100ms)
+  tab.key_up("space")
+  wait(1500ms)
+  (written, before) = (kept_bytes(tab), figures(tab))
+  wait(1200ms)
+  expect figures(tab) == before and kept_bytes(tab) != written
+}
+
+test "a save that was refused is tried again, though the icing is at rest by then" {
+  set_time_limit(5m)
+  tab = open_with_a_dollop()
+
+  // The second choice has to wait a second for its save.
+  tab.click("Violet")
+  wait(200ms)
+  tab.click("Lemon")
+  tab.set_storage_full(true)
+  wait(3s)
+  expect kept(tab).dials.flavor == :violet
+  tab.set_storage_full(false)
+  wait(2s)
+  expect kept(tab).dials.flavor == :lemon
 }
 
 test "a change that's made just before the tab is hidden is kept" {

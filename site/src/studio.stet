@@ -2,7 +2,6 @@
 // the icing stays on this side, so only the controls and the finished picture cross over.
 import ./controls/dials { Dials }
 import ./keepsake { Keepsake }
-import ./physics/flow { beads_in_nozzle }
 import ./physics/pattern { Pattern }
 import ./physics/piping { Nozzle }
 import ./physics/touch { Sight }
@@ -26,9 +25,9 @@ pub unique type Studio {
 data Look { in_bag: Int, dabs: List<Dab>, angle: F64, nozzle: Nozzle }
 
 // The decoration has changed if a setting has, or if icing has left the bag, landed, slumped,
-// melted or come off the stand. It's only motion if the stand, the bag or the thread may have
-// moved.
-pub type Change = nothing | motion | decoration
+// melted or come off the stand. Short of that, some thread may be falling. It's only motion if the
+// icing is at rest, and the stand or the bag has moved.
+pub type Change = nothing | motion | falling | decoration
 
 // What the bytes that the browser kept turned out to be. `aim` is where the bag is.
 pub type Homecoming = cake(dials: Dials, aim: Vec2) | bare | damaged
@@ -77,7 +76,7 @@ export fn Studio.take_change(edit self) -> Change {
 
   is_still = @table.angle == @seen.angle and @table.nozzle.position == @seen.nozzle.position
   (@seen.angle, @seen.nozzle) = (@table.angle, @table.nozzle)
-  if is_still and icing.thread.beads.size <= beads_in_nozzle { :nothing } else { :motion }
+  if @table.is_thread_falling() { :falling } else if is_still { :nothing } else { :motion }
 }
 
 export fn Studio.keepsake(self, dials: Dials) -> List<u8> {

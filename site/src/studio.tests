@@ -105,3 +105,18 @@ test "piping, slumping, melting, scraping and Undo change the icing, and turning
     expect studio.take_change() == :decoration and studio.take_change() != :decoration
   }
 }
+
+// The last drop is two beads after the first press, and three after the second.
+test "thread is falling until only the last drop is left, however the stand and the bag move" {
+  high = Controls { ..still, height: 100.0, squeeze: 100.0, aim: vec2(50.0, 0.0) }
+  (seconds, drop) = each((0.1, 36), (0.3, 68))
+  var studio = Studio(high)
+  _ = change_in(edit studio, high, seconds)
+  _ = change_in(edit studio, Controls { ..high, squeeze: 0.0 }, 0.5)
+  expect change_in(edit studio, Controls { ..high, squeeze: 0.0 }, 0.1) == :falling
+  _ = change_in(edit studio, Controls { ..high, squeeze: 0.0 }, 15.0)
+  expect studio.advance(resting, 0.0).tally.in_air == drop
+  for _ in 0..300 {
+    expect change_in(edit studio, Controls { ..resting, turns_a_minute: 18.0 }, 0.1) == :motion
+  }
+}
