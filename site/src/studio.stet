@@ -10,6 +10,7 @@ import ./picture/camera { Camera }
 import ./picture/painter { Painting }
 import ./picture/rope
 import ./rules/dab { Dab }
+import ./rules/history { History, Kind, Stroke, TakenBack }
 import ./rules/icing { Icing, Tally }
 import ./rules/paste { batch }
 import ./rules/space { Vec2 }
@@ -18,6 +19,7 @@ pub unique type Studio {
   table: Turntable,
   // Each cake that was taken off the stand is kept for as long as that can be undone.
   kept: Map<Int, Turntable> = Map(),
+  strokes: History<Turntable> = History.new(),
   seen: Look,
 }
 
@@ -32,13 +34,19 @@ pub type Change = nothing | motion | falling | decoration
 // What the bytes that the browser kept turned out to be. `aim` is where the bag is.
 pub type Homecoming = cake(dials: Dials, aim: Vec2) | bare | damaged
 
-// Something to do to the icing, besides piping.
+// Something to do to the icing, besides piping. A scrape or a swap begins its own stroke.
 pub type Order =
+  | begin(Kind)
   | poke(Sight, Vec2)
   | warm(Sight, F64)
   | scrape(id: Int)
   | swap(id: Int)
   | forget(id: Int)
+  | take_back
+  | put_back
+
+// The strokes that Take back and Put back would act on.
+pub data Offer { take_back: Kind? = none, put_back: Kind? = none }
 
 pub type Activity = resting | falling | making(Pattern) | blocked | empty
 
@@ -54,6 +62,7 @@ spec fn Studio.icing(self) -> Icing { @table.piping.icing }
 
 export fn Studio.new(controls: Controls) -> Studio {
   claim result.icing().is_all_in_bag()
+  claim every moment: Turntable { not result.strokes.holds(moment) }
 
   table = Turntable(controls)
   Studio { seen: Look.at(table), table }
@@ -67,6 +76,7 @@ fn Look.at(table: Turntable) -> Look {
 // Says what has changed since it was last called.
 export fn Studio.take_change(edit self) -> Change {
   claim identical(@table, old @table) and identical(@kept, old @kept)
+  claim identical(@strokes, old @strokes)
 
   icing = @table.piping.icing
   if icing.in_bag != @seen.in_bag or icing.heap.dabs != @seen.dabs {
@@ -91,21 +101,26 @@ export fn Studio.bring_back(edit self, written: [u8]) -> Homecoming {
     identical(@table, old @table)
   }
 
+  claim identical(@strokes, old @strokes)
+
   Keepsake { dials, table } = Keepsake.read(written) else return :damaged
-  if table.piping.icing.in_bag == batch { return :bare }
+  if is_bare(table) { return :bare }
   @seen = Look.at(table)
   @table = table
-  :cake(dials, @table.nozzle.position.xy())
+  :cake(dials, @spot_of_bag())
 }
 
 export fn Studio.carry_out(edit self, order: Order) {
-  claim if order is :poke(_, _) | :forget(_) { identical(@icing(), old @icing()) }
+  claim if order is :begin(_) | :poke(_, _) | :forget(_) { identical(@icing(), old @icing()) }
   claim if order is :warm(_, _) { @icing().is_settled_from(old @icing()) }
 
   // No order loses the cake on the stand. It's still there, if a little warmer, or it's been kept.
+  // Put back only replaces a cake that has had no stroke since it was returned to.
   claim identical(@icing(), old @icing())
     or @icing().is_settled_from(old @icing())
-    or any _, cake in @kept { identical(cake, old @table) }
+    or (any _, cake in @kept { identical(cake, old @table) })
+    or @strokes.holds(old @table)
+    or order is :put_back
 
   // After a scrape, the page shows a blank report until the next frame.
   claim if order is :scrape(id) {
@@ -119,23 +134,85 @@ export fn Studio.carry_out(edit self, order: Order) {
   claim if order is :swap(id) { identical(@table, (old @kept).get(id) else old @table) }
   claim if order is :swap(id) and (old @kept).has(id) { identical(@kept.get(id), some(old @table)) }
   claim every id, cake in old @kept {
-    order == :scrape(id)
+    order is :take_back | :put_back
+      or order == :scrape(id)
       or order == :swap(id)
       or order == :forget(id)
       or identical(@kept.get(id), some(cake))
   }
 
+  // Each button goes to just the moment that the history has for it, or else changes nothing.
+  claim if order is :take_back {
+    match (old @strokes).made.last() {
+      some(stroke) => @table.is_return_to(stroke.before)
+        and identical(
+          @strokes.taken_back,
+          old @strokes.taken_back + [TakenBack { stroke, left: old @table }],
+        )
+      none => identical(@table, old @table)
+    }
+  }
+
+  claim if order is :put_back {
+    match (old @strokes).taken_back.last() {
+      some(taken) => @table.is_return_to(taken.left)
+      none => identical(@table, old @table)
+    }
+  }
+
+  // Every moment in the history really stood on the stand.
+  claim every moment: Turntable {
+    if @strokes.holds(moment) {
+      (old @strokes).holds(moment) or identical(moment, old @table)
+    }
+  }
+
+  // Beginning a stroke, poking or letting a notice go loses no stroke.
+  claim if order is :begin(_) | :poke(_, _) | :forget(_) { @strokes.has_strokes_of(old @strokes) }
+
   match order {
+    :begin(kind) => @begin(kind)
     :poke(sight, push) => @table.poke(sight, push)
-    :warm(sight, seconds) => @table.warm(sight, seconds)
+    :warm(sight, seconds) => if @table.warm(sight, seconds) { @strokes.count(:melting) }
     :scrape(id) => {
+      if not is_bare(@table) { @record(:scrape) }
       @kept[id] = @table
       @table.scrape()
     }
-    :swap(id) => if edit @kept.get(id) is some(cake) { @table = replace(edit cake, @table) }
+    :swap(id) => {
+      if @kept.get(id) is some(cake) and not (is_bare(cake) and is_bare(@table)) { @record(:swap) }
+      if edit @kept.get(id) is some(cake) { @table = replace(edit cake, @table) }
+    }
     :forget(id) => _ = @kept.swap_remove(id)
+    :take_back => if @strokes.take_back(@table) is some(moment) { @return_to(moment) }
+    :put_back => if @strokes.put_back() is some(moment) { @return_to(moment) }
   }
 }
+
+fn is_bare(table: Turntable) -> Bool { table.piping.icing.in_bag == batch }
+
+fn Studio.begin(edit self, kind: Kind) { @strokes.begin(Stroke { kind, before: @table }) }
+
+// Begins a stroke that counts at once.
+fn Studio.record(edit self, kind: Kind) {
+  @begin(kind)
+  @strokes.count(kind)
+}
+
+// The page dismisses every Undo, so their cakes needn't be kept.
+fn Studio.return_to(edit self, take moment: Turntable) {
+  @table = moment.in_place_of(@table)
+  @kept.clear()
+}
+
+export fn Studio.offer(self) -> Offer {
+  claim (result.take_back is none) == @strokes.made.is_empty()
+  claim (result.put_back is none) == @strokes.taken_back.is_empty()
+
+  Offer { take_back: @strokes.made.last()?.kind, put_back: @strokes.taken_back.last()?.stroke.kind }
+}
+
+export fn Studio.spot_of_bag(self) -> Vec2 { @table.nozzle.position.xy() }
 
 export fn Studio.advance(edit self, controls: Controls, seconds: F64) -> Report {
   claim result.tally.is_true_of(@icing())
@@ -144,7 +221,15 @@ export fn Studio.advance(edit self, controls: Controls, seconds: F64) -> Report 
   claim result.tally.laid_down >= old @icing().heap.units()
   claim identical(@kept, old @kept)
 
+  // However long it's left, no stroke is lost unless icing leaves the bag.
+  claim if result.tally.in_bag == old @icing().in_bag { identical(@strokes, old @strokes) }
+  claim every moment: Turntable {
+    if @strokes.holds(moment) { (old @strokes).holds(moment) }
+  }
+
+  in_bag = @table.piping.icing.in_bag
   @table.advance(controls, seconds)
+  if @table.piping.icing.in_bag < in_bag { @strokes.count(:piping) }
   Report { tally: @table.piping.icing.tally(), activity: @activity(controls) }
 }
 

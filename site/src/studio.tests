@@ -1,7 +1,7 @@
 import ./controls/hands { Hands }
 import ./controls/tour { Tour }
 import ./physics/slump { buried_count }
-import ./physics/turntable { still }
+import ./physics/turntable { is_alike, still }
 import ./rules/paste { Paste }
 import ./rules/space { vec2 }
 
@@ -97,7 +97,6 @@ test "piping, slumping, melting, scraping and Undo change the icing, and turning
   expect change_in(edit studio, resting, 1.0) == :nothing
   expect change_in(edit studio, Controls { ..resting, turns_a_minute: 18.0 }, 20.0) == :motion
 
-  middle = Sight { spot: vec2(0.0, 0.0), toward: space.vec3(0.0, 0.0, 1.0) }
   studio.carry_out(:poke(middle, vec2(100.0, 0.0)))
   expect change_in(edit studio, resting, 1.0) == :motion
   for order in [Order.warm(middle, 0.1), :scrape(1), :swap(1)] {
@@ -119,4 +118,95 @@ test "thread is falling until only the last drop is left, however the stand and 
   for _ in 0..300 {
     expect change_in(edit studio, Controls { ..resting, turns_a_minute: 18.0 }, 0.1) == :motion
   }
+}
+
+const middle = Sight { spot: vec2(0.0, 0.0), toward: space.vec3(0.0, 0.0, 1.0) }
+
+fn pipe(edit studio: Studio, controls: Controls, seconds: F64) {
+  studio.carry_out(:begin(:piping))
+  _ = studio.advance(controls, seconds)
+}
+
+test "each kind of stroke is taken back to just before it began, and put back as it was left" {
+  warm = Controls { ..still, turns_a_minute: 4.0, paste: Paste { warmth: 0.6 } }
+  var studio = Studio(warm), moments = List<Turntable>()
+  kinds = [Kind.piping, :melting, :scrape, :swap, :piping]
+  for kind in kinds {
+    moments.push(studio.table)
+    match kind {
+      :piping => pipe(edit studio, warm, 1.0)
+      :melting => for order in [Order.begin(kind), :warm(middle, 0.1)] { studio.carry_out(order) }
+      :scrape => studio.carry_out(:scrape(1))
+      :swap => studio.carry_out(:swap(1))
+    }
+
+    _ = studio.advance(warm, 0.3)
+  }
+
+  // The cake moves on between the presses, and the second round finds the same moments.
+  for _ in 0..2 {
+    var left = List<Turntable>()
+    for i, kind in reverse kinds {
+      expect studio.offer().take_back == kind
+      left.push(studio.table)
+      studio.carry_out(:take_back)
+      expect is_alike(studio.table, moments[i]) and studio.kept.is_empty()
+      expect studio.advance(resting, 0.3).tally.in_bag == moments[i].piping.icing.in_bag
+    }
+
+    expect studio.offer() == Offer { put_back: :piping }
+    for i, table in left.reversed() {
+      expect studio.offer().put_back == kinds[i]
+      studio.carry_out(:put_back)
+      expect is_alike(studio.table, table)
+      expect studio.advance(resting, 0.3).tally.in_bag == table.piping.icing.in_bag
+    }
+
+    expect studio.offer() == Offer { take_back: :piping }
+  }
+}
+
+test "a stroke that touches no icing doesn't count, even while a steady flow goes on" {
+  var studio = Studio(still)
+  for order in [Order.scrape(1), :swap(1), :begin(:melting), :warm(middle, 0.1)] {
+    studio.carry_out(order)
+  }
+
+  pipe(edit studio, resting, 1.0)
+  expect studio.offer() == Offer {}
+  studio.carry_out(:begin(:piping))
+  for _ in 0..2 {
+    studio.carry_out(:begin(:melting))
+    studio.carry_out(:warm(Sight { ..middle, spot: vec2(60.0, 30.0) }, 0.1))
+    _ = studio.advance(still, 1.0)
+  }
+
+  studio.carry_out(:take_back)
+  expect studio.offer() == Offer { put_back: :piping } and is_bare(studio.table)
+}
+
+test "a stand that has stopped since stays at the angle that it's taken back to" {
+  spinning = Controls { ..still, turns_a_minute: 18.0 }
+  var studio = Studio(spinning)
+  _ = studio.advance(Controls { ..spinning, squeeze: 0.0 }, 1.0)
+  angle = studio.table.angle
+  pipe(edit studio, still, 4.0)
+  studio.carry_out(:take_back)
+  _ = studio.advance(resting, 2.0)
+  expect angle > 1.0 and studio.table.angle.is_near(angle, 1e-4)
+}
+
+test "a thread that's taken back holds, and new icing lands as if the stroke had never been" {
+  var studio = Studio(still)
+  pipe(edit studio, still, 1.5)
+  var untouched = copy studio.table
+  pipe(edit studio, still, 2.0)
+  studio.carry_out(:take_back)
+  untouched = untouched.in_place_of(studio.table)
+  _ = studio.advance(resting, 0.02)
+  untouched.advance(resting, 0.02)
+  expect studio.table.piping.icing.thread.beads.all(bead => not bead.is_loose())
+  pipe(edit studio, still, 1.0)
+  untouched.advance(still, 1.0)
+  expect is_alike(studio.table, untouched)
 }

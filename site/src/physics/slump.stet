@@ -87,16 +87,21 @@ pub fn Slump.step(edit self, edit icing: Icing, grid: Grid, seconds: F64) {
 }
 
 // Holds a torch over a spot. It warms the icing there all the way down, and less toward the edge.
-pub fn warm(edit icing: Icing, spot: Vec2, seconds: F64) {
+// Returns whether any got warmer.
+pub fn warm(edit icing: Icing, spot: Vec2, seconds: F64) -> ignorable Bool {
   claim icing.is_settled_from(old icing)
 
+  var has_warmed = false
   for i in 0..icing.heap.dabs.size {
     var dab = copy icing.heap.dabs[i]
     closeness = 1.0 - (dab.spot - spot).length_squared() / (torch_radius * torch_radius)
     if closeness <= 0.0 { continue }
     dab.paste.warmth = min(dab.paste.warmth + torch_rate * closeness * seconds, 1.0)
+    if dab.paste.warmth > icing.heap.dabs[i].paste.warmth { has_warmed = true }
     icing.settle(i, dab)
   }
+
+  has_warmed
 }
 
 fn sagged(dab: Dab, seconds: F64) -> Dab {

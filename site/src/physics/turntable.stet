@@ -82,6 +82,22 @@ pub fn Turntable.resumed(take self) -> Turntable? {
   Turntable { ..self, piping: try @piping.resumed(), nozzle: Nozzle { ..@nozzle, speed: 0.0 } }
 }
 
+// Readies an earlier or later moment to take the place of `now`. Nobody is squeezing the bag. The
+// stand keeps the speed that it has now, or a still one would coast away from its angle.
+pub fn Turntable.in_place_of(take self, now: Turntable) -> Turntable {
+  claim result.is_return_to(self)
+
+  nozzle = Nozzle { ..@nozzle, speed: 0.0 }
+  Turntable { ..self, nozzle, sway: Sway(), turns_a_minute: now.turns_a_minute }
+}
+
+// All of the icing, the stand's angle and the bag are just as they were, but the bag is at rest.
+pub spec fn Turntable.is_return_to(self, moment: Turntable) -> Bool {
+  identical(@piping, moment.piping)
+    and identical(@angle, moment.angle)
+    and identical(@nozzle, Nozzle { ..moment.nozzle, speed: 0.0 })
+}
+
 pub fn Turntable.advance(edit self, controls: Controls, seconds: F64) {
   @spare_seconds += seconds
   while @spare_seconds >= step_seconds {
@@ -96,7 +112,8 @@ pub fn Turntable.poke(edit self, sight: Sight, push: Vec2) {
   @sway.poke(heap, touched, turned(push, -@angle))
 }
 
-pub fn Turntable.warm(edit self, sight: Sight, seconds: F64) {
+// Returns whether any icing got warmer.
+pub fn Turntable.warm(edit self, sight: Sight, seconds: F64) -> Bool {
   on_cake = sight.turned_by(-@angle)
   spot = on_cake.first_dab(@piping.icing.heap)?.spot else on_cake.spot
   @piping.warm(spot, seconds)

@@ -22,8 +22,20 @@ pub type History<T> {
 
 pub fn History.new<T>() -> History<T> { History {} }
 
+pub spec fn History.holds<T>(self, moment: T) -> Bool {
+  (any stroke in @made { identical(stroke.before, moment) })
+    or (any stroke in @begun { identical(stroke.before, moment) })
+    or any taken in @taken_back {
+      identical(taken.stroke.before, moment) or identical(taken.left, moment)
+    }
+}
+
+pub spec fn History.has_strokes_of<T>(self, other: History<T>) -> Bool {
+  identical(@made, other.made) and identical(@taken_back, other.taken_back)
+}
+
 pub fn History.begin<T: Copy + Owned>(edit self, take stroke: Stroke<T>) {
-  claim identical(@made, old @made) and identical(@taken_back, old @taken_back)
+  claim @has_strokes_of(old self)
   claim identical(@begun, old @begun.filter(other => other.kind != stroke.kind) + [stroke])
 
   @begun.retain(other => other.kind != stroke.kind)
@@ -85,8 +97,7 @@ pub proof fn nothing_is_lost<T: Copy + Owned>(history: History<T>, moments: [T])
   require 0 < moments.size <= history.made.size
 
   spec end = there_and_back(history, moments)
-  claim identical(end.1, some(moments[0]))
-  claim identical(end.0.made, history.made) and identical(end.0.taken_back, history.taken_back)
+  claim identical(end.1, some(moments[0])) and end.0.has_strokes_of(history)
 
   if moments.size > 1 { nothing_is_lost(one_back(history, moments[0]), moments[1..]) }
 }
