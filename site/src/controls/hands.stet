@@ -26,6 +26,9 @@ pub type Hands {
   journey: Journey? = none,
   is_squeezing: Bool = false,
   burst_seconds: F64 = 0.0,
+  // These are about the last time that `take_new_stroke` was called.
+  has_pressed_since: Bool = false,
+  was_rhythm_squeezing: Bool = false,
 }
 
 pub fn Hands.new() -> Hands { Hands {} }
@@ -33,6 +36,7 @@ pub fn Hands.new() -> Hands { Hands {} }
 pub fn Hands.set_dials(edit self, dials: Dials) { @dials = dials }
 
 pub fn Hands.set_rhythm(edit self, rhythm: Rhythm) {
+  if rhythm != @rhythm { @was_rhythm_squeezing = false }
   @rhythm = rhythm
   @burst_seconds = 0.0
 }
@@ -41,6 +45,7 @@ pub fn Hands.follow(edit self, recipe: Recipe) {
   if @is_following(recipe) { return }
   @dials = recipe.applied_to(@dials)
   @set_rhythm(recipe.rhythm)
+  @was_rhythm_squeezing = false
   @journey = if @aim == recipe.aim() { none } else { Journey { to: recipe.aim() } }
 }
 
@@ -54,9 +59,19 @@ pub fn Hands.aim_at(edit self, spot: Vec2) {
   @journey = none
 }
 
-pub fn Hands.squeeze(edit self) { @is_squeezing = true }
+pub fn Hands.squeeze(edit self) { (@is_squeezing, @has_pressed_since) = (true, true) }
 
 pub fn Hands.let_go(edit self) { @is_squeezing = false }
+
+// Says whether a stroke of piping has begun since it was last called. A press that's over before
+// the bag has been squeezed isn't one, or it would take the last drops of the stroke before.
+pub fn Hands.take_new_stroke(edit self) -> Bool {
+  is_by_itself = @is_rhythm_squeezing()
+  is_new_press = @has_pressed_since and (@is_squeezing or is_by_itself)
+  is_new_flow = is_by_itself and not @was_rhythm_squeezing
+  (@has_pressed_since, @was_rhythm_squeezing) = (false, is_by_itself)
+  is_new_press or is_new_flow
+}
 
 pub fn Hands.tick(edit self, seconds: F64) {
   if @rhythm is :bursts {

@@ -44,3 +44,54 @@ test "the dials reach the turntable in its own units" {
   expect (controls.height, controls.squeeze, controls.turns_a_minute) == (70.0, 45.0, 12.5)
   expect controls.paste.warmth == 0.5 and controls.paste.tip == :round
 }
+
+// The half seconds in which a stroke begins.
+fn strokes_in(edit hands: Hands, seconds: Int) -> List<Int> {
+  var found = List<Int>()
+  for half in 0..seconds * 2 {
+    if hands.take_new_stroke() { found.push(half) }
+    hands.tick(0.5)
+  }
+
+  found
+}
+
+test "a stroke begins with a steady flow and with each burst, but not with a setting" {
+  var hands = Hands()
+  expect strokes_in(edit hands, 3) == [0]
+  hands.set_rhythm(:steady)
+  hands.set_dials(Dials { height: 70 })
+  hands.aim_at(space.vec2(0.0, 0.0))
+  expect strokes_in(edit hands, 3) == []
+  hands.set_rhythm(:bursts)
+  expect strokes_in(edit hands, 10) == [5, 18]
+  hands.set_rhythm(:steady)
+  expect strokes_in(edit hands, 3) == [0]
+}
+
+test "a recipe's stroke begins once the bag is there, unless it's being followed already" {
+  var hands = Hands()
+  _ = hands.take_new_stroke()
+  hands.follow(:line)
+  expect strokes_in(edit hands, 3) == [4]
+  hands.follow(:line)
+  expect strokes_in(edit hands, 3) == []
+  hands.set_dials(Dials { height: 70 })
+  hands.follow(:line)
+  expect strokes_in(edit hands, 3) == [0]
+}
+
+test "a press begins one stroke, unless it's over before anything has squeezed the bag" {
+  (rhythm, is_held, expected) = each(
+    (Rhythm.by_hand, true, [0].list()),
+    (Rhythm.by_hand, false, List<Int>()),
+    (Rhythm.steady, false, [0].list()),
+  )
+
+  var hands = Hands()
+  hands.set_rhythm(rhythm)
+  _ = hands.take_new_stroke()
+  hands.squeeze()
+  if not is_held { hands.let_go() }
+  expect strokes_in(edit hands, 3) == expected
+}
