@@ -43,6 +43,11 @@ h1 em { font-weight: 400 }
 .stage:has(canvas:focus-visible) .for-pointer { display: none }
 .stage:not(:has(canvas:focus-visible)) .for-keys { display: none }
 
+.strokes { position: absolute; inset: auto 1rem 1rem auto; display: flex; gap: 0.4rem }
+.strokes button { background: var(--cream); color: #173f3a }
+.strokes button:enabled:hover { background: white }
+.strokes button:disabled { opacity: 1; background: #cfe2db; color: #6f8f89 }
+
 /* The panel */
 
 .panel {
@@ -134,6 +139,22 @@ h1 em { font-weight: 400 }
   }
 
   .toolbar p { margin: 0; font-size: 0.78rem; line-height: 1.2; text-align: end }
+  .strokes { inset: 0.6rem 0.6rem auto auto; gap: 0.3rem }
+
+  .strokes button {
+    flex-direction: column;
+    gap: 0;
+    height: 2.75rem;
+    padding: 0 0.4rem;
+    font-size: 0.72rem;
+  }
+
+  .strokes svg { width: 1rem; height: 1rem }
   h1 { font-size: 1.3rem }
   .caption { margin-top: 0.1rem; font-size: 1rem }
+}
+
+/* The title leaves room for just the arrows. */
+@media (max-width: 22rem) {
+  .strokes button { width: 2.75rem; font-size: 0 }
 }

@@ -8,6 +8,7 @@ import ./views/panel { Flavors, Rhythms, Sliders, Tips }
 import ./views/readout { Caption, Ledger }
 import ./views/recipe_list { RecipeList, TourButton }
 import ./views/stage { Stage }
+import ./views/strokes { Strokes }
 import ./views/toolbar { Toolbar }
 
 const config = site.Config { base: "./", wasm: ["site/src/studio"] }
@@ -21,6 +22,7 @@ view Page() {
         <Caption activity={session.report.activity}/>
       </header>
       <Toolbar/>
+      <Strokes/>
     </div>
     <div class="panel">
       <section>

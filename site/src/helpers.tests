@@ -21,6 +21,29 @@ pub fn point_at(tab: BrowserTab, x: F64, y: F64, z: F64 = 0.0) {
   tab.point_at(css("canvas"), across, down)
 }
 
+pub fn press_for(tab: BrowserTab, time: Duration, x: F64, y: F64) {
+  point_at(tab, x, y)
+  tab.pointer_down()
+  wait(time)
+  tab.pointer_up()
+}
+
+pub fn pipe_a_dollop(tab: BrowserTab, x: F64, y: F64) {
+  press_for(tab, 2s, x, y)
+  wait(15s)
+}
+
+pub fn shows(tab: BrowserTab, color: Str, x: F64, y: F64) -> Bool {
+  any dx in -10..10 { seen_at(tab, x + F64(dx), y) == color }
+}
+
+pub fn reload(tab: BrowserTab) {
+  tab.reload()
+  wait(300ms)
+}
+
+pub fn notices(tab: BrowserTab) -> Int { tab.count(css(".toast")) }
+
 // How much comes out of the bag in the next second, once it's had time to respond.
 pub fn flow(tab: BrowserTab) -> Int {
   wait(700ms)

@@ -1,5 +1,5 @@
 import test_tabs { BrowserTab, becomes_true, css, wait }
-import ./helpers { Figures, caption, figures, open_page, open_still_page, point_at, seen_at }
+import ./helpers { Figures, caption, figures, notices, open_page, open_still_page, pipe_a_dollop, reload, shows }
 import ./keepsake { Keepsake, with_units_added }
 import ./rules/dab { Dab }
 import ./rules/space { vec2 }
@@ -10,36 +10,17 @@ const scrape = "Scrape it back into the bag"
 const cannot_keep = "This browser can’t keep your cake."
 const not_back = "The last cake couldn’t be brought back."
 
-fn pipe_a_dollop(tab: BrowserTab, x: F64, y: F64) {
-  point_at(tab, x, y)
-  tab.pointer_down()
-  wait(2s)
-  tab.pointer_up()
-  wait(15s)
-}
-
-fn shows(tab: BrowserTab, color: Str, x: F64, y: F64) -> Bool {
-  any dx in -10..10 { seen_at(tab, x + F64(dx), y) == color }
-}
-
-fn reload(tab: BrowserTab) {
-  tab.reload()
-  wait(300ms)
-}
-
-fn notices(tab: BrowserTab) -> Int { tab.count(css(".toast")) }
-
 fn is_touring_afresh(tab: BrowserTab) -> Bool {
   tab.is_visible("Stop the show") and figures(tab).in_bag > 299_000
 }
 
-fn kept_bytes(tab: BrowserTab) -> List<u8> {
+pub fn kept_bytes(tab: BrowserTab) -> List<u8> {
   tab.stored_file(cake_key)?.body else panic("nothing is kept")
 }
 
-fn kept(tab: BrowserTab) -> Keepsake { Keepsake.read(kept_bytes(tab)) else panic("it's damaged") }
+pub fn kept(tab: BrowserTab) -> Keepsake { Keepsake.read(kept_bytes(tab)) else panic("it's damaged") }
 
-fn kept_dabs(tab: BrowserTab) -> List<Dab> { copy kept(tab).table.piping.icing.heap.dabs }
+pub fn kept_dabs(tab: BrowserTab) -> List<Dab> { copy kept(tab).table.piping.icing.heap.dabs }
 
 test "two dollops and the settings come back, and a third lands on top" {
   set_time_limit(5m)

@@ -8,7 +8,7 @@ import ./keeper
 import ./physics/touch { Sight }
 import ./picture/camera { Camera }
 import ./rules/space { Vec2, vec2 }
-import ./studio { Order, Report, Studio }
+import ./studio { Offer, Order, Report, Studio }
 
 pub table Tool | label: Str | hint: Str {
   pipe         | "Pipe"     | "Press or drag on the cake."
@@ -22,6 +22,7 @@ const push_per_mm = 9.0
 
 pub var decorator = Hands()
 pub var report = Report {}
+pub var offer = Offer {}
 pub var tool = Tool.pipe
 var scrapes = 0
 
@@ -30,9 +31,10 @@ pub var is_overhead = false
 var tilt = 0.0
 const tilt_seconds = 0.7
 
-// Where the tool is being pressed, and what the studio has to do in the next frame.
+// Where the tool is being pressed, and what the studio has yet to do.
 var pressed: Sight? = none
 var orders: List<Order> = []
+pub live has_orders = not @orders.is_empty()
 pub live torch = if @tool is :melt { @pressed } else { none }
 
 // The page opens with the tour, which ends as soon as the person takes any of its controls.
@@ -98,7 +100,7 @@ pub fn press(sight: Sight) {
       @decorator.squeeze()
     }
     :poke => @orders.push(:poke(sight, prod))
-    :melt => {}
+    :melt => @orders.push(:begin(:melting))
   }
 }
 
@@ -136,6 +138,19 @@ pub action scrape() {
   @orders.push(:forget(id))
 }
 
+pub fn take_back() { return_by(:take_back) }
+
+pub fn put_back() { return_by(:put_back) }
+
+fn return_by(order: Order) {
+  keeper.start()
+  keeper.note(:decoration)
+  scrape.stop()
+  release()
+  stop_tour()
+  @orders.push(order)
+}
+
 pub fn toggle_overhead() { @is_overhead = not @is_overhead }
 
 pub fn camera_for(size: Vec2) -> Camera {
@@ -144,13 +159,24 @@ pub fn camera_for(size: Vec2) -> Camera {
 
 pub fn keep(studio: Studio) { keeper.save(studio, @decorator.dials) }
 
+pub fn carry_out_orders(edit studio: Studio) {
+  for order in @orders {
+    studio.carry_out(order)
+    if order is :take_back | :put_back { @decorator.aim_at(studio.spot_of_bag()) }
+  }
+
+  @orders.clear()
+  @offer = studio.offer()
+}
+
 // Runs the studio for one frame.
 pub fn advance(edit studio: Studio, seconds: F64) {
   if @torch is some(sight) { @orders.push(:warm(sight, seconds)) }
-  for order in @orders { studio.carry_out(order) }
-  @orders.clear()
+  carry_out_orders(edit studio)
   if edit @show is some(show) and not show.guide(edit @decorator, seconds) { @show = none }
+  if @decorator.take_new_stroke() { studio.carry_out(:begin(:piping)) }
   @report = studio.advance(@decorator.controls(), seconds)
+  @offer = studio.offer()
   keeper.note(studio.take_change())
   if keeper.is_due() { keep(studio) }
   @decorator.tick(seconds)

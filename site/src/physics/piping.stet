@@ -119,7 +119,9 @@ fn Piping.halve_long_beads(edit self) {
   }
 }
 
-pub fn Piping.warm(edit self, spot: Vec2, seconds: F64) -> ignorable Bool { slump.warm(edit @icing, spot, seconds) }
+pub fn Piping.warm(edit self, spot: Vec2, seconds: F64) -> ignorable Bool {
+  slump.warm(edit @icing, spot, seconds)
+}
 
 fn Piping.extrude(edit self, nozzle: Nozzle) {
   if @icing.in_bag == 0 { return }

@@ -17,10 +17,18 @@ fn animate(canvas: HTMLCanvasElement) {
   await session.open(edit studio)
   var last_frame = await Window.next_frame()
   loop {
-    // A tab that's been hidden may never get another frame, so this is its last chance to save.
-    now = await next_frame_in_view() else {
-      session.keep(studio)
-      continue
+    now = match await next_cue() {
+      :frame(time) => time
+      // These don't wait for a frame, so the next press finds the buttons and the bag up to date.
+      :orders => {
+        session.carry_out_orders(edit studio)
+        continue
+      }
+      // A tab that's been hidden may never get another frame, so this is its last chance to save.
+      :hidden_or_shown => {
+        session.keep(studio)
+        continue
+      }
     }
 
     session.advance(edit studio, min((now - last_frame) / 1000.0, longest_frame))
@@ -36,13 +44,18 @@ fn animate(canvas: HTMLCanvasElement) {
   }
 }
 
-// Returns none if the tab is hidden or shown first.
-fn next_frame_in_view() -> F64? {
+type Cue = frame(time: F64) | orders | hidden_or_shown
+
+fn next_cue() -> Cue {
   await race(
-    () => some(await Window.next_frame()),
+    () => Cue.frame(await Window.next_frame()),
+    () => {
+      await until session.has_orders
+      Cue.orders
+    },
     () => {
       await Window.wait_for(["visibilitychange"])
-      none
+      Cue.hidden_or_shown
     },
   )
 }

@@ -1,0 +1,155 @@
+import test_tabs { BrowserTab, css, role, wait }
+import ../helpers {
+  Figures, figures, notices, open_page, open_still_page, pipe_a_dollop, point_at, press_for, reload,
+  shows,
+}
+import ../keeper { kept, kept_dabs }
+import ../rules/space { vec2 }
+
+with test_tabs
+
+const scrape = "Scrape it back into the bag"
+const bare = Figures { in_bag: 300_000, in_air: 0, laid_down: 0 }
+
+// Presses a button, and waits for the next frame.
+fn use(tab: BrowserTab, button: Str, times: Int = 1) {
+  for _ in 0..times {
+    expect tab.is_enabled(button)
+    tab.click(button)
+    wait(100ms)
+  }
+}
+
+fn tooltip_of(tab: BrowserTab, button: Str) -> Text {
+  tab.hover(css("h2", text: "Recipes"))
+  tab.hover(button)
+  wait(500ms)
+  tab.texts(role(:tooltip)).join("")
+}
+
+fn has_no_strokes(tab: BrowserTab) -> Bool {
+  tab.is_disabled("Take back") and tab.is_disabled("Put back")
+}
+
+fn is_chosen(tab: BrowserTab, button: Str) -> Bool {
+  tab.attribute(button, "aria-pressed") == "true"
+}
+
+fn open_bare_page() -> BrowserTab {
+  tab = open_still_page()
+  expect figures(tab) == bare and has_no_strokes(tab)
+  tab
+}
+
+test "two dollops are taken back one at a time, and put back a minute later" {
+  set_time_limit(5m)
+  tab = open_bare_page()
+  pipe_a_dollop(tab, -50.0, -30.0)
+  first = figures(tab)
+  tab.click("Violet")
+  pipe_a_dollop(tab, 50.0, -30.0)
+  second = figures(tab)
+  expect tooltip_of(tab, "Take back") == "Take back the piping"
+  use(tab, "Take back")
+  expect figures(tab) == first and is_chosen(tab, "Violet")
+  expect shows(tab, "pink", -50.0, -30.0) and not shows(tab, "violet", 50.0, -30.0)
+  use(tab, "Take back")
+  expect figures(tab) == bare and not shows(tab, "pink", -50.0, -30.0)
+  expect tab.is_disabled("Take back") and tooltip_of(tab, "Put back") == "Put back the piping"
+  wait(1m)
+  use(tab, "Put back", times: 2)
+  expect shows(tab, "pink", -50.0, -30.0) and shows(tab, "violet", 50.0, -30.0)
+  expect figures(tab) == second and tab.is_disabled("Put back")
+}
+
+test "a thread that was in the air hangs from the bag again, and comes down there" {
+  set_time_limit(5m)
+  tab = open_bare_page()
+  press_for(tab, 2s, -50.0, -30.0)
+  wait(500ms)
+  before = figures(tab)
+  pipe_a_dollop(tab, 50.0, -30.0)
+  use(tab, "Take back")
+  expect figures(tab).in_air > 500 and figures(tab).in_bag == before.in_bag
+  expect any x in -60..-40 { helpers.seen_at(tab, F64(x), -30.0, z: 45.0) == "pink" }
+  wait(15s)
+  expect figures(tab).in_air < 200 and figures(tab).in_bag == before.in_bag
+  expect (kept(tab).table.nozzle.position.xy() - vec2(-50.0, -30.0)).length() < 0.5
+  expect kept_dabs(tab).size > 100 and kept_dabs(tab).all(dab => dab.spot.x < 0.0)
+}
+
+test "a melt is taken back, and only a stroke that counts ends the chance to put it back" {
+  set_time_limit(5m)
+  tab = open_bare_page()
+  tab.type("Warmth", "5")
+  press_for(tab, 5s, 0.0, 0.0)
+  wait(15s)
+  tower = kept_dabs(tab)
+  tab.click("Melt")
+  press_for(tab, 3s, 0.0, 0.0)
+  wait(15s)
+  expect kept_dabs(tab) != tower and tooltip_of(tab, "Take back") == "Take back the melting"
+  use(tab, "Take back")
+  wait(10s)
+  expect kept_dabs(tab) == tower and is_chosen(tab, "Melt")
+
+  tab.click("Poke")
+  press_for(tab, 200ms, 0.0, 0.0)
+  tab.click("Melt")
+  press_for(tab, 1s, 60.0, 30.0)
+  tab.click("Lemon")
+  expect tooltip_of(tab, "Put back") == "Put back the melting"
+  tab.click("Pipe")
+  pipe_a_dollop(tab, -60.0, -30.0)
+  expect tab.is_disabled("Put back")
+  use(tab, "Take back", times: 2)
+  expect figures(tab) == bare and tab.is_disabled("Take back")
+}
+
+test "new icing lands on what's there now, a scrape is taken back, and a reload has no strokes" {
+  set_time_limit(5m)
+  tab = open_bare_page()
+  pipe_a_dollop(tab, -50.0, -30.0)
+  pink = kept_dabs(tab)
+  tab.click("Violet")
+  pipe_a_dollop(tab, -50.0, -30.0)
+  use(tab, "Take back")
+  tab.click("Lemon")
+  pipe_a_dollop(tab, -50.0, -30.0)
+  (before, both) = (figures(tab), kept_dabs(tab))
+  expect both[..pink.size] == pink and both.size < pink.size * 5 / 2
+  expect both[pink.size..].all(dab => pink.any(older => (older.spot - dab.spot).length() < 15.0))
+  for i in pink.size..both.size {
+    dab = both[i]
+    is_held_up = dab.top <= dab.thickness + dab.radius or both[..i].any(older => {
+      dab.overlap(older) > 0.0 and dab.top <= older.top + dab.thickness + dab.radius
+    })
+
+    expect is_held_up
+  }
+
+  use(tab, scrape)
+  expect notices(tab) == 1
+  use(tab, "Take back")
+  expect figures(tab) == before and tooltip_of(tab, "Put back") == "Put back the scrape"
+  expect notices(tab) == 0
+  wait(3s)
+  reload(tab)
+  expect figures(tab) == before and kept_dabs(tab) == both and has_no_strokes(tab)
+}
+
+test "Undo and Switch back are swaps, and taking one back dismisses every such notice" {
+  set_time_limit(5m)
+  tab = open_bare_page()
+  pipe_a_dollop(tab, -50.0, -30.0)
+  before = figures(tab)
+  for button in [scrape, "Undo", scrape, "Undo"] { use(tab, button) }
+  use(tab, css(".toast:first-child button", text: "Switch back"))
+  expect figures(tab) == bare and tooltip_of(tab, "Take back") == "Take back the swap"
+  expect notices(tab) == 2
+  use(tab, "Take back")
+  expect figures(tab) == before and tooltip_of(tab, "Put back") == "Put back the swap"
+  expect notices(tab) == 0
+  use(tab, "Take back")
+  expect figures(tab) == bare and tooltip_of(tab, "Take back") == "Take back the scrape"
+}
