@@ -14,7 +14,7 @@ import ./views/toolbar { Toolbar }
 const config = site.Config { base: "./", wasm: ["site/src/studio"] }
 
 view Page() {
-  <main class="light">
+  <main class="light" on.keydown={strokes.key_down(event)}>
     <div class="stage using-{session.tool.name}">
       <Stage/>
       <header>

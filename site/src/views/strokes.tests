@@ -1,7 +1,7 @@
 import test_tabs { BrowserTab, css, role, wait }
 import ../helpers {
-  Figures, figures, notices, open_page, open_still_page, pipe_a_dollop, point_at, press_for, reload,
-  shows,
+  Figures, figures, flow, notices, open_page, open_still_page, pipe_a_dollop, point_at, press_for,
+  reload, shows,
 }
 import ../keeper { kept, kept_dabs }
 import ../rules/space { vec2 }
@@ -152,4 +152,88 @@ test "Undo and Switch back are swaps, and taking one back dismisses every such n
   expect notices(tab) == 0
   use(tab, "Take back")
   expect figures(tab) == bare and tooltip_of(tab, "Take back") == "Take back the scrape"
+}
+
+test "the keys take back a recipe or a press that's still held, and then nothing leaves the bag" {
+  set_time_limit(5m)
+  tab = open_bare_page()
+  pipe_a_dollop(tab, -50.0, -30.0)
+  before = figures(tab)
+  tab.click("Coils")
+  wait(5s)
+  coils = figures(tab)
+  tab.press_in("Height", "ctrl+z")
+  wait(100ms)
+  expect figures(tab) == before and is_chosen(tab, "By hand") and tab.value("Spin") == "35"
+  wait(10s)
+  expect figures(tab) == before
+  tab.press("ctrl+shift+z")
+  wait(5s)
+  expect figures(tab).in_bag == coils.in_bag < before.in_bag - 5000
+
+  point_at(tab, 0.0, 40.0)
+  tab.pointer_down()
+  wait(2s)
+  expect figures(tab).in_bag < coils.in_bag - 3000
+  tab.press("ctrl+z")
+  for step in 0..6 {
+    point_at(tab, F64(step) * -10.0, 40.0)
+    wait(500ms)
+    expect figures(tab).in_bag == coils.in_bag
+  }
+
+  expect kept(tab).table.nozzle.position.x > 70.0
+  tab.pointer_up()
+  tab.pointer_down()
+  expect flow(tab) > 2000
+}
+
+test "a held Melt, or a held space bar, does nothing more once it's taken back" {
+  set_time_limit(5m)
+  tab = open_bare_page()
+  pipe_a_dollop(tab, 0.0, 0.0)
+  (before, dabs) = (figures(tab), kept_dabs(tab))
+  tab.click(each("Pipe", "Melt"))
+  tab.focus(css("canvas"))
+  tab.key_down("space")
+  wait(1s)
+  tab.press("meta+z")
+  tab.key_repeat("space")
+  wait(3s)
+  expect figures(tab) == before and kept_dabs(tab) == dabs and tab.is_enabled("Put back")
+}
+
+test "the keys work from a notice, from a button that's just been disabled, and in a hurry" {
+  set_time_limit(5m)
+  tab = open_bare_page()
+  pipe_a_dollop(tab, 0.0, 0.0)
+  before = figures(tab)
+  use(tab, "Take back")
+  tab.press("meta+shift+z")
+  wait(100ms)
+  expect figures(tab) == before
+  use(tab, scrape)
+  tab.press_in("Undo", "ctrl+z")
+  wait(100ms)
+  expect figures(tab) == before
+
+  // These all come before the next frame.
+  for key in ["ctrl+z", "ctrl+z", "ctrl+shift+z"] { tab.press(key) }
+  press_for(tab, 1s, 50.0, -30.0)
+  wait(5s)
+  expect shows(tab, "pink", 50.0, -30.0) and shows(tab, "pink", 0.0, 0.0)
+}
+
+test "keys with nothing to do don't end the tour, dismiss a notice or start the keeping" {
+  set_time_limit(5m)
+  tab = open_page()
+  tab.press("ctrl+z")
+  wait(2s)
+  tab.press("ctrl+shift+z")
+  wait(2s)
+  expect tab.is_visible("Stop the show") and tab.stored_keys(:local).is_empty()
+  use(tab, scrape)
+  tab.press("ctrl+shift+z")
+  wait(1s)
+  expect tab.is_visible("Undo")
 }
