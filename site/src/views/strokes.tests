@@ -1,10 +1,11 @@
-import test_tabs { BrowserTab, css, role, wait }
+import test_tabs { BoundingBox, BrowserTab, css, role, wait }
 import ../helpers {
-  Figures, figures, flow, notices, open_page, open_still_page, pipe_a_dollop, point_at, press_for,
-  reload, shows,
+  Figures, caption, figures, flow, notices, open_page, open_still_page, pipe_a_dollop, point_at,
+  press_for, reload, shows,
 }
-import ../keeper { kept, kept_dabs }
-import ../rules/space { vec2 }
+import ../keeper { kept, kept_bytes, kept_dabs }
+import ../picture/camera { Camera }
+import ../rules/space { cake_radius, vec2 }
 
 with test_tabs
 
@@ -236,4 +237,139 @@ test "keys with nothing to do don't end the tour, dismiss a notice or start the 
   tab.press("ctrl+shift+z")
   wait(1s)
   expect tab.is_visible("Undo")
+}
+
+// The page is small, since it has a lot to paint.
+fn shrink(tab: BrowserTab) { tab.resize(300, 500) }
+
+test "the tour is ten strokes" {
+  set_time_limit(10m)
+  tab = open_page()
+  shrink(tab)
+  wait(82s)
+  expect tab.is_visible("Play them all")
+  wait(15s)
+  whole = figures(tab)
+  for in_bag in [220_000, 224_200] {
+    use(tab, "Take back")
+    expect (figures(tab).in_bag - in_bag).abs() < 300
+  }
+
+  use(tab, "Take back", times: 8)
+  expect figures(tab) == bare and tab.is_disabled("Take back")
+  use(tab, "Put back", times: 10)
+  expect figures(tab) == whole and tab.is_disabled("Put back")
+}
+
+test "of 22 presses, just the last 20 can be taken back" {
+  set_time_limit(5m)
+  tab = open_bare_page()
+  var in_bag = List<Int>()
+  for press in 0..22 {
+    in_bag.push(figures(tab).in_bag)
+    press_for(tab, 500ms, 66.0 - F64(press) * 6.0, -30.0)
+    wait(1s)
+  }
+
+  left = figures(tab).in_bag
+  for press in reverse 2..22 {
+    use(tab, "Take back")
+    expect figures(tab).in_bag == in_bag[press]
+  }
+
+  expect tab.is_disabled("Take back")
+  use(tab, "Put back", times: 20)
+  expect figures(tab).in_bag == left and tab.is_disabled("Put back")
+}
+
+test "a whole bag's worth is taken back and put back, and then isn't written again" {
+  set_time_limit(10m)
+  tab = open_bare_page()
+  shrink(tab)
+  for (slider, value) in [("Height", "30"), ("Squeeze", "150"), ("Spin", "150")] {
+    tab.type(slider, value)
+  }
+
+  var strokes = 0
+  while caption(tab) != "The bag is empty" {
+    tab.press_in(css("canvas"), if strokes % 24 < 12 { "left" } else { "right" })
+    tab.key_down("space")
+    wait(4s)
+    tab.key_up("space")
+    strokes += 1
+  }
+
+  tab.type("Spin", "0")
+  wait(15s)
+  before = figures(tab)
+  tab.key_down("space")
+  wait(500ms)
+  tab.key_up("space")
+  use(tab, "Take back")
+  expect strokes >= 20 and figures(tab).in_bag > 0 and caption(tab) != "The bag is empty"
+  use(tab, "Put back")
+  tab.type("Spin", "60")
+  wait(15s)
+
+  // The stand is turning, so any save would have another angle.
+  written = kept_bytes(tab)
+  wait(10s)
+  expect kept_bytes(tab) == written
+  reload(tab)
+  expect figures(tab) == before and caption(tab) == "The bag is empty"
+}
+
+test "taking back ends the tour and starts the keeping, and outranks another tab's change" {
+  set_time_limit(5m)
+  first = open_page()
+  shrink(first)
+  wait(21s)
+  use(first, "Take back")
+  expect first.is_visible("Play them all") and is_chosen(first, "By hand") and flow(first) == 0
+  in_bag = figures(first).in_bag
+  expect kept(first).table.piping.icing.in_bag == in_bag < 270_000
+
+  second = open_page()
+  shrink(second)
+  wait(300ms)
+  expect has_no_strokes(second)
+  use(second, scrape)
+  first.hide()
+  wait(2s)
+  first.show()
+  use(first, "Put back")
+  wait(2s)
+  expect kept(first).table.piping.icing.in_bag == figures(first).in_bag < in_bag
+  expect figures(second) == bare and second.is_disabled("Put back")
+}
+
+// Whether any of a box is over the cake's top, on a canvas at the corner of the window.
+fn covers_the_top(box: BoundingBox, camera: Camera) -> Bool {
+  nearest = vec2(
+    camera.center.x.clamp(box.x, box.x + box.width),
+    camera.center.y.clamp(box.y, box.y + box.height),
+  )
+
+  camera.spot_at(nearest).length() < cake_radius
+}
+
+test "both buttons are in view, and clear of the cake's top, the tools and the title" {
+  set_time_limit(5m)
+  tab = open_page()
+  (width, height) = each((1280, 800), (390, 844), (390, 664), (844, 390), (320, 568))
+  tab.resize(width, height)
+  wait(200ms)
+  canvas = tab.bounding_box(css("canvas"))
+  expect (canvas.x, canvas.y) == (0.0, 0.0) and canvas.height <= F64(height)
+  for button in ["Take back", "Put back"] {
+    box = tab.bounding_box(button)
+    expect 0.0 <= box.x <= canvas.width - box.width and 0.0 <= box.y <= canvas.height - box.height
+    for other in [".toolbar", ".stage header"] {
+      expect not box.overlaps(tab.bounding_box(css(other)))
+    }
+
+    for overhead in [0.0, 1.0] {
+      expect not covers_the_top(box, Camera.fitting(vec2(canvas.width, canvas.height), overhead))
+    }
+  }
 }
