@@ -1,5 +1,7 @@
 import test_tabs { BrowserTab, becomes_true, css, wait }
-import ./helpers { Figures, caption, figures, notices, open_page, open_still_page, pipe_a_dollop, reload, shows }
+import ./helpers {
+  Figures, caption, figures, notices, open_page, open_still_page, pipe_a_dollop, reload, shows,
+}
 import ./keepsake { Keepsake, with_units_added }
 import ./rules/dab { Dab }
 import ./rules/space { vec2 }
@@ -18,7 +20,9 @@ pub fn kept_bytes(tab: BrowserTab) -> List<u8> {
   tab.stored_file(cake_key)?.body else panic("nothing is kept")
 }
 
-pub fn kept(tab: BrowserTab) -> Keepsake { Keepsake.read(kept_bytes(tab)) else panic("it's damaged") }
+pub fn kept(tab: BrowserTab) -> Keepsake {
+  Keepsake.read(kept_bytes(tab)) else panic("it's damaged")
+}
 
 pub fn kept_dabs(tab: BrowserTab) -> List<Dab> { copy kept(tab).table.piping.icing.heap.dabs }
 

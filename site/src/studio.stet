@@ -141,10 +141,20 @@ export fn Studio.carry_out(edit self, order: Order) {
       or identical(@kept.get(id), some(cake))
   }
 
+  // A stroke starts from the moment before it, and a scrape of any icing counts at once.
+  claim if order is :begin(kind) {
+    identical(@strokes.begun.last(), some(Stroke { kind, before: old @table }))
+  }
+
+  claim if order is :scrape(_) and old @icing().in_bag < 300_000 {
+    identical(@strokes.made.last(), some(Stroke { kind: :scrape, before: old @table }))
+  }
+
   // Each button goes to just the moment that the history has for it, or else changes nothing.
   claim if order is :take_back {
     match (old @strokes).made.last() {
       some(stroke) => @table.is_return_to(stroke.before)
+        and identical(@strokes.made + [stroke], old @strokes.made)
         and identical(
           @strokes.taken_back,
           old @strokes.taken_back + [TakenBack { stroke, left: old @table }],
@@ -156,6 +166,8 @@ export fn Studio.carry_out(edit self, order: Order) {
   claim if order is :put_back {
     match (old @strokes).taken_back.last() {
       some(taken) => @table.is_return_to(taken.left)
+        and identical(@strokes.taken_back + [taken], old @strokes.taken_back)
+        and identical(@strokes.made, old @strokes.made + [taken.stroke])
       none => identical(@table, old @table)
     }
   }
