@@ -51,8 +51,8 @@ The page decorates a cake by itself, until you change a setting or take the bag.
   while it's closed, and then the thread goes on falling and warm icing goes on slumping. A sway
   isn't kept, and nor is a scrape's Undo.
 - While the icing is at rest and no setting changes, nothing is written until the tab is hidden, so
-  the stand's angle and the bag's place may be older than that. A last drop that hangs less than
-  5 mm from the nozzle is at rest. A save that the browser refused is still tried again.
+  the stand's angle and the bag's place may be older than that. The thread is at rest until it has
+  come down by a millimeter, on average. A save that the browser refused is still tried again.
 - Keeping starts once you pipe, melt, scrape, take or put back, or choose a recipe, a flow, a
   flavor, a tip or a slider's setting. Until then a tab overwrites nothing, so if you only watch a
   cake that came back, the next reload opens on the same moment.

@@ -24,7 +24,11 @@ pub unique type Studio {
 }
 
 // How things stood when the page last asked what had changed.
-data Look { in_bag: Int, dabs: List<Dab>, angle: F64, nozzle: Nozzle }
+data Look { in_bag: Int, dabs: List<Dab>, angle: F64, nozzle: Nozzle, hang: F64 }
+
+// A last drop can creep for minutes, and a thread can stand on a tower for good, trembling with the
+// bag. So the thread is at rest until it has come down by this many millimeters.
+const least_fall = 1.0
 
 // The decoration has changed if a setting has, or if icing has left the bag, landed, slumped,
 // melted or come off the stand. Short of that, some thread may be falling. It's only motion if the
@@ -70,7 +74,13 @@ export fn Studio.new(controls: Controls) -> Studio {
 
 fn Look.at(table: Turntable) -> Look {
   icing = table.piping.icing
-  Look { in_bag: icing.in_bag, dabs: icing.heap.dabs, angle: table.angle, nozzle: table.nozzle }
+  Look {
+    in_bag: icing.in_bag,
+    dabs: icing.heap.dabs,
+    angle: table.angle,
+    nozzle: table.nozzle,
+    hang: table.hang(),
+  }
 }
 
 // Says what has changed since it was last called.
@@ -86,7 +96,12 @@ export fn Studio.take_change(edit self) -> Change {
 
   is_still = @table.angle == @seen.angle and @table.nozzle.position == @seen.nozzle.position
   (@seen.angle, @seen.nozzle) = (@table.angle, @table.nozzle)
-  if @table.is_thread_falling() { :falling } else if is_still { :nothing } else { :motion }
+  if (@table.hang() - @seen.hang).abs() >= least_fall {
+    @seen.hang = @table.hang()
+    return :falling
+  }
+
+  if is_still { :nothing } else { :motion }
 }
 
 export fn Studio.keepsake(self, dials: Dials) -> List<u8> {

@@ -108,16 +108,25 @@ test "piping, slumping, melting, scraping and Undo change the icing, and turning
 // The last drop is two beads after the first press, and three after the second.
 test "thread is falling until only the last drop is left, however the stand and the bag move" {
   high = Controls { ..still, height: 100.0, squeeze: 100.0, aim: vec2(50.0, 0.0) }
-  (seconds, drop) = each((0.1, 36), (0.3, 68))
+  (seconds, released, drop) = each((0.1, 4.0, 36), (0.3, 0.5, 68))
   var studio = Studio(high)
   _ = change_in(edit studio, high, seconds)
-  _ = change_in(edit studio, Controls { ..high, squeeze: 0.0 }, 0.5)
-  expect change_in(edit studio, Controls { ..high, squeeze: 0.0 }, 0.1) == :falling
+  _ = change_in(edit studio, Controls { ..high, squeeze: 0.0 }, released)
+  expect change_in(edit studio, Controls { ..high, squeeze: 0.0 }, 0.5) == :falling
   _ = change_in(edit studio, Controls { ..high, squeeze: 0.0 }, 15.0)
   expect studio.advance(resting, 0.0).tally.in_air == drop
   for _ in 0..300 {
     expect change_in(edit studio, Controls { ..resting, turns_a_minute: 18.0 }, 0.1) == :motion
   }
+}
+
+test "a thread that stands between a tower and a blocked bag is at rest" {
+  set_time_limit(120s)
+  low = Controls { ..still, height: 20.0, squeeze: 150.0, turns_a_minute: 3.0 }
+  var studio = Studio(low)
+  _ = change_in(edit studio, low, 35.0)
+  expect studio.advance(low, 0.0).activity == :blocked and studio.table.hang() > 5.0
+  for _ in 0..300 { expect change_in(edit studio, low, 0.1) == :motion }
 }
 
 const middle = Sight { spot: vec2(0.0, 0.0), toward: space.vec3(0.0, 0.0, 1.0) }

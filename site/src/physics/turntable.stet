@@ -23,9 +23,6 @@ const clearance = 16.0
 // When the squeezing stops, the bag is lifted this far to help the thread break.
 const parting_lift = 14.0
 
-// The last drop can cling to the nozzle for minutes, and doesn't get going until it's this long.
-const longest_drop = 5.0
-
 // This is in millimeters a second.
 const fastest_hand = 260.0
 
@@ -127,8 +124,12 @@ pub fn Turntable.scrape(edit self) {
 
 pub fn Turntable.is_blocked(self) -> Bool { @pile_under_bag() > tallest_pile }
 
-pub fn Turntable.is_thread_falling(self) -> Bool {
-  @piping.icing.thread.beads.any(bead => @nozzle.position.z - bead.position.z > longest_drop)
+// How far below the nozzle the icing in the air is, on average.
+pub fn Turntable.hang(self) -> F64 {
+  beads = @piping.icing.thread.beads
+  if beads.is_empty() { return 0.0 }
+  total = beads.sum(bead => F64(bead.units) * (@nozzle.position.z - bead.position.z))
+  total / beads.sum(bead => F64(bead.units))
 }
 
 fn Turntable.step(edit self, controls: Controls) {
