@@ -23,6 +23,7 @@ The page decorates a cake by itself, until you change a setting or take the bag.
   bar uses the tool under it. Choose **By hand** first, to poke or melt there without piping.
 - You can look from above, save a picture, or scrape it all back into the bag, which can be undone
   while its notice shows. So can the Undo, with **Switch back**.
+- **Take back** and **Put back** undo and redo a stroke. Their tooltips say which kind it is.
 
 ## Taking back a stroke
 
@@ -41,6 +42,10 @@ The page decorates a cake by itself, until you change a setting or take the bag.
   and any Undo or Switch back notice goes. The tool, sliders, flavor, tip and view stay as they are.
   The stand goes back to its angle but keeps its speed, and a sway doesn't come back.
 - Strokes belong to one tab and one visit, so a cake that comes back after a reload has none.
+
+Each stroke keeps a whole copy of the cake, and a second while it's taken back. In Chromium, with a
+whole bag and 20 strokes, either button's cake was drawn within 50 ms, and a frame in which a stroke
+began took no longer than the others, at about 30 ms.
 
 ## Keeping the cake
 
@@ -139,6 +144,20 @@ icing is still on top, so a slump may leave no height between their tops, but go
   goes on falling and slumping as it would have. So are the checksum that refuses a damaged cake,
   that a forged one can't break the page, when a cake is saved, and which tab's it is.
 
+**Taking back and putting back give a moment that really stood on the stand.**
+
+- Proved: the history only ever holds moments that stood there, so their three amounts add up to
+  300,000. Either button puts one back with its icing, angle and bag unchanged, except that the bag
+  is at rest. So neither breaks a thread, and new icing lands on top of that moment's icing.
+- Proved: Take back goes to where the last stroke that counted began. However many strokes are taken
+  back, putting them all back gives exactly the moment that was left, and they can all be taken back
+  again. That holds however the cake has moved on between the presses.
+- Proved: a stroke that counts is added to the last 19, and ends the chance to put back. Beginning
+  one, poking, or letting time pass while nothing leaves the bag loses none.
+- Only tested: when the page begins a stroke, and whether piping, melting or a swap makes it count.
+  So is the rest of what the buttons do: that the bag then stays shut and over its spot, the keys,
+  the tooltips, the notices, the keeping, and where the buttons sit. Their speed was timed by hand.
+
 The rest is only tested: that each of the three sliders can take the rope through all four
 patterns, that warm coils slump into roses, the swaying, the picture and the controls. So is the
 absence of panics, and the proofs are about calls that finish.
@@ -160,7 +179,7 @@ then less often.
 
 | In site/src | Has |
 |-|-|
-| rules | The bag, the thread and the heap, with their claims |
+| rules | The bag, the thread, the heap and the history of strokes, with their claims |
 | physics | How the thread falls, how the heap slumps and sways, and the turntable |
 | picture | The camera, and the painter for the icing |
 | studio.stet | The calls through which the page runs those three, as Wasm |
@@ -169,7 +188,8 @@ then less often.
 | canvas | The stand and the bag, and putting the picture together |
 | session.stet, views | The page's state, and its markup |
 
-Of Stet's parts, it uses the look, icons, toasts and tooltips. It leaves widgets/shortcuts, which
-runs a command on a press, since the space bar has to be held. It leaves extra/undo too, since each
-step that can be undone belongs to its toast, and there's no history. The cake is too
-large for `storage.slot`, and both that and `storage.records` would bring in other tabs' changes.
+Of Stet's parts, it uses the look, icons, toasts, tooltips and, for Ctrl+Z, shortcuts. The space bar
+has its own handler, since it has to be held. It leaves extra/undo, where undoing a step that was
+redone returns to the moment of the redo. Here the cake moves on by itself, and Take back has to
+return to just before the stroke. The cake is too large for `storage.slot`, and both that and
+`storage.records` would bring in other tabs' changes.
