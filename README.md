@@ -151,7 +151,7 @@ icing is still on top, so a slump may leave no height between their tops, but go
   is at rest. So neither breaks a thread, and new icing lands on top of that moment's icing.
 - Proved: Take back goes to where the last stroke that counted began. However many strokes are taken
   back, putting them all back gives exactly the moment that was left, and they can all be taken back
-  again. That holds however the cake has moved on between the presses.
+  again. That holds however the cake has moved on between the presses, short of a new stroke.
 - Proved: a stroke that counts is added to the last 19, and ends the chance to put back. Beginning
   one, poking, or letting time pass while nothing leaves the bag loses none.
 - Only tested: when the page begins a stroke, and whether piping, melting or a swap makes it count.

@@ -134,7 +134,7 @@ export fn Studio.carry_out(edit self, order: Order) {
   claim identical(@icing(), old @icing())
     or @icing().is_settled_from(old @icing())
     or (any _, cake in @kept { identical(cake, old @table) })
-    or @strokes.holds(old @table)
+    or (order is :take_back and @strokes.holds(old @table))
     or order is :put_back
 
   // After a scrape, the page shows a blank report until the next frame.
