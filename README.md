@@ -25,6 +25,23 @@ The page decorates a cake by itself, until you change a setting or take the bag.
   while its notice shows. So can the Undo, with **Switch back**.
 - **Take back** and **Put back** undo and redo a stroke. Their tooltips say which kind it is.
 
+## Letting go
+
+- With By hand chosen, the end of a press with Pipe ends its rope, by the pointer or the space bar.
+  So does whatever else ends the press: losing the focus, picking up another tool, Take back or a
+  reload. With Steady or In bursts it ends nothing, and nor does choosing By hand.
+- The bag goes on toward the end of the stroke while its flow dies away, which takes a quarter of a
+  second and at most 200 µL. Then it pinches the rope off. That's no cut: it draws the rope out to
+  a point, which breaks because it's too thin. The last drop stays in the nozzle.
+- If a press, an arrow key or a flow wants the bag sooner, the last of the icing stops at once, and
+  the bag stays where it is for the few hundredths of a second that the pinch takes. So the rope is
+  never dragged, and the next starts at its own place. As ever, a press that's over before the bag
+  gets there pipes nothing.
+- The rest of the rope goes slack, so that it doesn't topple like a pole. On a bare cake that stands
+  still, it comes down along the stroke or within 25 mm of its end. A turning stand carries it.
+- Ending a rope is part of its stroke. A moment that comes back with its rope half ended, by either
+  button, Undo or a reload, goes on ending it.
+
 ## Taking back a stroke
 
 - A stroke begins with each press with Pipe or Melt, with each scrape, Undo or Switch back, and
