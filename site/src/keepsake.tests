@@ -22,6 +22,19 @@ test "a cake is read back with its settings" {
   expect back.dials == cake.dials and is_alike(back.table, cake.table)
 }
 
+// The page wrote this in the middle of a rope, before letting go could end one.
+const first_layout: [u8] = embed "first_layout.cake"
+
+test "a cake in the first layout comes back, and its thread goes on hanging from the bag" {
+  Keepsake { dials, table } = Keepsake.read(first_layout) else panic("it was refused")
+  expect dials == Dials { height: 20, flavor: :violet }
+  tally = table.piping.icing.tally()
+  expect (tally.in_bag, tally.in_air, tally.laid_down) == (299_168, 672, 160)
+  var going = copy table
+  going.advance(Controls { ..dials.controls(vec2(30.0, -20.0)), squeeze: 0.0 }, 0.3)
+  expect going.piping.icing.thread.beads.all(bead => not bead.is_loose())
+}
+
 test "bytes that are cut short, or have any one changed, are refused" {
   written = small_cake().written()
   for at in 0..written.size {
