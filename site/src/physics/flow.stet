@@ -45,8 +45,9 @@ data Rod { direction: Vec3, length: F64, area: F64, viscosity: F64 }
 
 // Returns each bead's velocity for the next `seconds`. The icing is too stiff to be pushed along by
 // the forces that it has now, so this solves for the velocities at which they all balance.
-pub fn velocities(thread: Thread, seconds: F64) -> List<Vec3> {
-  nodes = nodes_of(thread)
+// The last `held` beads keep the velocities that they have.
+pub fn velocities(thread: Thread, seconds: F64, held: Int = beads_in_nozzle) -> List<Vec3> {
+  nodes = nodes_of(thread, held)
   var equations = Equations(nodes.size * 3)
   for i, node in nodes {
     add_inertia(edit equations, i, node, seconds)
@@ -66,7 +67,7 @@ pub fn velocities(thread: Thread, seconds: F64) -> List<Vec3> {
   found
 }
 
-fn nodes_of(thread: Thread) -> List<Node> {
+fn nodes_of(thread: Thread, held: Int) -> List<Node> {
   var nodes = List<Node>()
   for i, bead in thread.beads {
     radius = thread.radius(i)
@@ -81,7 +82,7 @@ fn nodes_of(thread: Thread) -> List<Node> {
       position: bead.position,
       velocity: bead.velocity,
       is_bead: true,
-      mass: if i < thread.beads.size - beads_in_nozzle { F64(bead.units) } else { none },
+      mass: if i < thread.beads.size - held { F64(bead.units) } else { none },
       rod: rod_between(lower_end, bead.position, radius, bead.paste.warmth),
     })
   }

@@ -22,6 +22,12 @@ pub const nozzle_area = F64(bead_units) / bead_length
 // A bead that's stretched past this length is halved.
 const longest_bead = 2.6
 
+// A pinch draws the thread out this fast, in millimeters a second. It's too thin after about 5 mm.
+const pinch_speed = 150.0
+
+// A thread that breaks by itself can leave this many units hanging from the last drop.
+const longest_wisp = 8
+
 // No bead moves by much more than its own length in a step.
 const top_speed = 900.0
 
@@ -84,7 +90,7 @@ spec fn breaks_in(icing: Icing) -> Int {
   if icing.is_all_in_bag() { 0 } else { icing.ropes() - 1 }
 }
 
-pub fn Piping.step(edit self, nozzle: Nozzle) {
+pub fn Piping.step(edit self, nozzle: Nozzle, is_pinching: Bool = false) {
   // The only new breaks are those that one snap finds too thin, once the beads have moved.
   claim Icing.snap.calls.size == 1
   claim before Icing.move { not Icing.snap called }
@@ -92,12 +98,12 @@ pub fn Piping.step(edit self, nozzle: Nozzle) {
   claim every Icing.snap(snapped) returned _ { breaks_in(@icing) == breaks_in(snapped) }
   claim @icing.thread.is_sound()
 
-  @fall(nozzle)
+  @fall(nozzle, is_pinching)
   @icing.snap()
   @halve_long_beads()
 }
 
-fn Piping.fall(edit self, nozzle: Nozzle) {
+fn Piping.fall(edit self, nozzle: Nozzle, is_pinching: Bool) {
   @steps += 1
   if @steps % steps_per_slump == 0 {
     @slump.step(edit @icing, @grid, step_seconds * F64(steps_per_slump))
@@ -106,8 +112,10 @@ fn Piping.fall(edit self, nozzle: Nozzle) {
 
   @extrude(nozzle)
   @steer(nozzle)
+  held = if is_pinching { @pinch() } else { beads_in_nozzle }
   dabs = @icing.dabs_to_come()
-  for i, velocity in flow.velocities(@icing.thread, step_seconds) { @carry(i, dabs[i], velocity) }
+  velocities = flow.velocities(@icing.thread, step_seconds, held: held)
+  for i, velocity in velocities { @carry(i, dabs[i], velocity) }
   @land_what_touches()
 }
 
@@ -142,6 +150,26 @@ fn Piping.steer(edit self, nozzle: Nozzle) {
     goal = nozzle.position + shake + vec3(0.0, 0.0, bead_length * F64(1 - age) - @emerged)
     @icing.move(index, Motion { position, velocity: (goal - position) / step_seconds })
   }
+}
+
+// Pushes the bead under the nozzle down, away from the last drop. The neck between them is halved
+// as it gets long, so the rope tapers to a point, and breaks there once it's too thin. If a pile is
+// in the way, that waits for the bag to rise clear of it. Returns how many beads are held.
+fn Piping.pinch(edit self) -> Int {
+  beads = @icing.thread.beads
+  neck = beads.size - beads_in_nozzle
+  if neck < 1 or beads[neck].link is not :joined { return beads_in_nozzle }
+  velocity = beads[neck].velocity - vec3(0.0, 0.0, pinch_speed)
+  @icing.move(neck - 1, Motion { position: beads[neck - 1].position, velocity })
+  beads_in_nozzle + 1
+}
+
+// Whether the nozzle is joined to the cake, or to any more icing than its last drop.
+pub fn Piping.holds_rope(self) -> Bool {
+  beads = @icing.thread.beads
+  lowest = beads.find_last_where(bead => bead.link is not :joined) else return false
+  hanging = beads[lowest..max(beads.size - beads_in_nozzle, lowest)]
+  not beads[lowest].is_loose() or hanging.sum(bead => Int(bead.units)) > longest_wisp
 }
 
 // Moves a bead. One that meets the side of a pile, or the rim of the cake, slides down it.

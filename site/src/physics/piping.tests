@@ -67,3 +67,41 @@ test "a thread that's drawn out first breaks just as it gets thinner than its st
   expect not sections.is_empty()
   for section in sections { expect strength * 0.9 < section < strength }
 }
+
+// Pinches until the nozzle is free, and returns how many steps that took.
+fn pinch_off(edit piping: Piping, nozzle: Nozzle) -> Int {
+  var steps = 0
+  while piping.holds_rope() and steps < 480 {
+    piping.step(Nozzle { ..nozzle, speed: 0.0 }, is_pinching: true)
+    steps += 1
+  }
+
+  steps
+}
+
+test "a pinch draws the rope out to a point, which breaks as it gets thinner than its strength" {
+  (warmth, strength) = each((0.0, 3.0), (0.5, 2.25), (1.0, 1.5))
+  position = vec3(0.0, 0.0, each(30.0, 100.0))
+  nozzle = Nozzle { position, speed: 100.0, paste: Paste { warmth } }
+  var piping = Piping()
+  for _ in 0..each(50, 300) { piping.step(nozzle) }
+  in_bag = piping.icing.in_bag
+  expect 10 < pinch_off(edit piping, nozzle) < 24 and piping.icing.in_bag == in_bag
+  [.., shoulder, point, neck, last] = piping.icing.thread.beads else panic("the rope has gone")
+  expect strength * 0.8 < F64(neck.units) / (neck.position - point.position).length() < strength
+  expect neck.is_loose() and point.units < shoulder.units <= 16 and neck.units + last.units <= 40
+}
+
+test "a last drop is no rope, whether it's left by a pinch or by a thread that broke by itself" {
+  var piping = Piping()
+  expect not piping.holds_rope()
+  pipe(edit piping, -60.0, 0.0, 2.0)
+  expect piping.holds_rope()
+  if each(true, false) {
+    _ = pinch_off(edit piping, Nozzle { position: vec3(0.0, 0.0, 55.0), speed: 0.0 })
+  } else {
+    pipe(edit piping, 0.0, 80.0, 4.0, speed: 0.0)
+  }
+
+  expect not piping.holds_rope()
+}
