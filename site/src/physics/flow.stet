@@ -4,9 +4,8 @@
 // This follows "Discrete Viscous Threads" (Bergou and others, 2010), without the twist.
 import math { pi }
 import ./banded { Equations }
-import ../rules/paste { Share }
 import ../rules/space { Vec3, vec3 }
-import ../rules/thread { Thread }
+import ../rules/thread { Bead, Thread }
 
 // Gravity is weaker and the air is thicker than in a kitchen, so that the eye can follow a drop.
 const gravity = 4000.0
@@ -15,6 +14,10 @@ const air_drag = 8.0
 // Viscosities are in square millimeters a second.
 const chilled_viscosity = 30_000.0
 const warm_viscosity = 16_000.0
+
+// A slack rope keeps this share of its viscosity. At its full stiffness it would topple like a
+// pole, and its last few millimeters would stick out from the pile for a minute.
+const slack_share = 0.1
 
 // Icing resists stretching this many times more than a syrup that bends as easily.
 const stringiness = 1.6
@@ -73,7 +76,7 @@ fn nodes_of(thread: Thread, held: Int) -> List<Node> {
     radius = thread.radius(i)
     if bead.link is :rooted(root) {
       nodes.push(Node { position: root.behind })
-      rod = rod_between(root.behind, root.position, radius, bead.paste.warmth)
+      rod = rod_between(root.behind, root.position, radius, bead)
       nodes.push(Node { position: root.position, rod })
     }
 
@@ -83,21 +86,22 @@ fn nodes_of(thread: Thread, held: Int) -> List<Node> {
       velocity: bead.velocity,
       is_bead: true,
       mass: if i < thread.beads.size - held { F64(bead.units) } else { none },
-      rod: rod_between(lower_end, bead.position, radius, bead.paste.warmth),
+      rod: rod_between(lower_end, bead.position, radius, bead),
     })
   }
 
   nodes
 }
 
-fn rod_between(from: Vec3, to: Vec3, radius: F64, warmth: Share) -> Rod? {
+fn rod_between(from: Vec3, to: Vec3, radius: F64, bead: Bead) -> Rod? {
   length = (to - from).length()
   if length < 1e-6 { return none }
+  viscosity = space.mix(chilled_viscosity, warm_viscosity, bead.paste.warmth)
   Rod {
     direction: (to - from) / length,
     length: max(length, shortest_link),
     area: pi * radius * radius,
-    viscosity: space.mix(chilled_viscosity, warm_viscosity, warmth),
+    viscosity: if bead.is_slack { viscosity * slack_share } else { viscosity },
   }
 }
 

@@ -1,4 +1,4 @@
-import ../rules/paste { Paste }
+import ../rules/paste { Paste, Share }
 
 // A straight thread of 12 beads, 2 mm apart and 16 square millimeters thick, from a nozzle at the
 // origin.
@@ -32,4 +32,11 @@ test "a piece that has broken off falls freely" {
   for height in [0.0, 2.0, 90.0, 92.0] { thread.extend(32, Paste {}, vec3(0.0, 0.0, height)) }
   thread.snap()
   expect velocities(thread, 0.001)[1].z.is_near(-gravity * 0.001, 0.05)
+}
+
+test "a slack thread stretches ten times as fast, but for what the air takes off" {
+  var thread = sticking_out(vec3(0.0, 0.0, -1.0))
+  stiff = velocities(thread, 100.0)[0].z
+  for i in 0..thread.beads.size { thread.slacken(i) }
+  expect 9.0 < velocities(thread, 100.0)[0].z / stiff < 10.0
 }

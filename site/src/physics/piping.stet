@@ -167,9 +167,19 @@ fn Piping.pinch(edit self) -> Int {
 // Whether the nozzle is joined to the cake, or to any more icing than its last drop.
 pub fn Piping.holds_rope(self) -> Bool {
   beads = @icing.thread.beads
-  lowest = beads.find_last_where(bead => bead.link is not :joined) else return false
+  lowest = @lowest_on_nozzle() else return false
   hanging = beads[lowest..max(beads.size - beads_in_nozzle, lowest)]
   not beads[lowest].is_loose() or hanging.sum(bead => Int(bead.units)) > longest_wisp
+}
+
+// All that has come away from the nozzle goes slack.
+pub fn Piping.slacken(edit self) {
+  for index in 0..(@lowest_on_nozzle() else 0) { @icing.slacken(index) }
+}
+
+// The lowest bead of the piece that the nozzle holds.
+fn Piping.lowest_on_nozzle(self) -> Int? {
+  @icing.thread.beads.find_last_where(bead => bead.link is not :joined)
 }
 
 // Moves a bead. One that meets the side of a pile, or the rim of the cake, slides down it.

@@ -105,3 +105,16 @@ test "a last drop is no rope, whether it's left by a pinch or by a thread that b
 
   expect not piping.holds_rope()
 }
+
+// Left stiff, the first topples to 20 mm, and the second leaves a stub sticking out of its pile.
+test "a rope that goes slack comes down where it stood, to its very tip" {
+  (height, speed, steps) = each((50.0, 30.0, 720), (35.0, 107.0, 500))
+  nozzle = Nozzle { position: vec3(0.0, 0.0, height), speed }
+  var piping = Piping()
+  for _ in 0..steps { piping.step(nozzle) }
+  _ = pinch_off(edit piping, nozzle)
+  piping.slacken()
+  for _ in 0..3 * 480 { piping.step(Nozzle { ..nozzle, speed: 0.0 }) }
+  expect piping.icing.heap.dabs.all(dab => dab.spot.length() < 15.0)
+  expect piping.icing.thread.beads.map(bead => bead.is_slack) == [false, false]
+}

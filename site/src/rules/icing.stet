@@ -82,6 +82,13 @@ pub fn Icing.move(edit self, index: Int, motion: Motion) {
   @thread.move(index, motion)
 }
 
+pub fn Icing.slacken(edit self, index: Int) {
+  claim @thread.is_slackened_from(old @thread, index)
+  claim @in_bag == old @in_bag and identical(@heap, old @heap)
+
+  @thread.slacken(index)
+}
+
 pub fn Icing.halve(edit self, index: Int) {
   claim identical(@thread, old @thread) or @thread.is_halved_from(old @thread, index)
   claim if old @thread.is_sound() { @thread.is_sound() }

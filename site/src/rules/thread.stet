@@ -25,6 +25,8 @@ pub data Bead {
   link: Link,
   position: Vec3,
   velocity: Vec3 = Vec3.zero(),
+  // It's in a rope that has been let go of. That changes how it falls, but not its strength.
+  is_slack: Bool = false,
 }
 
 pub data Motion { position: Vec3, velocity: Vec3 }
@@ -173,6 +175,20 @@ pub fn Thread.move(edit self, index: Int, motion: Motion) {
 
   @beads[index].position = motion.position
   @beads[index].velocity = motion.velocity
+}
+
+// One bead has gone slack, and nothing else has changed.
+pub spec fn Thread.is_slackened_from(self, earlier: Thread, index: Int) -> Bool {
+  @beads.size == earlier.beads.size and every i, bead in earlier.beads {
+    identical(@beads[i], if i == index { Bead { ..bead, is_slack: true } } else { bead })
+  }
+}
+
+pub fn Thread.slacken(edit self, index: Int) {
+  claim @units() == old @units() and @breaks() == old @breaks()
+  claim @is_slackened_from(old self, index)
+
+  @beads[index].is_slack = true
 }
 
 // One bead has become two that meet at its middle, each with half of its units and the same paste.
