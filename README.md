@@ -33,10 +33,10 @@ The page decorates a cake by itself, until you change a setting or take the bag.
 - The bag goes on toward the end of the stroke while its flow dies away, which takes a quarter of a
   second and at most 200 µL. Then it pinches the rope off. That's no cut: it draws the rope out to
   a point, which breaks because it's too thin. The last drop stays in the nozzle.
-- If a press, an arrow key or a flow wants the bag sooner, the last of the icing stops at once, and
-  the bag stays where it is for the few hundredths of a second that the pinch takes. So the rope is
-  never dragged, and the next starts at its own place. As ever, a press that's over before the bag
-  gets there pipes nothing.
+- Until then the bag follows neither the pointer nor the arrow keys, so the rope is never dragged.
+  If it's squeezed again, the last of the flow stops at once, and it only waits for the few
+  hundredths of a second that the pinch takes. The next rope starts at its own place, so a press
+  that's over before the bag gets there pipes nothing, however soon it came.
 - The rest of the rope goes slack, so that it doesn't topple like a pole. On a bare cake that stands
   still, it comes down along the stroke or within 25 mm of its end. A turning stand carries it.
 - Ending a rope is part of its stroke. A moment that comes back with its rope half ended, by either

@@ -23,8 +23,9 @@ const clearance = 16.0
 // When the squeezing stops, the bag is lifted this far to help the thread break.
 const parting_lift = 14.0
 
-// This is in millimeters a second.
+// These are in millimeters a second. Icing that comes out no faster than the second has stopped.
 const fastest_hand = 260.0
+const trickle = 1.0
 
 pub data Controls {
   // How far the icing falls.
@@ -35,7 +36,13 @@ pub data Controls {
   // The point that the bag is held over, which doesn't turn with the cake.
   aim: Vec2,
   paste: Paste = Paste {},
+  // The squeeze is from a press whose rope will end when it does.
+  is_by_hand: Bool = false,
 }
+
+// Whose rope is on the bag. One that's been let go of is ending until the bag is free of it, and
+// until then the bag goes nowhere but toward the end of its stroke.
+type Rope = unheld | pressed | ending(end: Vec2)
 
 pub type Turntable {
   pub readonly piping: Piping = Piping(),
@@ -48,6 +55,7 @@ pub type Turntable {
   level: F64 = 0.0,
   // The time that's left over from the last frame, which was too short for a step.
   spare_seconds: F64 = 0.0,
+  rope: Rope = :unheld,
 }
   claim every method except [scrape] { @piping.icing.flows_from(old @piping.icing) }
 
@@ -103,6 +111,14 @@ pub fn Turntable.advance(edit self, controls: Controls, seconds: F64) {
   }
 }
 
+// Starts to end the rope. A second press may be over before that's done, and has no rope of its
+// own.
+pub fn Turntable.let_go(edit self, aim: Vec2) {
+  claim @rope is :ending(_) and identical(self, Turntable { ..old self, rope: @rope })
+
+  if @rope is not :ending(_) { @rope = :ending(aim) }
+}
+
 pub fn Turntable.poke(edit self, sight: Sight, push: Vec2) {
   heap = @piping.icing.heap
   touched = sight.turned_by(-@angle).first_dab(heap) else return
@@ -136,25 +152,44 @@ fn Turntable.step(edit self, controls: Controls) {
   @turns_a_minute = eased(@turns_a_minute, controls.turns_a_minute, 0.25)
   @angle = (@angle + @turns_a_minute * tau / 60.0 * step_seconds).floor_mod(tau)
   @sway.step(step_seconds)
-  @move_bag(controls)
-  @nozzle.speed =
-    eased(@nozzle.speed, if @may_pipe(controls.aim) { controls.squeeze } else { 0.0 }, 0.05)
+  is_pinching = @tend_rope(controls)
+  @move_bag(controls, is_pinching)
+  is_open = @rope is not :ending(_) and @may_pipe(controls.aim)
+  @nozzle.speed = eased(@nozzle.speed, if is_open { controls.squeeze } else { 0.0 }, 0.05)
 
   // A new color has to push the old one out of the nozzle, so the rope shades between the two.
   color = @nozzle.paste.color.mix(controls.paste.color, F32(step_seconds / 0.3))
   @nozzle.paste = Paste { ..controls.paste, color }
-  @piping.step(Nozzle { ..@nozzle, position: above(@spot_under_bag(), @nozzle.position.z) })
+  position = above(@spot_under_bag(), @nozzle.position.z)
+  @piping.step(Nozzle { ..@nozzle, position }, is_pinching: is_pinching)
+}
+
+// Once a rope is let go of, its flow dies away, or stops at once if the bag is squeezed again. Then
+// the bag pinches it off. Returns whether it's pinching now.
+fn Turntable.tend_rope(edit self, controls: Controls) -> Bool {
+  // This moment has come back from the middle of a press, which is over by now.
+  if @rope is :pressed and controls.squeeze == 0.0 { @let_go(@nozzle.position.xy()) }
+
+  if @rope is :ending(_) {
+    if controls.squeeze > 0.0 { @nozzle.speed = 0.0 }
+    if @nozzle.speed > trickle { return false }
+    if @piping.holds_rope() { return true }
+    @piping.slacken()
+  }
+
+  @rope = if controls.is_by_hand { :pressed } else { :unheld }
+  false
 }
 
 // A new rope doesn't start until the bag has got to where it's aimed.
 fn Turntable.may_pipe(self, aim: Vec2) -> Bool {
   is_there = (limited(aim, bag_range) - @nozzle.position.xy()).length() < 20.0
-  (is_there or @nozzle.speed > 1.0) and not @is_blocked()
+  (is_there or @nozzle.speed > trickle) and not @is_blocked()
 }
 
-fn Turntable.move_bag(edit self, controls: Controls) {
+fn Turntable.move_bag(edit self, controls: Controls, is_pinching: Bool) {
   at = @nozzle.position
-  velocity = limited((limited(controls.aim, bag_range) - at.xy()) * 10.0, fastest_hand)
+  aim = if @rope is :ending(end) { end } else { controls.aim }
   pile = @pile_under_bag()
   @level = eased(@level, max(pile - shallow_pile, 0.0), 0.4)
   lift = if controls.squeeze == 0.0 { parting_lift } else { 0.0 }
@@ -164,7 +199,11 @@ fn Turntable.move_bag(edit self, controls: Controls) {
     eased(at.z, min(@level + controls.height + lift, ceiling), 0.12)
   }
 
-  @nozzle.position = above(at.xy() + velocity * step_seconds, height)
+  @nozzle.position = above(if is_pinching { at.xy() } else { step_toward(at.xy(), aim) }, height)
+}
+
+fn step_toward(spot: Vec2, aim: Vec2) -> Vec2 {
+  spot + limited((limited(aim, bag_range) - spot) * 10.0, fastest_hand) * step_seconds
 }
 
 fn Turntable.spot_under_bag(self) -> Vec2 { turned(@nozzle.position.xy(), -@angle) }

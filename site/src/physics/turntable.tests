@@ -262,3 +262,179 @@ test "a poke finds a tower where the cake has carried it" {
     expect (table.sway.moved(top).x > 40.1) == is_hit
   }
 }
+
+fn Controls.pressed(self) -> Controls { Controls { ..self, is_by_hand: true } }
+
+fn Controls.at_rest(self) -> Controls { Controls { ..self, squeeze: 0.0, is_by_hand: false } }
+
+// Whether the nozzle has only its last drop. This doesn't ask the piping.
+pub fn is_free(table: Turntable) -> Bool {
+  var units = 0
+  for _, bead in reverse table.piping.icing.thread.beads {
+    units += bead.units
+    if bead.link is not :joined { return bead.is_loose() and units <= 72 }
+  }
+
+  true
+}
+
+// Lets go, and then follows `next` until the bag is free, which mustn't take a third of a second.
+fn end_rope(edit table: Turntable, aim: Vec2, next: Controls) {
+  (in_bag, from) = (copy table.piping.icing.in_bag, table.nozzle.position.xy())
+  table.let_go(aim)
+  var steps = 0
+  while table.rope is :ending(_) {
+    expect steps < 160 and distance_from_stroke(table.nozzle.position.xy(), from, aim) < 1e-6
+    expect hop_in_a_step(edit table, next).is_short()
+    steps += 1
+  }
+
+  expect is_free(table) and in_bag - table.piping.icing.in_bag <= 200
+}
+
+fn distance_from_stroke(spot: Vec2, from: Vec2, to: Vec2) -> F64 {
+  along = (to - from).normalize_or_zero()
+  (spot - from - along * (spot - from).dot(along).clamp(0.0, (to - from).length())).length()
+}
+
+test "whatever the sliders say, a rope that's let go of comes down by its stroke" (
+  whim: Whim,
+  tenths_held: u8,
+  tenths_dragged: u8,
+  is_pressed_again: Bool,
+) {
+  set_time_limit(5m)
+  (from, to) = (vec2(-30.0, 0.0), limited(whim.controls().aim, 60.0))
+  var controls = Controls { ..whim.controls(), turns_a_minute: 0.0, aim: from }.pressed()
+  var table = Turntable(controls)
+  table.advance(controls, F64(tenths_held % 20) / 10.0)
+  for step in 1..=20 {
+    controls.aim = from.mix(to, F64(step) / 20.0)
+    table.advance(controls, F64(tenths_dragged % 10) / 200.0)
+  }
+
+  away = Controls { ..controls, aim: vec2(0.0, 80.0) }
+  end_rope(edit table, controls.aim, if is_pressed_again { away } else { away.at_rest() })
+  run(edit table, away.at_rest(), 2)
+  expect table.piping.icing.tally().in_air < 200
+  for dab in table.piping.icing.heap.dabs {
+    expect distance_from_stroke(dab.spot, from, to) + dab.radius < 25.0
+  }
+}
+
+test "however the bag is pressed and let go near a tower, it's soon free, and drags nothing" (
+  seconds: Seconds,
+  whims: [(Whim, u8); 6],
+) {
+  set_time_limit(5m)
+  var table = after(still, seconds), aim = still.aim
+  for (whim, steps) in whims {
+    controls = Controls { ..whim.controls(), aim: whim.controls().aim / 3.0 }
+    next = if controls.squeeze > 0.0 { controls.pressed() } else { controls }
+    end_rope(edit table, aim, next)
+    for _ in 0..Int(steps) * 2 { expect hop_in_a_step(edit table, next).is_short() }
+    aim = next.aim
+  }
+
+  expect buried_count(table.piping.icing.heap.dabs) == 0 and is_alike(read_back(table), table)
+}
+
+test "a bag at its ceiling is freed from a tower that blocks it" {
+  set_time_limit(120s)
+  controls = Controls { ..still, height: each(20.0, 100.0), squeeze: 150.0 }.pressed()
+  var table = Turntable(controls)
+  while not table.is_blocked() { table.advance(controls, 0.05) }
+  table.advance(controls, each(0.0, 0.5))
+  expect not is_free(table)
+  end_rope(edit table, controls.aim, controls.at_rest())
+}
+
+test "a low bag is freed at any moment as it's run into the side of a tower" {
+  set_time_limit(120s)
+  beside = Controls { ..still, height: 20.0, aim: vec2(50.0, 0.0) }.pressed()
+  var table = after(still, 6)
+  run(edit table, beside, 2)
+  for _ in 0..80 {
+    table.advance(Controls { ..beside, aim: still.aim }, 2.0 * step_seconds)
+    var ended = copy table
+    end_rope(edit ended, still.aim, beside)
+  }
+}
+
+test "a bag that has just run out is freed too" {
+  set_time_limit(120s)
+  var controls = Controls { ..still, height: 30.0, squeeze: 150.0, turns_a_minute: 18.0 }.pressed()
+  var table = Turntable(controls), tenths = 0
+  while table.piping.icing.in_bag > 0 {
+    controls.aim.x = 80.0 - F64(tenths % 500) / 10.0
+    table.advance(controls, 0.1)
+    tenths += 1
+  }
+
+  expect not is_free(table)
+  end_rope(edit table, controls.aim, controls.at_rest())
+}
+
+test "a press falls as a steady flow does, and leaves the bag as much icing" {
+  var pressed = after(still.pressed(), 2), steady = after(still, 2)
+  expect is_alike(pressed, steady)
+  pressed.let_go(still.aim)
+  run(edit pressed, still.at_rest(), 1)
+  run(edit steady, still.at_rest(), 1)
+  expect pressed.piping.icing.in_bag == steady.piping.icing.in_bag
+}
+
+test "a turning stand goes on turning, and carries the end of the rope with it" {
+  turning = Controls { ..still, turns_a_minute: 18.0, aim: vec2(60.0, 0.0) }
+  var table = after(turning.pressed(), 1)
+  table.let_go(turning.aim)
+  run(edit table, turning.at_rest(), 2)
+  expect is_free(table) and table.angle == after(turning, 3).angle
+
+  // The cake had turned by 2.4 radians when the rope came off the bag.
+  last = table.piping.icing.heap.dabs.last() else panic("some icing has landed")
+  expect (turned(last.spot, 2.4) - turning.aim).length() < 25.0
+}
+
+// Steps until some icing leaves the bag, and returns how many seconds that took.
+fn wait_for_icing(edit table: Turntable, controls: Controls) -> F64 {
+  var steps = 0
+  in_bag = copy table.piping.icing.in_bag
+  while table.piping.icing.in_bag == in_bag {
+    table.step(controls)
+    steps += 1
+  }
+
+  F64(steps) * step_seconds
+}
+
+test "the next press starts a rope at its own place, and is only late if it comes at once" {
+  set_time_limit(120s)
+  first = Controls { ..still, squeeze: each(30.0, 150.0), aim: vec2(-80.0, 0.0) }
+  second = Controls { ..first, aim: vec2(each(-80.0, -30.0, 80.0), 0.0) }
+  pause = each(0.0, 0.1, 0.26, 1.0)
+  between = if pause == 1.0 and each(true, false) { second.at_rest() } else { first.at_rest() }
+  var table = after(first.pressed(), 1), unended = after(first, 1)
+  table.let_go(first.aim)
+  table.advance(between, pause)
+  unended.advance(between, pause)
+  delay = wait_for_icing(edit table, second.pressed()) - wait_for_icing(edit unended, second)
+  expect delay <= if pause < 1.0 { 0.7 } else { 0.0 }
+  run(edit table, second.pressed(), 2)
+  starts = table.piping.icing.heap.dabs.filter(dab => dab.place.previous is none)
+  expect starts.size == 2 and (starts[1].spot - second.aim).length() < 10.0
+}
+
+test "a moment from the middle of a press, or of its ending, ends its rope when it comes back" {
+  var table = after(still.pressed(), 1)
+  if each(true, false) {
+    table.let_go(still.aim)
+    table.advance(still.at_rest(), 0.1)
+  }
+
+  var back = if each(true, false) { read_back(table) } else { table.in_place_of(table) }
+  expect is_alike(back, table) and not is_free(back)
+  run(edit back, Controls { ..still.at_rest(), aim: vec2(70.0, 0.0) }, 2)
+  expect is_free(back) and back.piping.icing.in_bag == table.piping.icing.in_bag
+  expect back.piping.icing.heap.dabs.all(dab => dab.spot.length() < 20.0)
+}
