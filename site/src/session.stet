@@ -116,7 +116,7 @@ pub fn drag(sight: Sight) {
 
 pub fn release() {
   @pressed = none
-  @decorator.let_go()
+  if @decorator.let_go() { @orders.push(:let_go(@decorator.aim)) }
 }
 
 pub action scrape() {

@@ -41,6 +41,7 @@ pub type Homecoming = cake(dials: Dials, aim: Vec2) | bare | damaged
 // Something to do to the icing, besides piping. A scrape or a swap begins its own stroke.
 pub type Order =
   | begin(Kind)
+  | let_go(aim: Vec2)
   | poke(Sight, Vec2)
   | warm(Sight, F64)
   | scrape(id: Int)
@@ -126,7 +127,10 @@ export fn Studio.bring_back(edit self, written: [u8]) -> Homecoming {
 }
 
 export fn Studio.carry_out(edit self, order: Order) {
-  claim if order is :begin(_) | :poke(_, _) | :forget(_) { identical(@icing(), old @icing()) }
+  claim if order is :begin(_) | :let_go(_) | :poke(_, _) | :forget(_) {
+    identical(@icing(), old @icing())
+  }
+
   claim if order is :warm(_, _) { @icing().is_settled_from(old @icing()) }
 
   // No order loses the cake on the stand. It's still there, if a little warmer, or it's been kept.
@@ -197,8 +201,12 @@ export fn Studio.carry_out(edit self, order: Order) {
   // Beginning a stroke, poking or letting a notice go loses no stroke.
   claim if order is :begin(_) | :poke(_, _) | :forget(_) { @strokes.has_strokes_of(old @strokes) }
 
+  // Ending a rope is no stroke, and ends none.
+  claim if order is :let_go(_) { identical(@strokes, old @strokes) }
+
   match order {
     :begin(kind) => @begin(kind)
+    :let_go(aim) => @table.let_go(aim)
     :poke(sight, push) => @table.poke(sight, push)
     :warm(sight, seconds) => if @table.warm(sight, seconds) { @strokes.count(:melting) }
     :scrape(id) => {

@@ -1,7 +1,7 @@
 import ./controls/hands { Hands }
 import ./controls/tour { Tour }
 import ./physics/slump { buried_count }
-import ./physics/turntable { is_alike, still }
+import ./physics/turntable { is_alike, is_free, still }
 import ./rules/paste { Paste }
 import ./rules/space { vec2 }
 
@@ -218,4 +218,35 @@ test "a thread that's taken back holds, and new icing lands as if the stroke had
   pipe(edit studio, still, 1.0)
   untouched.advance(still, 1.0)
   expect is_alike(studio.table, untouched)
+}
+
+const by_hand = Controls { ..still, is_by_hand: true }
+
+test "the icing that follows a tap is the tap's stroke, and not the next press's" {
+  var studio = Studio(still)
+  pipe(edit studio, by_hand, 0.03)
+  studio.carry_out(:let_go(still.aim))
+  expect studio.offer() == Offer {}
+  _ = studio.advance(resting, 0.02)
+  expect studio.offer() == Offer { take_back: :piping }
+
+  // This press is over before the bag gets there.
+  far = Controls { ..by_hand, aim: vec2(80.0, 0.0) }
+  pipe(edit studio, far, 0.01)
+  studio.carry_out(:let_go(far.aim))
+  _ = studio.advance(Controls { ..resting, aim: far.aim }, 2.0)
+  studio.carry_out(:take_back)
+  expect studio.offer() == Offer { put_back: :piping } and is_bare(studio.table)
+}
+
+test "a rope that's taken back half ended goes on ending, and the bag stays over its spot" {
+  var studio = Studio(still)
+  pipe(edit studio, by_hand, 1.0)
+  studio.carry_out(:let_go(vec2(60.0, 0.0)))
+  before = copy studio.table
+  pipe(edit studio, Controls { ..by_hand, aim: vec2(-60.0, 0.0) }, 1.0)
+  studio.carry_out(:take_back)
+  expect is_alike(studio.table, before) and not is_free(studio.table)
+  expect studio.advance(resting, 0.1).tally.in_bag == before.piping.icing.in_bag
+  expect is_free(studio.table) and studio.spot_of_bag() == still.aim
 }

@@ -61,7 +61,17 @@ pub fn Hands.aim_at(edit self, spot: Vec2) {
 
 pub fn Hands.squeeze(edit self) { (@is_squeezing, @has_pressed_since) = (true, true) }
 
-pub fn Hands.let_go(edit self) { @is_squeezing = false }
+// Returns whether that ends the rope.
+pub fn Hands.let_go(edit self) -> ignorable Bool {
+  claim result == (old @is_squeezing and @rhythm is :by_hand)
+  claim identical(self, Hands { ..old self, is_squeezing: false })
+
+  was_by_hand = @is_piping_by_hand()
+  @is_squeezing = false
+  was_by_hand
+}
+
+fn Hands.is_piping_by_hand(self) -> Bool { @is_squeezing and @rhythm is :by_hand }
 
 // Says whether a stroke of piping has begun since it was last called. A press that's over before
 // the bag has been squeezed isn't one, or it would take the last drops of the stroke before.
@@ -86,7 +96,7 @@ pub fn Hands.tick(edit self, seconds: F64) {
 }
 
 pub fn Hands.controls(self) -> Controls {
-  var controls = @dials.controls(@aim)
+  var controls = Controls { ..@dials.controls(@aim), is_by_hand: @is_piping_by_hand() }
   if not @is_squeezing and not @is_rhythm_squeezing() { controls.squeeze = 0.0 }
   if @rhythm is :bursts and @burst_seconds >= turn_ends { controls.turns_a_minute = 0.0 }
   if @journey is some(journey) and journey.seconds < journey_starts {

@@ -95,3 +95,15 @@ test "a press begins one stroke, unless it's over before anything has squeezed t
   if not is_held { hands.let_go() }
   expect strokes_in(edit hands, 3) == expected
 }
+
+test "only the end of a press with By hand chosen ends a rope" {
+  var hands = Hands()
+  hands.set_rhythm(each(Rhythm.all))
+  expect not hands.let_go() and not hands.controls().is_by_hand
+  hands.squeeze()
+  rhythm = each(Rhythm.all)
+  hands.set_rhythm(rhythm)
+  expect hands.controls().is_by_hand == (rhythm == :by_hand)
+  expect hands.let_go() == (rhythm == :by_hand)
+  expect not hands.let_go() and not hands.controls().is_by_hand
+}

@@ -1,5 +1,10 @@
-import test_tabs { css, wait }
-import ../helpers { flow, open_page, open_still_page, point_at, seen_at }
+import test_tabs { BrowserTab, css, wait }
+import ../helpers {
+  Figures, figures, flow, open_page, open_still_page, point_at, press_for, reload, seen_at,
+}
+import ../keeper { kept, kept_dabs }
+import ../physics/turntable { is_free }
+import ../rules/dab { Dab }
 
 with test_tabs
 
@@ -90,4 +95,63 @@ test "a finger pipes for as long as it's down" {
   expect flow(tab) > 2000
   tab.finger_up()
   expect flow(tab) == 0
+}
+
+const three_places = [vec2(-45.0, -30.0), vec2(45.0, -30.0), vec2(0.0, 45.0)]
+
+// How much icing lies wholly within 25 mm of a place.
+fn units_near(dabs: [Dab], place: Vec2) -> Int {
+  dabs.filter(dab => (dab.spot - place).length() + dab.radius <= 25.0).sum(dab => Int(dab.units))
+}
+
+// Each place has a dollop, and there's no other icing.
+fn expect_dollops(tab: BrowserTab, places: [Vec2], least: Int) {
+  amounts = places.map(place => units_near(kept_dabs(tab), place))
+  expect amounts.all(units => units >= least) and amounts.sum() == figures(tab).laid_down
+}
+
+test "three presses a second apart are three dollops and three strokes, and are kept" {
+  set_time_limit(5m)
+  tab = open_still_page()
+  for place in three_places {
+    press_for(tab, 2s, place.x, place.y)
+    wait(1s)
+  }
+
+  wait(14s)
+  expect_dollops(tab, three_places, 3000)
+  noted = figures(tab)
+  for (button, end) in [
+    ("Take back", Figures { in_bag: 300_000, in_air: 0, laid_down: 0 }),
+    ("Put back", noted),
+  ] {
+    for _ in 0..3 {
+      expect tab.is_enabled(button)
+      tab.click(button)
+      wait(100ms)
+    }
+
+    expect tab.is_disabled(button) and figures(tab) == end
+  }
+
+  wait(3s)
+  reload(tab)
+  expect figures(tab) == noted
+}
+
+test "a second after letting go, the bag is free, and little more has left it" {
+  set_time_limit(5m)
+  tab = open_still_page()
+  press_for(tab, 2s, -50.0, -30.0)
+  in_bag = figures(tab).in_bag
+  wait(1s)
+
+  // Hiding the tab saves this very moment.
+  tab.hide()
+  wait(100ms)
+  expect is_free(kept(tab).table)
+  tab.show()
+  wait(14s)
+  now = figures(tab)
+  expect in_bag - now.in_bag <= 200 and (now.laid_down - 3300).abs() <= 50 and now.in_air < 100
 }

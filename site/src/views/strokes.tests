@@ -67,7 +67,7 @@ test "a thread that was in the air hangs from the bag again, and comes down ther
   set_time_limit(5m)
   tab = open_bare_page()
   press_for(tab, 2s, -50.0, -30.0)
-  wait(500ms)
+  wait(200ms)
   before = figures(tab)
   pipe_a_dollop(tab, 50.0, -30.0)
   use(tab, "Take back")
