@@ -292,7 +292,7 @@ fn end_rope(edit table: Turntable, aim: Vec2, next: Controls) {
   expect is_free(table) and in_bag - table.piping.icing.in_bag <= 200
 }
 
-fn distance_from_stroke(spot: Vec2, from: Vec2, to: Vec2) -> F64 {
+pub fn distance_from_stroke(spot: Vec2, from: Vec2, to: Vec2) -> F64 {
   along = (to - from).normalize_or_zero()
   (spot - from - along * (spot - from).dot(along).clamp(0.0, (to - from).length())).length()
 }

@@ -3,7 +3,7 @@ import ../helpers {
   Figures, figures, flow, open_page, open_still_page, point_at, press_for, reload, seen_at,
 }
 import ../keeper { kept, kept_dabs }
-import ../physics/turntable { is_free }
+import ../physics/turntable { distance_from_stroke, is_free }
 import ../rules/dab { Dab }
 
 with test_tabs
@@ -154,4 +154,140 @@ test "a second after letting go, the bag is free, and little more has left it" {
   wait(14s)
   now = figures(tab)
   expect in_bag - now.in_bag <= 200 and (now.laid_down - 3300).abs() <= 50 and now.in_air < 100
+}
+
+// Holds still for a second, drags evenly, and lets go.
+fn draw_stroke(tab: BrowserTab, from: Vec2, to: Vec2, seconds: Int) {
+  point_at(tab, from.x, from.y)
+  tab.pointer_down()
+  wait(1s)
+  for step in 1..=seconds * 10 {
+    spot = from.mix(to, F64(step) / F64(seconds * 10))
+    point_at(tab, spot.x, spot.y)
+    wait(100ms)
+  }
+
+  tab.pointer_up()
+}
+
+fn has_icing_between(dabs: [Dab], left: F64, right: F64) -> Bool {
+  dabs.any(dab => {
+    joined = dab.place.previous.map(index => dabs[index].spot.x) else dab.spot.x
+    min(dab.spot.x, joined) - dab.radius < right and max(dab.spot.x, joined) + dab.radius > left
+  })
+}
+
+test "four strokes write HI" {
+  set_time_limit(5m)
+  tab = open_still_page()
+  tab.type("Height", "25")
+  tab.type("Squeeze", "60")
+  expect tab.is_visible("1.3 mL a second")
+  strokes = [
+    (vec2(-50.0, 30.0), vec2(-50.0, -30.0)),
+    (vec2(-10.0, 30.0), vec2(-10.0, -30.0)),
+    (vec2(-50.0, 0.0), vec2(-10.0, 0.0)),
+    (vec2(50.0, 30.0), vec2(50.0, -30.0)),
+  ]
+  for (from, to) in strokes {
+    draw_stroke(tab, from, to, 1)
+    wait(1s)
+  }
+
+  wait(14s)
+  dabs = kept_dabs(tab)
+  expect not has_icing_between(dabs, 16.0, 24.0)
+
+  // A crumb may come off a rope's point as it lands.
+  ropes =
+    List.filled_by(dabs.size, i => i).filter(rope => dabs.count(dab => dab.place.rope == rope) > 10)
+  expect ropes.size == 4
+  for i, (from, to) in strokes {
+    spots = dabs.filter(dab => dab.place.rope == ropes[i]).map(dab => dab.spot)
+    expect spots.all(
+      spot => distance_from_stroke(spot, from, to) < 15.0 or (spot - to).length() < 25.0
+    )
+    expect [from, to].all(end => spots.any(spot => (spot - end).length() < 7.0))
+  }
+}
+
+fn hold_space(tab: BrowserTab, time: Duration) {
+  tab.key_down("space")
+  wait(time)
+  tab.key_up("space")
+}
+
+test "the arrow keys don't drag a rope that the space bar has let go of, however soon they come" {
+  set_time_limit(5m)
+  tab = open_still_page()
+  tab.focus(css("canvas"))
+  for _ in 0..30 { tab.press("left") }
+  for _ in 0..11 { tab.press("down") }
+  hold_space(tab, 2s)
+  wait(each(1s, 0s))
+  for _ in 0..22 { tab.press("right") }
+  hold_space(tab, 2s)
+  wait(15s)
+  expect_dollops(tab, three_places[..2], 3000)
+  expect not has_icing_between(kept_dabs(tab), -10.0, 10.0)
+}
+
+test "a press that comes at once starts its own rope, even after a stray tap" {
+  set_time_limit(5m)
+  tab = open_still_page()
+  press_for(tab, 2s, -45.0, -30.0)
+  press_for(tab, 2s, 45.0, -30.0)
+  press_for(tab, 0s, -60.0, 40.0)
+  wait(100ms)
+  press_for(tab, 2s, 0.0, 45.0)
+  wait(3s)
+  expect_dollops(tab, three_places, 3000)
+}
+
+test "a press that Take back or a reload ends isn't dragged once it's back" {
+  set_time_limit(5m)
+  tab = open_still_page()
+  point_at(tab, -45.0, -30.0)
+  tab.pointer_down()
+  wait(2s)
+  if each(true, false) {
+    for keys in ["ctrl+z", "ctrl+shift+z"] { tab.press(keys) }
+  } else {
+    reload(tab)
+  }
+
+  tab.pointer_up()
+  press_for(tab, 2s, 45.0, -30.0)
+  wait(3s)
+  expect_dollops(tab, three_places[..2], 1000)
+}
+
+// Whether one unbroken rope reaches from one x to another.
+fn has_rope_across(dabs: [Dab], left: F64, right: F64) -> Bool {
+  dabs.any(first => {
+    first.spot.x <= left
+      and dabs.any(dab => dab.place.rope == first.place.rope and dab.spot.x >= right)
+  })
+}
+
+test "a rope isn't broken while its press is held" {
+  set_time_limit(5m)
+  tab = open_still_page()
+  draw_stroke(tab, vec2(-50.0, -30.0), vec2(50.0, -30.0), 2)
+  wait(15s)
+  expect has_rope_across(kept_dabs(tab), -25.0, 25.0)
+}
+
+test "with Steady, letting go ends nothing" {
+  set_time_limit(5m)
+  tab = open_still_page()
+  tab.click("Steady")
+  press_for(tab, 2s, -45.0, -30.0)
+  in_bag = figures(tab).in_bag
+  wait(1s)
+  expect (in_bag - figures(tab).in_bag - 2133).abs() <= 32
+  press_for(tab, 2s, 45.0, -30.0)
+  tab.click("By hand")
+  wait(15s)
+  expect has_rope_across(kept_dabs(tab).filter(dab => dab.spot.y < -20.0), -35.0, 1.0)
 }
