@@ -166,6 +166,13 @@ fn Piping.pinch(edit self) -> Int {
 
 // Whether the nozzle is joined to the cake, or to any more icing than its last drop.
 pub fn Piping.holds_rope(self) -> Bool {
+  // Otherwise there's a break between the nozzle and any bead that's on the cake.
+  claim result or every i, bead in @icing.thread.beads {
+    if bead.link is :rooted(_) {
+      any later in @icing.thread.beads[i + 1..] { later.is_loose() }
+    }
+  }
+
   beads = @icing.thread.beads
   lowest = @lowest_on_nozzle() else return false
   hanging = beads[lowest..max(beads.size - beads_in_nozzle, lowest)]

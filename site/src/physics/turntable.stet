@@ -149,6 +149,30 @@ pub fn Turntable.hang(self) -> F64 {
 }
 
 fn Turntable.step(edit self, controls: Controls) {
+  // For as long as a rope that's been let go of is on the bag, no aim can drag it, and no squeeze
+  // can add to it.
+  spec is_trailing = old @rope is :ending(_) and (old @piping).holds_rope()
+  claim if is_trailing { identical(@rope, old @rope) }
+  claim if is_trailing and old @rope is :ending(end) {
+    (from, to) = (old @nozzle.position.xy(), @nozzle.position.xy())
+    identical(to, from) or identical(to, step_toward(from, end))
+  }
+
+  claim if is_trailing and 0.0 <= old @nozzle.speed <= 1e9 {
+    0.0 <= @nozzle.speed <= old @nozzle.speed
+  }
+
+  // Nothing is pinched off while icing flows by itself, or while a press is held.
+  claim if old @rope is :unheld or (old @rope is :pressed and controls.squeeze > 0.0) {
+    @rope is not :ending(_) and Piping.slacken never called
+  }
+
+  claim before Piping.step(_, _, is_pinching) {
+    if is_pinching {
+      old @rope is :ending(_) or (old @rope is :pressed and controls.squeeze == 0.0)
+    }
+  }
+
   @turns_a_minute = eased(@turns_a_minute, controls.turns_a_minute, 0.25)
   @angle = (@angle + @turns_a_minute * tau / 60.0 * step_seconds).floor_mod(tau)
   @sway.step(step_seconds)
@@ -167,6 +191,9 @@ fn Turntable.step(edit self, controls: Controls) {
 // Once a rope is let go of, its flow dies away, or stops at once if the bag is squeezed again. Then
 // the bag pinches it off. Returns whether it's pinching now.
 fn Turntable.tend_rope(edit self, controls: Controls) -> Bool {
+  claim identical(@nozzle, old @nozzle) or identical(@nozzle, Nozzle { ..old @nozzle, speed: 0.0 })
+  claim if old @rope is :ending(_) and (old @piping).holds_rope() { identical(@rope, old @rope) }
+
   // This moment has come back from the middle of a press, which is over by now.
   if @rope is :pressed and controls.squeeze == 0.0 { @let_go(@nozzle.position.xy()) }
 
@@ -188,6 +215,12 @@ fn Turntable.may_pipe(self, aim: Vec2) -> Bool {
 }
 
 fn Turntable.move_bag(edit self, controls: Controls, is_pinching: Bool) {
+  claim identical(@rope, old @rope) and identical(@nozzle.speed, old @nozzle.speed)
+  claim if @rope is :ending(end) {
+    (from, to) = (old @nozzle.position.xy(), @nozzle.position.xy())
+    identical(to, if is_pinching { from } else { step_toward(from, end) })
+  }
+
   at = @nozzle.position
   aim = if @rope is :ending(end) { end } else { controls.aim }
   pile = @pile_under_bag()
