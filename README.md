@@ -38,7 +38,8 @@ The page decorates a cake by itself, until you change a setting or take the bag.
   hundredths of a second that the pinch takes. The next rope starts at its own place, so a press
   that's over before the bag gets there pipes nothing, however soon it came.
 - The rest of the rope goes slack, so that it doesn't topple like a pole. On a bare cake that stands
-  still, it comes down along the stroke or within 25 mm of its end. A turning stand carries it.
+  still, it comes down along the stroke or within 25 mm of its end. On a pile that has spread wider
+  than that, it can creep further with the pile. A turning stand carries it.
 - Ending a rope is part of its stroke. A moment that comes back with its rope half ended, by either
   button, Undo or a reload, goes on ending it.
 
@@ -122,6 +123,22 @@ in the air. Rope that has been laid never parts, though after a drop or a melt o
   whole.
 - Only tested: where the physics moves the thread, and so when it gets thin, and that the picture
   keeps it in the nozzle while a tower sways.
+
+**A rope that's been let go of isn't dragged.** Its pinch only moves the thread, so the proofs above
+cover its break too.
+
+- Proved: in each step for which such a rope is still on the bag, the bag keeps its spot or moves
+  toward the end of that stroke, wherever it's aimed, and its flow gets no faster. It doesn't count
+  as free while any thread joins the nozzle to the cake.
+- Proved: a rope is only pinched, or made slack, once it's been let go of or its press is over.
+  Letting go ends one just when a press is held with By hand chosen. That order itself changes no
+  icing, and begins, counts or loses no stroke.
+- Only tested: that the page passes on the end of each press and its place, how soon the bag is
+  free, how much more leaves it, where the rope comes down, and when and where the next starts.
+  Over about 1,000 random presses, which emptied five bags, the bag was always free within 0.3
+  seconds, and at most 160 µL followed.
+- Checked by hand, when letting go was added: that the tour and each recipe laid exactly the icing
+  that they did before.
 
 **New icing lands on top of whatever is already there.** Two pieces overlap if, seen from above,
 their middles are closer than 85% of their two radii added together. Any further apart they only
