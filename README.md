@@ -37,9 +37,9 @@ The page decorates a cake by itself, until you change a setting or take the bag.
   If it's squeezed again, the last of the flow stops at once, and it only waits for the few
   hundredths of a second that the pinch takes. The next rope starts at its own place, so a press
   that's over before the bag gets there pipes nothing, however soon it came.
-- The rest of the rope goes slack, so that it doesn't topple like a pole. On a bare cake that stands
-  still, it comes down along the stroke or within 25 mm of its end. On a pile that has spread wider
-  than that, it can creep further with the pile. A turning stand carries it.
+- The rope's last centimeter goes slack, so that it lies down, and doesn't topple like a pole or
+  stick out. On a bare cake that stands still, the rope comes down along the stroke or within 25 mm
+  of its end. On a pile that has spread wider, it can creep further. A turning stand carries it.
 - Ending a rope is part of its stroke. A moment that comes back with its rope half ended, by either
   button, Undo or a reload, goes on ending it.
 
@@ -135,7 +135,7 @@ cover its break too.
   icing, and begins, counts or loses no stroke.
 - Only tested: that the page passes on the end of each press and its place, how soon the bag is
   free, how much more leaves it, where the rope comes down, and when and where the next starts.
-  Over about 1,000 random presses, which emptied five bags, the bag was always free within 0.3
+  Over about 640 random presses, which emptied five bags, the bag was always free within 0.3
   seconds, and at most 160 µL followed.
 - Checked by hand, when letting go was added: that the tour and each recipe laid exactly the icing
   that they did before.

@@ -175,9 +175,11 @@ test "thread that's still on its way down is kept as it falls" {
   tab.click("By hand")
   wait(15s)
   tab.press_in(css("canvas"), "left")
-  tab.key_down("space")
+
+  // A press would end its rope, but this is left hanging.
+  tab.click("Steady")
   wait(100ms)
-  tab.key_up("space")
+  tab.click("By hand")
   wait(1500ms)
   (written, before) = (kept_bytes(tab), figures(tab))
   wait(1200ms)

@@ -15,8 +15,8 @@ const air_drag = 8.0
 const chilled_viscosity = 30_000.0
 const warm_viscosity = 16_000.0
 
-// A slack rope keeps this share of its viscosity. At its full stiffness it would topple like a
-// pole, and its last few millimeters would stick out from the pile for a minute.
+// A rope's slack tip keeps this share of its viscosity. At its full stiffness it would topple like
+// a pole, or stick out from the pile for a minute.
 const slack_share = 0.1
 
 // Icing resists stretching this many times more than a syrup that bends as easily.

@@ -25,6 +25,9 @@ const longest_bead = 2.6
 // A pinch draws the thread out this fast, in millimeters a second. It's too thin after about 5 mm.
 const pinch_speed = 150.0
 
+// This much of a rope goes slack. Any more would coil so tightly that dollops stacked into spires.
+const slack_beads = 7
+
 // A thread that breaks by itself can leave this many units hanging from the last drop.
 const longest_wisp = 8
 
@@ -179,9 +182,10 @@ pub fn Piping.holds_rope(self) -> Bool {
   not beads[lowest].is_loose() or hanging.sum(bead => Int(bead.units)) > longest_wisp
 }
 
-// All that has come away from the nozzle goes slack.
+// The tip of the rope that has just come off the nozzle goes slack.
 pub fn Piping.slacken(edit self) {
-  for index in 0..(@lowest_on_nozzle() else 0) { @icing.slacken(index) }
+  end = @lowest_on_nozzle() else return
+  for index in max(end - slack_beads, 0)..end { @icing.slacken(index) }
 }
 
 // The lowest bead of the piece that the nozzle holds.

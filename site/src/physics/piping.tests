@@ -107,7 +107,7 @@ test "a last drop is no rope, whether it's left by a pinch or by a thread that b
 }
 
 // Left stiff, the first topples to 20 mm, and the second leaves a stub sticking out of its pile.
-test "a rope that goes slack comes down where it stood, to its very tip" {
+test "a rope whose tip goes slack comes down where it stood, and leaves no stub" {
   (height, speed, steps) = each((50.0, 30.0, 720), (35.0, 107.0, 500))
   nozzle = Nozzle { position: vec3(0.0, 0.0, height), speed }
   var piping = Piping()

@@ -282,14 +282,16 @@ pub fn is_free(table: Turntable) -> Bool {
 fn end_rope(edit table: Turntable, aim: Vec2, next: Controls) {
   (in_bag, from) = (copy table.piping.icing.in_bag, table.nozzle.position.xy())
   table.let_go(aim)
-  var steps = 0
+  var steps = 0, was_free = false
   while table.rope is :ending(_) {
+    // The last of these steps may already squeeze out some of the next rope.
+    was_free = is_free(table)
     expect steps < 160 and distance_from_stroke(table.nozzle.position.xy(), from, aim) < 1e-6
     expect hop_in_a_step(edit table, next).is_short()
     steps += 1
   }
 
-  expect is_free(table) and in_bag - table.piping.icing.in_bag <= 200
+  expect was_free and in_bag - table.piping.icing.in_bag <= 200
 }
 
 pub fn distance_from_stroke(spot: Vec2, from: Vec2, to: Vec2) -> F64 {
@@ -396,6 +398,11 @@ test "a turning stand goes on turning, and carries the end of the rope with it" 
   expect (turned(last.spot, 2.4) - turning.aim).length() < 25.0
 }
 
+// The first dab of each rope, leaving out any crumb that came off a rope's point as it landed.
+pub fn long_ropes(dabs: [Dab]) -> List<Int> {
+  List.filled_by(dabs.size, i => i).filter(rope => dabs.count(dab => dab.place.rope == rope) > 10)
+}
+
 // Steps until some icing leaves the bag, and returns how many seconds that took.
 fn wait_for_icing(edit table: Turntable, controls: Controls) -> F64 {
   var steps = 0
@@ -420,8 +427,9 @@ test "the next press starts a rope at its own place, and is only late if it come
   unended.advance(between, pause)
   delay = wait_for_icing(edit table, second.pressed()) - wait_for_icing(edit unended, second)
   expect delay <= if pause < 1.0 { 0.7 } else { 0.0 }
-  run(edit table, second.pressed(), 2)
-  starts = table.piping.icing.heap.dabs.filter(dab => dab.place.previous is none)
+  run(edit table, second.pressed(), 3)
+  dabs = table.piping.icing.heap.dabs
+  starts = long_ropes(dabs).map(rope => dabs[rope])
   expect starts.size == 2 and (starts[1].spot - second.aim).length() < 10.0
 }
 
@@ -437,4 +445,20 @@ test "a moment from the middle of a press, or of its ending, ends its rope when 
   run(edit back, Controls { ..still.at_rest(), aim: vec2(70.0, 0.0) }, 2)
   expect is_free(back) and back.piping.icing.in_bag == table.piping.icing.in_bag
   expect back.piping.icing.heap.dabs.all(dab => dab.spot.length() < 20.0)
+}
+
+// When the whole rope went slack, these climbed on each other until they blocked the bag.
+test "a row of short presses stays a low ridge" {
+  set_time_limit(120s)
+  var controls = Controls { ..still, height: 48.0, squeeze: 100.0, paste: Paste { warmth: 0.2 } }
+  controls.aim = vec2(66.0, -30.0)
+  var table = after(controls.at_rest(), each(1, 2, 3))
+  for _ in 0..22 {
+    table.advance(controls.pressed(), 0.5)
+    table.let_go(controls.aim)
+    run(edit table, controls.at_rest(), 1)
+    controls.aim.x -= 6.0
+  }
+
+  expect table.piping.icing.heap.dabs.all(dab => dab.top < 55.0)
 }

@@ -3,7 +3,7 @@ import ../helpers {
   Figures, figures, flow, open_page, open_still_page, point_at, press_for, reload, seen_at,
 }
 import ../keeper { kept, kept_dabs }
-import ../physics/turntable { distance_from_stroke, is_free }
+import ../physics/turntable { distance_from_stroke, is_free, long_ropes }
 import ../rules/dab { Dab }
 
 with test_tabs
@@ -197,10 +197,7 @@ test "four strokes write HI" {
   wait(14s)
   dabs = kept_dabs(tab)
   expect not has_icing_between(dabs, 16.0, 24.0)
-
-  // A crumb may come off a rope's point as it lands.
-  ropes =
-    List.filled_by(dabs.size, i => i).filter(rope => dabs.count(dab => dab.place.rope == rope) > 10)
+  ropes = long_ropes(dabs)
   expect ropes.size == 4
   for i, (from, to) in strokes {
     spots = dabs.filter(dab => dab.place.rope == ropes[i]).map(dab => dab.spot)
