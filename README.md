@@ -136,7 +136,8 @@ cover its break too.
 - Only tested: that the page passes on the end of each press and its place, how soon the bag is
   free, how much more leaves it, where the rope comes down, and when and where the next starts.
   Over about 640 random presses, which emptied five bags, the bag was always free within 0.3
-  seconds, and at most 160 µL followed.
+  seconds, and at most 160 µL followed. The 25 mm is measured to the rope's middle. In 3,000 quick
+  flicks, mostly from high up, that swung at most 24 mm past the end, and its edge just over 26.
 - Checked by hand, when letting go was added: that the tour and each recipe laid exactly the icing
   that they did before.
 

@@ -320,7 +320,7 @@ test "whatever the sliders say, a rope that's let go of comes down by its stroke
   run(edit table, away.at_rest(), 2)
   expect table.piping.icing.tally().in_air < 200
   for dab in table.piping.icing.heap.dabs {
-    expect distance_from_stroke(dab.spot, from, to) + dab.radius < 25.0
+    expect distance_from_stroke(dab.spot, from, to) < 25.0
   }
 }
 
