@@ -319,9 +319,7 @@ test "whatever the sliders say, a rope that's let go of comes down by its stroke
   end_rope(edit table, controls.aim, if is_pressed_again { away } else { away.at_rest() })
   run(edit table, away.at_rest(), 2)
   expect table.piping.icing.tally().in_air < 200
-  for dab in table.piping.icing.heap.dabs {
-    expect distance_from_stroke(dab.spot, from, to) < 25.0
-  }
+  for dab in table.piping.icing.heap.dabs { expect distance_from_stroke(dab.spot, from, to) < 25.0 }
 }
 
 test "however the bag is pressed and let go near a tower, it's soon free, and drags nothing" (
