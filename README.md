@@ -104,7 +104,9 @@ the bag is empty. So "Laid down" never gets to 300,000.
   frame reports each of them. As time passes, none goes back into the bag or comes up off the cake.
   Landing moves just that piece's units, and slumping, melting and poking move none.
 - Proved: scraping puts it all in the bag. Undo brings back exactly the cake that was scraped, and
-  keeps the one that it takes off the stand.
+  keeps the one that it takes off the stand. That's only about the moment of the Undo. If the cake
+  was scraped while icing flowed, the bag can then drag a rope across it, which is a bug in
+  REVIEWS.md.
 - Only tested: that the page shows the tally, that its buttons ask for the right cake, and that the
   bag empties as fast as the slider says.
 
@@ -124,20 +126,22 @@ in the air. Rope that has been laid never parts, though after a drop or a melt o
 - Only tested: where the physics moves the thread, and so when it gets thin, and that the picture
   keeps it in the nozzle while a tower sways.
 
-**A rope that's been let go of isn't dragged.** Its pinch only moves the thread, so the proofs above
-cover its break too.
+**A rope that's been let go of isn't dragged.** Pinching it off only stretches the thread, so the
+proofs above cover its break too.
 
-- Proved: in each step for which such a rope is still on the bag, the bag keeps its spot or moves
-  toward the end of that stroke, wherever it's aimed, and its flow gets no faster. It doesn't count
-  as free while any thread joins the nozzle to the cake.
-- Proved: a rope is only pinched, or made slack, once it's been let go of or its press is over.
-  Letting go ends one just when a press is held with By hand chosen. That order itself changes no
-  icing, and begins, counts or loses no stroke.
-- Only tested: that the page passes on the end of each press and its place, how soon the bag is
-  free, how much more leaves it, where the rope comes down, and when and where the next starts.
-  Over about 640 random presses, which emptied five bags, the bag was always free within 0.3
-  seconds, and at most 160 µL followed. The 25 mm is measured to the rope's middle. In 3,000 quick
-  flicks, mostly from high up, that swung at most 24 mm past the end, and its edge just over 26.
+- Proved: the end of a press counts as letting go just when By hand is chosen. Letting go doesn't
+  itself change any icing, or begin, count or lose a stroke.
+- Proved: while a rope that's being ended still joins the nozzle to the cake, the bag ignores where
+  it's aimed, and its flow gets no faster.
+- Only tested: that letting go starts that ending, and that it goes on after Take back, Put back or
+  a reload. So is that the bag heads for the end of the stroke, even if another tap comes, and that
+  a rope which hasn't reached the cake yet isn't dragged either.
+- Only tested: that no other rope is pinched off or goes slack, such as Steady's.
+- Only tested: how soon the bag is free, how much more leaves it, where the rope comes down, and
+  when and where the next starts. Over about 640 random presses, which emptied five bags, the bag
+  was always free within 0.3 seconds, and at most 160 µL followed. The 25 mm is measured to the
+  rope's middle. In 3,000 quick flicks, mostly from high up, the middle swung at most 24 mm past the
+  end of the stroke, and the edge just over 26.
 - Checked by hand, when letting go was added: that the tour and each recipe laid exactly the icing
   that they did before.
 
