@@ -69,3 +69,72 @@ now says that those parts are only tested.
 - A moment that's taken or put back forgets that its rope was let go of.
 
 I ran tests on the second and the third, and they caught each.
+
+## 2027-01-08, of 378e06d
+
+A second look at the same code, at what the review above left out: the picture, small screens, and
+what the browser can do to a page. All of it was seen in the release build, in Chromium. The bug
+above is still open. None of the three below loses any icing.
+
+### Bug: after the browser's graphics restart, the cake is gone and nothing is ever erased
+
+**Input.** Stop the show, set Spin to 0, and pipe a dollop at (0, 0). Have the browser lose and
+restore its canvases, as it does when the graphics driver resets. Pipe a dollop at (-40, 0), scrape,
+and press "Save a picture". I used DevTools' `Browser.crashGpuProcess`, with Chromium started with
+`--enable-gpu --use-gl=angle --use-angle=swiftshader --ignore-gpu-blocklist
+--enable-unsafe-swiftshader --enable-gpu-rasterization`.
+
+**Right answer.** A bare cake on its stand, under one bag, on the page and in the picture. The
+browser had restored the canvas, and the amounts said that all 300,000 µL was in the bag.
+
+**What it did.** The cake and its plate vanished, but for the drips and the pearls. Each frame was
+drawn over the last, so there were several bags, and both dollops still showed 30 seconds after the
+scrape, beside "Laid down 0 µL". The saved picture was the same, and there was no notice. During the
+tour, the coils smeared into a band. Resizing the window or pressing "From above" put it right.
+
+### Bug: "The cake is back." when it has just been taken away
+
+**Input.** On a bare cake, pipe a dollop. Scrape, press Undo, and then press Switch back.
+
+**Right answer.** The stand is bare again, so the notice should say so, as the scrape's did.
+
+**What it did.** It said "The cake is back." over a bare stand, with 300,000 µL in the bag. Its
+button does bring the dollop back.
+
+### Bug: on a small phone held sideways, the controls overlap
+
+**Input.** Open the page on a touch screen of 640 by 360, 667 by 375 or 568 by 320.
+
+**Right answer.** The title, the buttons, the tools and the hint are clear of each other, as they
+are at 740 by 360, and upright at 320 by 568.
+
+**What it did.** Take back covers the end of the title, which at 640 reads "Icing on the Turn". The
+hint there has one word to a line, and runs into the panel. At 568 the buttons also cover part of
+the caption, and the tools and the hint lie over the panel's own controls.
+
+### For the owner to decide
+
+1. **Should taking the bag from the tour, or choosing a recipe, end the rope first?** README.md says
+   that only letting go ends one, and the ticket keeps the recipes as they were. But:
+   - Watch the tour for eight seconds, and press at (-50, -10). The tour's rope is dragged to the
+     press, in a straight line of about 12 cm across the cake. That's a newcomer's first press, and
+     it looks just like what the ticket complains of.
+   - On a still cake, let Steady pipe at (-55, -20) for three and a half seconds, and choose Coils.
+     The bag leaves a thin tail, and crumbs along its way. If By hand is chosen just after Coils,
+     the bag still sets off a second later, and the trail is about 4 cm long.
+2. **Should the page work with high-contrast colors?** With `forced-colors: active`, the five
+   flavors that aren't chosen are identical empty rings, which only their tooltips tell apart.
+
+### What else was tried, and held
+
+- Keeping: the site's data cleared under an open page, a full quota that was then freed, four
+  crashes of the tab while it piped, and Back after another tab had changed the cake. A cake that
+  the page of 1491cd1 kept in the middle of a press came back with its amounts, and its thread fell.
+- Size: a whole bag piped warm and thin, at the least Squeeze and the most Spin, came back after a
+  reload. JavaScript's heap stayed near 4 MB over those eight minutes and four idle ones, on a
+  clock that I stepped. I didn't measure the Wasm's memory.
+- Towers: five at full height, in a cluster and in a row. A swipe across the row leaned it by 2 cm.
+  Melting one of the cluster for 20 seconds left nothing seen to float.
+- Input: a second finger, a canceled touch, and turning the phone or changing tabs in the middle of
+  a press. Double-clicking Undo. Ctrl+Z with Caps Lock, and on German, Russian and Greek keyboards.
+- "Save a picture" of a crowded cake, three times over, took about 1.3 seconds each time.
