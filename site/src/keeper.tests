@@ -1,6 +1,7 @@
 import test_tabs { BrowserTab, becomes_true, css, wait }
 import ./helpers {
-  Figures, caption, figures, notices, open_page, open_still_page, pipe_a_dollop, reload, shows,
+  Figures, caption, figures, notices, open_page, open_still_page, pipe_a_dollop, press_for, reload,
+  shows,
 }
 import ./keepsake { Keepsake, with_units_added }
 import ./rules/dab { Dab }
@@ -324,20 +325,49 @@ test "a tab that's only watched overwrites nothing, though its tour goes on pipi
   expect figures(open_small_page()) == before
 }
 
-test "of two tabs that pipe at once, the one that goes on longer is kept" {
+test "a tab that's only shown again doesn't replace a cake that was decorated since" {
+  set_time_limit(5m)
+  first_tab_is = each("slumping", "piping", "given a flavor")
+  first = open_still_page()
+  first.type("Warmth", "35")
+  press_for(first, 2s, 0.0, 0.0)
+  if first_tab_is == "piping" { first.click("Steady") }
+  wait(2s)
+  first.hide()
+  second = open_page()
+  wait(300ms)
+  second.type("Warmth", "11")
+  for x in [-45.0, 45.0] { press_for(second, 4s, x, -30.0) }
+  wait(15s)
+  var noted = figures(second)
+  expect noted.laid_down > figures(first).laid_down + 15_000
+  second.close()
+  first.show()
+  wait(5s)
+  if first_tab_is == "given a flavor" {
+    first.click("Violet")
+    wait(2s)
+    noted = figures(first)
+  }
+
+  first.close()
+  expect figures(open_small_page()) == noted
+}
+
+test "of two tabs that pipe at once, the one that was touched last is kept" {
   set_time_limit(5m)
   tabs = [open_small_page(), open_small_page()]
   tabs[0].click("Line")
   tabs[1].click("Loops")
   wait(2s)
-  (early, late, height) = each((0, 1, 52), (1, 0, 22))
-  tabs[early].click("By hand")
+  (touched, height) = each((0, 22), (1, 52))
+  tabs[touched].click("By hand")
 
-  // Its icing goes on changing for just over seven seconds, as it comes down and slumps.
+  // Its icing is at rest after just over seven seconds, and the other tab's is still flowing.
   wait(9s)
   for _ in 0..10 {
     wait(200ms)
-    expect kept(tabs[late]).dials.height == height
+    expect kept(tabs[touched]).dials.height == height
   }
 }
 
