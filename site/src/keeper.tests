@@ -371,10 +371,120 @@ test "of two tabs that pipe at once, the one that was touched last is kept" {
   }
 }
 
+// On the small page, this is beside the cake and far from any icing.
+fn press_the_wall(tab: BrowserTab) {
+  tab.point_at(css("canvas"), 5.0, 150.0)
+  tab.pointer_down()
+  wait(300ms)
+  tab.pointer_up()
+}
+
+test "whatever a tab's icing does, and however it's looked at, it doesn't take the keeping" {
+  set_time_limit(5m)
+  idle = open_small_page()
+  for (slider, value) in [("Spin", "0"), ("Warmth", "35")] { idle.type(slider, value) }
+  wait(2s)
+  match each("Steady", "In bursts", "Roses", "By hand", "Play them all", "a press", scrape) {
+    "a press" => {
+      idle.click("By hand")
+      idle.focus(css("canvas"))
+      idle.key_down("space")
+      wait(1s)
+      idle.key_up("space")
+    }
+    button => idle.click(button)
+  }
+
+  idle.hide()
+  worked = open_small_page()
+  worked.type("Height", "77")
+  wait(1500ms)
+  worked.close()
+  written = kept_bytes(idle)
+  expect kept(idle).dials.height == 77
+  idle.show()
+  wait(3s)
+  for button in ["Rose", "From above", "Save a picture", "Poke", css("canvas"), "Melt"] {
+    idle.click(button)
+  }
+
+  press_the_wall(idle)
+  for button in ["Pipe", "Play them all", "Stop the show"] { idle.click(button) }
+  wait(1s)
+
+  // This tap is over before anything leaves the bag.
+  idle.click(css("canvas"))
+  idle.press("left")
+  wait(2s)
+  idle.hide()
+  wait(1s)
+  expect kept_bytes(idle) == written
+}
+
+test "each kind of work takes the keeping from a tab that goes on piping" {
+  set_time_limit(5m)
+  mine = open_with_a_dollop()
+  other = open_small_page()
+  other.click("Line")
+  works = [
+    "Pipe", "Melt", scrape, "Undo", "Switch back", "Take back", "Put back", "Spin", "Violet",
+    "Round tip", "Steady", "left", "Tower",
+  ]
+  for i, work in works {
+    other.type("Height", "{20 + i}")
+    wait(1200ms)
+    expect kept(other).dials.height == 20 + i
+    match work {
+      "Pipe" | "Melt" => {
+        mine.click(work)
+        mine.focus(css("canvas"))
+        mine.key_down("space")
+        wait(300ms)
+        mine.key_up("space")
+      }
+      "Spin" => mine.type("Spin", "5")
+      "left" => mine.press_in(css("canvas"), "left")
+      button => mine.click(button)
+    }
+
+    wait(1200ms)
+    expect (work, kept(mine).dials.height) == (work, 48)
+  }
+}
+
+// What's kept may be two seconds old, and Line pipes 853 µL a second.
+fn is_keeping_up_with_line(tab: BrowserTab) -> Bool {
+  0 <= kept(tab).table.piping.icing.in_bag - figures(tab).in_bag < 1700
+}
+
+test "a newer tab that chooses what's already chosen leaves the keeping with one that's piping" {
+  set_time_limit(5m)
+  first = open_small_page()
+  first.click("Line")
+  wait(3s)
+  second = open_small_page()
+  second.click("By hand")
+  wait(3s)
+  second.close()
+  expect is_keeping_up_with_line(first)
+}
+
+test "a tab that pipes by itself is kept again once storage is freed or cleared" {
+  set_time_limit(5m)
+  tab = open_small_page()
+  is_full = each(true, false)
+  tab.set_storage_full(is_full)
+  tab.click("Line")
+  wait(3s)
+  if is_full { tab.set_storage_full(false) } else { tab.store(:local, change_key, none) }
+  wait(3s)
+  expect is_keeping_up_with_line(tab)
+}
+
 test "a time of change that's damaged, or in the future, doesn't stop the keeping" {
   set_time_limit(5m)
   tab = open_small_page()
-  tab.store(:local, change_key, each("soon", "9000000000000000"))
+  tab.store(:local, change_key, each("soon", "9000000000000000", "9223372036854775807"))
   tab.click("Tower")
   wait(3s)
   expect kept_dabs(tab).size > 50 and notices(tab) == 0
