@@ -76,12 +76,15 @@ began took no longer than the others, at about 30 ms.
 - While the icing is at rest and no setting changes, nothing is written until the tab is hidden, so
   the stand's angle and the bag's place may be older than that. The thread is at rest until it has
   come down by a millimeter, on average. A save that the browser refused is still tried again.
-- Keeping starts once you pipe, melt, scrape, take or put back, or choose a recipe, a flow, a
-  flavor, a tip or a slider's setting. Until then a tab overwrites nothing, so if you only watch a
-  cake that came back, the next reload opens on the same moment.
-- With several tabs, the cake that's kept is the one whose icing or settings changed last. Icing
-  that slumps is a change, and so is taking or putting back, but a stand that only turns isn't. One
-  tab never changes another's stand.
+- The cake that's kept is that of the tab where you last worked. Work is piping, melting, scraping,
+  Undo, Switch back, taking or putting back, or changing a recipe, the flow, the flavor, the tip or
+  a slider. Steering the bag with Steady or In bursts chosen counts as piping.
+- Icing that flows, falls or slumps by itself is saved by that tab, but never takes the keeping from
+  another. Nor does poking, looking, starting or stopping the tour, choosing what's already chosen,
+  or a press that pipes or melts nothing. One tab never changes another's stand.
+- Until you work in it, a tab overwrites nothing, so if you only watch a cake that came back, the
+  next reload opens on the same moment. In a visit that opened with the tour, any choice or any
+  press with Pipe or Melt starts the keeping too, unless you've worked in another tab since.
 - If the browser won't keep the cake, the page says so once a visit, and carries on. If what was
   kept can't be read, or breaks a rule, the page says so and opens with the tour. It does the same
   if the browser hasn't handed the cake over in ten seconds.

@@ -6,8 +6,8 @@ import ./studio { Change, Homecoming, Studio }
 
 const cake_key = "icing-cake"
 
-// This holds the time of the last change in any tab that's keeping its cake. Only the tab that made
-// that change may save.
+// This holds the time of the person's last work, in any tab. Only the tab that they did it in may
+// save. Work is piping, melting, scraping, swapping, taking or putting back, or changing a setting.
 const change_key = "icing-changed-at"
 
 // This leaves a second for the writing, before what's kept is two seconds old.
@@ -17,8 +17,10 @@ const pause_between_saves = 1s
 const longest_fetch = 10s
 
 // Nothing is kept for someone who has only watched.
-var is_keeping = false
-var changed_at = Clock.now().ms()
+var worked_at: Int? = none
+var pressed_at: Int? = none
+var opened_at = next_time()
+var has_come_back = false
 var is_saved = false
 
 // A stand or a bag that has only moved isn't worth megabytes, until the tab is hidden.
@@ -26,36 +28,59 @@ var can_wait = false
 var next_save = Clock.monotonic()
 var has_warned = false
 
-// Choosing what was already chosen starts the keeping, but doesn't outrank another tab's change.
+// Choosing what was already chosen, or a press that does nothing, isn't work. It still starts the
+// keeping of a new cake, unless there's been work in another tab since this one opened.
 pub fn start() {
-  if @is_keeping { return }
-  @is_keeping = true
-  if last_change() is some(other) and other > @changed_at { return }
-  announce_change()
+  if not @has_come_back { count_work(@opened_at) }
+}
+
+pub fn note_work() { count_work(next_time()) }
+
+// A press with Pipe is only work once it has piped something. It then counts from when it began,
+// since its last drops may not leave the bag until the tab has been hidden and shown again.
+pub fn note_press() { @pressed_at = next_time() }
+
+pub fn forget_press() { @pressed_at = none }
+
+pub fn count_press() {
+  if @pressed_at is some(time) { count_work(time) }
+}
+
+fn count_work(time: Int) {
+  if @worked_at is some(latest) and latest >= time { return }
+  @worked_at = time
+  note(:decoration)
+  _ = hold_keeping()
 }
 
 pub fn note(change: Change) {
   if change is :nothing { return }
   @is_saved = false
-  if change is :motion { return }
-  @can_wait = false
-  if change is :falling { return }
-  @changed_at = Clock.now().ms()
-  if @is_keeping { announce_change() }
+  if change is not :motion { @can_wait = false }
 }
 
-fn announce_change() {
-  if not Storage.set(:local, change_key, "{@changed_at}") { warn() }
+// Returns whether this is the tab that was last worked in, and sees that the others know it.
+fn hold_keeping() -> Bool {
+  time = @worked_at else return false
+  if last_change() is some(last) and last >= time { return last == time }
+  is_announced = Storage.set(:local, change_key, "{time}")
+  if not is_announced { warn() }
+  is_announced
 }
 
 fn last_change() -> Int? { Storage.get(:local, change_key)?.to_int() }
+
+// This is later than any work so far, even if the clock has been put back.
+fn next_time() -> Int {
+  max(Clock.now().ms(), (last_change() else 0).saturating_add(1))
+}
 
 pub fn is_due() -> Bool {
   not @can_wait and not write.running and Clock.monotonic() >= @next_save
 }
 
 pub fn save(studio: Studio, dials: Dials) {
-  if not @is_keeping or @is_saved or last_change() != @changed_at { return }
+  if @is_saved or not hold_keeping() { return }
   (@is_saved, @can_wait) = (true, true)
   @next_save = Clock.monotonic() + pause_between_saves
   write(Files.from_bytes("cake", "application/octet-stream", studio.keepsake(dials)))
@@ -92,6 +117,8 @@ pub fn bring_back(edit studio: Studio) -> Homecoming {
     :unreadable => :damaged
   }
 
+  // A cake brings its own settings, in place of any that were chosen during the wait.
+  if homecoming is :cake(_, _) { (@has_come_back, @worked_at) = (true, none) }
   if homecoming is :damaged {
     toasts.show("The last cake couldn’t be brought back.", kind: :warning)
   }

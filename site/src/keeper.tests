@@ -409,13 +409,17 @@ test "whatever a tab's icing does, and however it's looked at, it doesn't take t
   }
 
   press_the_wall(idle)
-  for button in ["Pipe", "Play them all", "Stop the show"] { idle.click(button) }
-  wait(1s)
+  idle.click("Pipe")
 
-  // This tap is over before anything leaves the bag.
-  idle.click(css("canvas"))
-  idle.press("left")
+  // The tap is over before anything leaves the bag.
+  for button in ["Play them all", "Stop the show", css("canvas"), "Play them all"] {
+    idle.click(button)
+    wait(1s)
+  }
+
   wait(2s)
+  idle.press_in(css("canvas"), "left")
+  wait(1s)
   idle.hide()
   wait(1s)
   expect kept_bytes(idle) == written

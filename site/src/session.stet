@@ -52,21 +52,21 @@ pub fn open(edit studio: Studio) {
 
 pub fn set_dials(dials: Dials) {
   keeper.start()
-  if dials != @decorator.dials { keeper.note(:decoration) }
+  if dials != @decorator.dials { keeper.note_work() }
   @show = none
   @decorator.set_dials(dials)
 }
 
 pub fn set_rhythm(rhythm: Rhythm) {
   keeper.start()
-  if rhythm != @decorator.rhythm { keeper.note(:decoration) }
+  if rhythm != @decorator.rhythm { keeper.note_work() }
   @show = none
   @decorator.set_rhythm(rhythm)
 }
 
 pub fn follow(recipe: Recipe) {
   keeper.start()
-  if not @decorator.is_following(recipe) { keeper.note(:decoration) }
+  if not @decorator.is_following(recipe) { keeper.note_work() }
   @show = none
   @decorator.follow(recipe)
 }
@@ -89,6 +89,9 @@ pub fn pick_up(chosen: Tool) {
 pub fn aim_at(spot: Vec2) {
   if @is_touring { stop_tour() }
   @decorator.aim_at(spot)
+
+  // Steering a bag that flows by itself is piping too.
+  if @decorator.rhythm is not :by_hand { keeper.note_work() }
 }
 
 pub fn press(sight: Sight) {
@@ -98,6 +101,7 @@ pub fn press(sight: Sight) {
     :pipe => {
       aim_at(sight.spot)
       @decorator.squeeze()
+      keeper.note_press()
     }
     :poke => @orders.push(:poke(sight, prod))
     :melt => @orders.push(:begin(:melting))
@@ -122,7 +126,7 @@ pub fn release() {
 pub action scrape() {
   overlap if running
 
-  keeper.start()
+  keeper.note_work()
   @scrapes += 1
   id = @scrapes
   @orders.push(:scrape(id))
@@ -131,6 +135,7 @@ pub action scrape() {
 
   // There may be another cake on the stand by now, so taking that off can be undone too.
   while is_wanted {
+    keeper.note_work()
     @orders.push(:swap(id))
     is_wanted = await toasts.show_with_button("The cake is back.", "Switch back")
   }
@@ -143,8 +148,7 @@ pub fn take_back() { return_by(:take_back) }
 pub fn put_back() { return_by(:put_back) }
 
 fn return_by(order: Order) {
-  keeper.start()
-  keeper.note(:decoration)
+  keeper.note_work()
   scrape.stop()
   release()
   stop_tour()
@@ -161,7 +165,8 @@ pub fn keep(studio: Studio) { keeper.save(studio, @decorator.dials) }
 
 pub fn carry_out_orders(edit studio: Studio) {
   for order in @orders {
-    studio.carry_out(order)
+    has_melted = studio.carry_out(order)
+    if has_melted { keeper.note_work() }
     if order is :take_back | :put_back { @decorator.aim_at(studio.spot_of_bag()) }
   }
 
@@ -175,7 +180,10 @@ pub fn advance(edit studio: Studio, seconds: F64) {
   carry_out_orders(edit studio)
   if edit @show is some(show) and not show.guide(edit @decorator, seconds) { @show = none }
   if @decorator.take_new_stroke() { studio.carry_out(:begin(:piping)) }
+  in_bag = @report.tally.in_bag
   @report = studio.advance(@decorator.controls(), seconds)
+  if @decorator.rhythm is not :by_hand { keeper.forget_press() }
+  if @report.tally.in_bag < in_bag { keeper.count_press() }
   @offer = studio.offer()
   keeper.note(studio.take_change())
   if keeper.is_due() { keep(studio) }

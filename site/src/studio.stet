@@ -126,7 +126,8 @@ export fn Studio.bring_back(edit self, written: [u8]) -> Homecoming {
   :cake(dials, @spot_of_bag())
 }
 
-export fn Studio.carry_out(edit self, order: Order) {
+// Returns whether that melted any icing.
+export fn Studio.carry_out(edit self, order: Order) -> ignorable Bool {
   claim if order is :begin(_) | :let_go(_) | :poke(_, _) | :forget(_) {
     identical(@icing(), old @icing())
   }
@@ -208,7 +209,10 @@ export fn Studio.carry_out(edit self, order: Order) {
     :begin(kind) => @begin(kind)
     :let_go(aim) => @table.let_go(aim)
     :poke(sight, push) => @table.poke(sight, push)
-    :warm(sight, seconds) => if @table.warm(sight, seconds) { @strokes.count(:melting) }
+    :warm(sight, seconds) => if @table.warm(sight, seconds) {
+      @strokes.count(:melting)
+      return true
+    }
     :scrape(id) => {
       if not is_bare(@table) { @record(:scrape) }
       @kept[id] = @table
@@ -222,6 +226,8 @@ export fn Studio.carry_out(edit self, order: Order) {
     :take_back => if @strokes.take_back(@table) is some(moment) { @return_to(moment) }
     :put_back => if @strokes.put_back() is some(moment) { @return_to(moment) }
   }
+
+  false
 }
 
 fn is_bare(table: Turntable) -> Bool { table.piping.icing.in_bag == batch }
