@@ -10,13 +10,14 @@ async function keepTwoDollops(visitor) {
   const tab = await visitor.open();
   await tab.makeStill();
   for (const x of [-45, 45]) await tab.pipe(x, -30);
-  const noted = await tab.figures();
-  await until("the cake is kept", async () => {
-    await sleep(2000);
+  let noted;
+  await until("the last crumb has landed, and the cake is kept", async () => {
+    noted = await tab.figures();
+    await tab.frames(120);
     const watched = await visitor.open();
-    const amounts = await firstFigures(watched);
+    const amounts = [await firstFigures(watched), await tab.figures()];
     await watched.close();
-    return amounts.laidDown === noted.laidDown;
+    return amounts.every(({ laidDown }) => laidDown === noted.laidDown);
   });
 
   await tab.close();
@@ -67,4 +68,63 @@ async function slowHandover(visitor) {
   assert.deepEqual(await tab.texts(".toast"), []);
 }
 
-await withChromium([], async ({ newVisitor }) => slowHandover(await newVisitor()));
+// The first file that this tab asks for is refused.
+function refuseOnce() {
+  if (sessionStorage.hasRefused) return;
+  sessionStorage.hasRefused = true;
+  const { get } = IDBObjectStore.prototype;
+  IDBObjectStore.prototype.get = () => {
+    IDBObjectStore.prototype.get = get;
+    throw new DOMException("The connection was lost.", "UnknownError");
+  };
+}
+
+// If this changed, a tab that's still piping would stop being kept.
+const lastWork = (tab) => tab.run(() => localStorage.getItem("icing-changed-at"));
+
+async function doEveryKindOfWork(tab) {
+  await tab.pipe(0, 0);
+  await tab.click("Melt");
+  await tab.press(0, 0, () => tab.frames(10));
+  const buttons = ["Scrape it back into the bag", "Undo", "Take back", "Put back"];
+  for (const button of [...buttons, "Lemon", "Round tip", "Steady", "Tower"]) {
+    await tab.click(button);
+    await tab.frames(2);
+  }
+
+  await tab.slide("Height", 30);
+  await sleep(2000);
+}
+
+async function nothingIsWritten(visitor, handover) {
+  const noted = await keepTwoDollops(visitor);
+  const blank = await visitor.open({ path: "/blank.html" });
+  const worked = await lastWork(blank);
+  const free = handover === "refused" ? () => {} : await stallStorage(visitor);
+  const tab = await visitor.open({ before: handover === "refused" ? refuseOnce : undefined });
+  await tab.click("Violet");
+  await tab.click("By hand");
+  if (handover === "in time") {
+    await free();
+    assert.deepEqual(await firstFigures(tab), noted);
+    await sleep(2000);
+  } else {
+    await until("there's a notice", async () => (await tab.texts(".toast")).length > 0);
+    await free();
+    await doEveryKindOfWork(tab);
+  }
+
+  const notices = await tab.texts(".toast");
+  assert.equal(await lastWork(tab), worked, handover);
+  await tab.reload();
+  assert.deepEqual(await firstFigures(tab), noted, handover);
+  assert.equal(notices.filter((text) => notice.test(text)).length, handover === "in time" ? 0 : 1);
+}
+
+await withChromium([], async ({ newVisitor }) => {
+  const handovers = ["late", "refused", "in time"];
+  await Promise.all([
+    slowHandover(await newVisitor()),
+    ...handovers.map(async (handover) => nothingIsWritten(await newVisitor(), handover)),
+  ]);
+});
