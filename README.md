@@ -86,8 +86,11 @@ began took no longer than the others, at about 30 ms.
   next reload opens on the same moment. In a visit that opened with the tour, any choice or any
   press with Pipe or Melt starts the keeping too, unless you've worked in another tab since.
 - If the browser won't keep the cake, the page says so once a visit, and carries on. If what was
-  kept can't be read, or breaks a rule, the page says so and opens with the tour. It does the same
-  if the browser hasn't handed the cake over in ten seconds.
+  kept is damaged, or breaks a rule, the page says so and opens with the tour, and the next cake
+  replaces it.
+- If the browser hasn't handed the cake over in ten seconds, or refuses to, the page opens with the
+  tour, and that visit keeps nothing. A notice says so, and that a reload may bring the cake back.
+  It stays until it's dismissed.
 
 The cake is one file in the browser's IndexedDB. It's written once a second while the icing moves
 or a setting changes, and when the tab is hidden. A whole bag of about 9,400 pieces takes 1.4 MB. In

@@ -16,11 +16,19 @@ const pause_between_saves = 1s
 // A browser that doesn't answer mustn't keep the page from starting.
 const longest_fetch = 10s
 
+const withheld_notice = "The browser hasn’t handed over your cake, so this visit won’t be kept. "
+  + "A reload may bring the last cake back."
+
+// A cake that the browser hasn't handed over may still be whole, so nothing is written while it's
+// awaited, nor in the rest of a visit that has given up on it.
+type LastCake = unseen | gone | back
+
+var last_cake = LastCake.unseen
+
 // Nothing is kept for someone who has only watched.
 var worked_at: Int? = none
 var pressed_at: Int? = none
 var opened_at = next_time()
-var has_come_back = false
 var is_saved = false
 
 // A stand or a bag that has only moved isn't worth megabytes, until the tab is hidden.
@@ -31,7 +39,7 @@ var has_warned = false
 // Choosing what was already chosen, or a press that does nothing, isn't work. It still starts the
 // keeping of a new cake, unless there's been work in another tab since this one opened.
 pub fn start() {
-  if not @has_come_back { count_work(@opened_at) }
+  if @last_cake is not :back { count_work(@opened_at) }
 }
 
 pub fn note_work() { count_work(next_time()) }
@@ -61,6 +69,7 @@ pub fn note(change: Change) {
 
 // Returns whether this is the tab that was last worked in, and sees that the others know it.
 fn hold_keeping() -> Bool {
+  if @last_cake is :unseen { return false }
   time = @worked_at else return false
   if last_change() is some(last) and last >= time { return last == time }
   is_announced = Storage.set(:local, change_key, "{time}")
@@ -107,7 +116,7 @@ pub fn bring_back(edit studio: Studio) -> Homecoming {
     () => await fetch(),
     () => {
       await sleep(longest_fetch)
-      Fetched.unreadable
+      Fetched.withheld
     },
   )
 
@@ -115,10 +124,19 @@ pub fn bring_back(edit studio: Studio) -> Homecoming {
     :found(written) => studio.bring_back(written)
     :nothing => :bare
     :unreadable => :damaged
+    :withheld => {
+      toasts.show(withheld_notice, kind: :warning, duration: 0s)
+      return :bare
+    }
   }
 
   // A cake brings its own settings, in place of any that were chosen during the wait.
-  if homecoming is :cake(_, _) { (@has_come_back, @worked_at) = (true, none) }
+  if homecoming is :cake(_, _) {
+    (@last_cake, @worked_at) = (:back, none)
+  } else {
+    @last_cake = :gone
+  }
+
   if homecoming is :damaged {
     toasts.show("The last cake couldn’t be brought back.", kind: :warning)
   }
@@ -126,13 +144,13 @@ pub fn bring_back(edit studio: Studio) -> Homecoming {
   homecoming
 }
 
-type Fetched = found(List<u8>) | nothing | unreadable
+type Fetched = found(List<u8>) | nothing | unreadable | withheld
 
 fn fetch() -> Fetched {
   match await Storage.get_file(cake_key) {
     :found(file) => :found(await Files.read_bytes(file) else return :unreadable)
     :missing => :nothing
     // A browser that allows no storage at all had no last cake.
-    :failed(_) => if last_change() is none { :nothing } else { :unreadable }
+    :failed(_) => if last_change() is none { :nothing } else { :withheld }
   }
 }
