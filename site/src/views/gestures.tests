@@ -170,7 +170,7 @@ fn draw_stroke(tab: BrowserTab, from: Vec2, to: Vec2, seconds: Int) {
   tab.pointer_up()
 }
 
-fn has_icing_between(dabs: [Dab], left: F64, right: F64) -> Bool {
+pub fn has_icing_between(dabs: [Dab], left: F64, right: F64) -> Bool {
   dabs.any(dab => {
     joined = dab.place.previous.map(index => dabs[index].spot.x) else dab.spot.x
     min(dab.spot.x, joined) - dab.radius < right and max(dab.spot.x, joined) + dab.radius > left
@@ -287,4 +287,40 @@ test "with Steady, letting go ends nothing" {
   tab.click("By hand")
   wait(15s)
   expect has_rope_across(kept_dabs(tab).filter(dab => dab.spot.y < -20.0), -35.0, 1.0)
+}
+
+test "a first press ends the tour's rope where it hangs, and starts its own" {
+  set_time_limit(5m)
+  tab = open_page()
+  wait(7500ms)
+  if each(true, false) { tab.click("Stop the show") }
+  wait(500ms)
+  in_bag = figures(tab).in_bag
+  press_for(tab, 2s, -50.0, -10.0)
+  wait(15s)
+  dabs = kept_dabs(tab)
+  expect dabs.all(dab => dab.spot.length() - dab.radius > 25.0)
+  expect in_bag - figures(tab).in_bag >= 3000
+  expect dabs.filter(dab => dab.spot.length() < 63.0).sum(dab => Int(dab.units)) >= 3000
+}
+
+test "neither a press nor the arrow keys drag the rope that Steady left" {
+  set_time_limit(5m)
+  tab = open_still_page()
+  press_for(tab, 0s, -55.0, -20.0)
+  wait(2s)
+  tab.click("Steady")
+  wait(3s)
+  tab.click("By hand")
+  wait(500ms)
+  if each(true, false) {
+    press_for(tab, 2s, 55.0, -20.0)
+  } else {
+    for _ in 0..28 { tab.press_in(css("canvas"), "right") }
+    hold_space(tab, 2s)
+  }
+
+  wait(15s)
+  expect not has_icing_between(kept_dabs(tab), -10.0, 10.0)
+  expect_dollops(tab, [vec2(-55.0, -20.0), vec2(55.0, -20.0)], 3000)
 }
