@@ -30,6 +30,9 @@ The page decorates a cake by itself, until you change a setting or take the bag.
 - With By hand chosen, the end of a press with Pipe ends its rope, by the pointer or the space bar.
   So does whatever else ends the press: losing the focus, picking up another tool, Take back or a
   reload. With Steady or In bursts it ends nothing, and nor does choosing By hand.
+- Taking the bag by hand, by a new press with Pipe or an arrow key, ends any rope that was left on
+  it, such as the tour's or Steady's. That one ends where it hangs, and the press starts its own.
+  With Steady or In bursts chosen, moving the bag draws its rope along.
 - The bag goes on toward the end of the stroke while its flow dies away, which takes a quarter of a
   second and at most 200 µL. Then it pinches the rope off. That's no cut: it draws the rope out to
   a point, which breaks because it's too thin. The last drop stays in the nozzle.

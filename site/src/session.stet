@@ -86,12 +86,17 @@ pub fn pick_up(chosen: Tool) {
   @tool = chosen
 }
 
+// Steering a bag that flows by itself is piping, and draws its rope along. By hand, only the rope
+// of a press that's still held comes too.
 pub fn aim_at(spot: Vec2) {
+  is_own_rope = @decorator.is_piping_by_hand()
   if @is_touring { stop_tour() }
   @decorator.aim_at(spot)
-
-  // Steering a bag that flows by itself is piping too.
-  if @decorator.rhythm is not :by_hand { keeper.note_work() }
+  if @decorator.rhythm is not :by_hand {
+    keeper.note_work()
+  } else if not is_own_rope {
+    @orders.push(:end_rope)
+  }
 }
 
 pub fn press(sight: Sight) {

@@ -38,10 +38,12 @@ pub type Change = nothing | motion | falling | decoration
 // What the bytes that the browser kept turned out to be. `aim` is where the bag is.
 pub type Homecoming = cake(dials: Dials, aim: Vec2) | bare | damaged
 
-// Something to do to the icing, besides piping. A scrape or a swap begins its own stroke.
+// Something to do to the icing, besides piping. A scrape or a swap begins its own stroke. `let_go`
+// ends a rope at the end of its stroke, and `end_rope` ends one where it hangs.
 pub type Order =
   | begin(Kind)
   | let_go(aim: Vec2)
+  | end_rope
   | poke(Sight, Vec2)
   | warm(Sight, F64)
   | scrape(id: Int)
@@ -128,7 +130,7 @@ export fn Studio.bring_back(edit self, written: [u8]) -> Homecoming {
 
 // Returns whether that melted any icing.
 export fn Studio.carry_out(edit self, order: Order) -> ignorable Bool {
-  claim if order is :begin(_) | :let_go(_) | :poke(_, _) | :forget(_) {
+  claim if order is :begin(_) | :let_go(_) | :end_rope | :poke(_, _) | :forget(_) {
     identical(@icing(), old @icing())
   }
 
@@ -203,11 +205,14 @@ export fn Studio.carry_out(edit self, order: Order) -> ignorable Bool {
   claim if order is :begin(_) | :poke(_, _) | :forget(_) { @strokes.has_strokes_of(old @strokes) }
 
   // Ending a rope is no stroke, and ends none.
-  claim if order is :let_go(_) { identical(@strokes, old @strokes) }
+  claim if order is :let_go(_) | :end_rope {
+    @table.is_ending_rope() and identical(@strokes, old @strokes)
+  }
 
   match order {
     :begin(kind) => @begin(kind)
     :let_go(aim) => @table.let_go(aim)
+    :end_rope => @table.let_go(@spot_of_bag())
     :poke(sight, push) => @table.poke(sight, push)
     :warm(sight, seconds) => if @table.warm(sight, seconds) {
       @strokes.count(:melting)

@@ -71,7 +71,7 @@ pub fn Hands.let_go(edit self) -> ignorable Bool {
   was_by_hand
 }
 
-fn Hands.is_piping_by_hand(self) -> Bool { @is_squeezing and @rhythm is :by_hand }
+pub fn Hands.is_piping_by_hand(self) -> Bool { @is_squeezing and @rhythm is :by_hand }
 
 // Says whether a stroke of piping has begun since it was last called. A press that's over before
 // the bag has been squeezed isn't one, or it would take the last drops of the stroke before.

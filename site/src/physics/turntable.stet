@@ -119,6 +119,8 @@ pub fn Turntable.let_go(edit self, aim: Vec2) {
   if @rope is not :ending(_) { @rope = :ending(aim) }
 }
 
+pub spec fn Turntable.is_ending_rope(self) -> Bool { @rope is :ending(_) }
+
 pub fn Turntable.poke(edit self, sight: Sight, push: Vec2) {
   heap = @piping.icing.heap
   touched = sight.turned_by(-@angle).first_dab(heap) else return

@@ -322,6 +322,21 @@ test "whatever the sliders say, a rope that's let go of comes down by its stroke
   for dab in table.piping.icing.heap.dabs { expect distance_from_stroke(dab.spot, from, to) < 25.0 }
 }
 
+test "a rope that a flow left on the bag ends where it hangs, however long it has hung" (
+  whim: Whim,
+  tenths_flowing: u8,
+  tenths_hanging: u8,
+  is_pressed: Bool,
+) {
+  set_time_limit(5m)
+  controls = Controls { ..whim.controls(), aim: limited(whim.controls().aim, 60.0) }
+  var table = Turntable(controls)
+  table.advance(controls, F64(tenths_flowing % 20) / 10.0)
+  table.advance(controls.at_rest(), F64(tenths_hanging % 30) / 10.0)
+  away = Controls { ..still, aim: vec2(0.0, 80.0) }
+  end_rope(edit table, controls.aim, if is_pressed { away.pressed() } else { away.at_rest() })
+}
+
 test "however the bag is pressed and let go near a tower, it's soon free, and drags nothing" (
   seconds: Seconds,
   whims: [(Whim, u8); 6],
