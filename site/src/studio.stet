@@ -151,9 +151,15 @@ export fn Studio.carry_out(edit self, order: Order) -> ignorable Bool {
       and identical(@kept.get(id), some(old @table))
   }
 
-  // Undo brings back just what was kept, which no other order has touched. The cake that was on the
-  // stand is kept in its place.
-  claim if order is :swap(id) { identical(@table, (old @kept).get(id) else old @table) }
+  // Undo brings back just what was kept, which no other order has touched, with its bag at rest.
+  // The cake that was on the stand is kept in its place.
+  claim if order is :swap(id) {
+    match (old @kept).get(id) {
+      some(cake) => @table.is_return_to(cake)
+      none => identical(@table, old @table)
+    }
+  }
+
   claim if order is :swap(id) and (old @kept).has(id) { identical(@kept.get(id), some(old @table)) }
   claim every id, cake in old @kept {
     order is :take_back | :put_back

@@ -3,11 +3,13 @@ import random
 import test_tabs { BrowserTab, css, wait }
 import ./gestures { has_icing_between }
 import ../helpers { figures, open_page, reload }
-import ../keeper { kept_dabs }
+import ../keeper { kept, kept_dabs }
 import ../picture/camera { Camera }
 import ../rules/space { vec2, vec3 }
 
 with test_tabs
+
+const scrape = "Scrape it back into the bag"
 
 type Way = tap | press | arrows
 type Interruption = nothing | take_back | put_back | reload
@@ -81,4 +83,68 @@ test "with By hand chosen, no press or arrow key drags an earlier rope" {
 
   wait(3s)
   expect is_middle_bare(tab) and figures(tab).laid_down > 5000
+}
+
+// Scrapes a cake whose rope is still on the bag, at the left. Returns what the bag held.
+fn scrape_with_a_rope(tab: BrowserTab, flow: Str) -> Int {
+  cross(tab, :tap, true)
+  tab.click("Steady")
+  wait(1s)
+  tab.click(flow)
+  wait(100ms)
+  in_bag = figures(tab).in_bag
+  tab.click(scrape)
+  in_bag
+}
+
+test "whatever flows, neither Undo nor Switch back drags the rope that it brings back" {
+  set_time_limit(5m)
+  tab = open_small_still_page()
+  var in_bag = scrape_with_a_rope(tab, each("Steady", "By hand"))
+  tab.click("By hand")
+  cross(tab, :press, false)
+  flow = each("By hand", "Steady", "In bursts")
+  tab.click(flow)
+  wait(100ms)
+  for (button, x) in [("Undo", -55.0), ("Switch back", 55.0), ("Switch back", -55.0)] {
+    left = figures(tab).in_bag
+    tab.click(button)
+    wait(if flow == "In bursts" { 7s } else { 2s })
+    expect is_middle_bare(tab)
+    bag = kept(tab).table.nozzle.position.xy()
+    if flow == "By hand" {
+      expect figures(tab).in_bag == in_bag and (bag - vec2(x, -30.0)).length() < 0.5
+    } else {
+      expect figures(tab).in_bag < in_bag - 2000 and (bag - vec2(55.0, -30.0)).length() < 0.5
+    }
+
+    in_bag = left
+  }
+}
+
+test "a press by hand that's still held does nothing more after Undo" {
+  set_time_limit(5m)
+  tab = open_small_still_page()
+  in_bag = scrape_with_a_rope(tab, "By hand")
+  tab.focus(css("canvas"))
+  tab.key_down("space")
+  wait(500ms)
+
+  // A real click would take the focus, and end the press that way.
+  tab.fire_event("Undo", "click")
+  wait(2s)
+  expect figures(tab).in_bag == in_bag and is_middle_bare(tab)
+}
+
+test "the tour goes on after Undo, and doesn't drag the rope, even if it's about to set off" {
+  set_time_limit(5m)
+  tab = open_small_still_page()
+  in_bag = scrape_with_a_rope(tab, "By hand")
+  tab.click("Play them all")
+  wait(each(1200ms, 3s))
+  tab.click("Undo")
+  wait(4s)
+  save(tab)
+  expect tab.is_visible("Stop the show") and figures(tab).in_bag < in_bag - 5000
+  expect kept_dabs(tab).all(dab => dab.spot.length() > 40.0)
 }
