@@ -23,6 +23,11 @@ The page decorates a cake by itself, until you change a setting or take the bag.
   bar uses the tool under it. Choose **By hand** first, to poke or melt there without piping.
 - You can look from above, save a picture, or scrape it all back into the bag, which can be undone
   while its notice shows. So can the Undo, with **Switch back**.
+- After Undo or Switch back with By hand chosen, nothing leaves the bag, even if a press is still
+  held, and it stays over its spot on that cake while the thread comes down. With Steady, In bursts
+  or the tour, the flow goes on where it's aimed. The rope that came back ends where it hangs, unless
+  the bag is being squeezed at that very spot. The stand keeps its speed, and a sway doesn't come
+  back.
 - **Take back** and **Put back** undo and redo a stroke. Their tooltips say which kind it is.
 
 ## Letting go
@@ -112,10 +117,9 @@ the bag is empty. So "Laid down" never gets to 300,000.
 - Proved: the three amounts always add up to that, and the tally that the page is given in each
   frame reports each of them. As time passes, none goes back into the bag or comes up off the cake.
   Landing moves just that piece's units, and slumping, melting and poking move none.
-- Proved: scraping puts it all in the bag. Undo brings back exactly the cake that was scraped, and
-  keeps the one that it takes off the stand. That's only about the moment of the Undo. If the cake
-  was scraped while icing flowed, the bag can then drag a rope across it, which is a bug in
-  REVIEWS.md.
+- Proved: scraping puts it all in the bag. Undo brings back exactly the icing that was scraped, with
+  the stand at its angle and the bag at rest in its place, and keeps the cake that it takes off the
+  stand. That's about the moment of the Undo. What the bag does next is only tested.
 - Only tested: that the page shows the tally, that its buttons ask for the right cake, and that the
   bag empties as fast as the slider says.
 

@@ -141,6 +141,7 @@ pub action scrape() {
   // There may be another cake on the stand by now, so taking that off can be undone too.
   while is_wanted {
     keeper.note_work()
+    if @decorator.is_piping_by_hand() { release() }
     @orders.push(:swap(id))
     is_wanted = await toasts.show_with_button("The cake is back.", "Switch back")
   }
@@ -172,11 +173,22 @@ pub fn carry_out_orders(edit studio: Studio) {
   for order in @orders {
     has_melted = studio.carry_out(order)
     if has_melted { keeper.note_work() }
-    if order is :take_back | :put_back { @decorator.aim_at(studio.spot_of_bag()) }
+    if order is :take_back | :put_back | :swap(_) { take_up_bag(edit studio) }
   }
 
   @orders.clear()
   @offer = studio.offer()
+}
+
+// A cake that comes back has the bag where it was then, perhaps with a rope on it. By hand the bag
+// stays there. A flow keeps its own aim, so it can only go on with that rope if it's at that spot.
+fn take_up_bag(edit studio: Studio) {
+  spot = studio.spot_of_bag()
+  if @decorator.rhythm is :by_hand {
+    @decorator.aim_at(spot)
+  } else if not @decorator.is_squeezing_at(spot) {
+    studio.carry_out(:end_rope)
+  }
 }
 
 // Runs the studio for one frame.

@@ -231,7 +231,7 @@ export fn Studio.carry_out(edit self, order: Order) -> ignorable Bool {
     }
     :swap(id) => {
       if @kept.get(id) is some(cake) and not (is_bare(cake) and is_bare(@table)) { @record(:swap) }
-      if edit @kept.get(id) is some(cake) { @table = replace(edit cake, @table) }
+      if edit @kept.get(id) is some(cake) { @table = replace(edit cake, @table).in_place_of(cake) }
     }
     :forget(id) => _ = @kept.swap_remove(id)
     :take_back => if @strokes.take_back(@table) is some(moment) { @return_to(moment) }

@@ -73,6 +73,11 @@ pub fn Hands.let_go(edit self) -> ignorable Bool {
 
 pub fn Hands.is_piping_by_hand(self) -> Bool { @is_squeezing and @rhythm is :by_hand }
 
+// The bag only ever gets near to its aim, so this allows a millimeter.
+pub fn Hands.is_squeezing_at(self, spot: Vec2) -> Bool {
+  @controls().squeeze > 0.0 and (@aim - spot).length() < 1.0
+}
+
 // Says whether a stroke of piping has begun since it was last called. A press that's over before
 // the bag has been squeezed isn't one, or it would take the last drops of the stroke before.
 pub fn Hands.take_new_stroke(edit self) -> Bool {

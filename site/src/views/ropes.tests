@@ -4,6 +4,7 @@ import test_tabs { BrowserTab, css, wait }
 import ./gestures { has_icing_between }
 import ../helpers { figures, open_page, reload }
 import ../keeper { kept, kept_dabs }
+import ../physics/turntable { long_ropes }
 import ../picture/camera { Camera }
 import ../rules/space { vec2, vec3 }
 
@@ -120,6 +121,17 @@ test "whatever flows, neither Undo nor Switch back drags the rope that it brings
 
     in_bag = left
   }
+}
+
+test "a flow that hasn't moved goes on with the rope that Undo brings back" {
+  set_time_limit(5m)
+  tab = open_small_still_page()
+  _ = scrape_with_a_rope(tab, "Steady")
+  wait(1s)
+  tab.click("Undo")
+  wait(2s)
+  save(tab)
+  expect long_ropes(kept_dabs(tab)).size == 1 and figures(tab).laid_down > 5000
 }
 
 test "a press by hand that's still held does nothing more after Undo" {
