@@ -77,6 +77,7 @@ function connect(output, input) {
 // Each visitor has storage of their own. Each of their tabs has a window, so that none is hidden.
 async function newVisitor(send, origin) {
   const { browserContextId } = await send("Target.createBrowserContext");
+  await send("Browser.setDownloadBehavior", { behavior: "deny", browserContextId });
   return {
     // `before` is a function that runs ahead of the page's own code. Any other path is a blank page.
     async open({ path = "/index.html", before } = {}) {
