@@ -13,8 +13,16 @@ const flags = [
   "--enable-gpu-rasterization",
 ];
 
-// Counts the restarts, and catches the picture that "Save a picture" offers.
+// Lists the page's canvases, counts the restarts, and catches what "Save a picture" offers.
 function spy() {
+  window.pens = new Set();
+  const { getContext } = HTMLCanvasElement.prototype;
+  HTMLCanvasElement.prototype.getContext = function (...options) {
+    const pen = getContext.apply(this, options);
+    window.pens.add(pen);
+    return pen;
+  };
+
   window.restarts = 0;
   addEventListener("contextrestored", () => window.restarts++, true);
   const { createObjectURL } = URL;
@@ -66,6 +74,35 @@ async function restartGraphics(send, tab) {
   await until("the canvas is restored", () => tab.run((n) => window.restarts > n, restarts));
   await sleep(1000);
 }
+
+// Does to one canvas what a browser does as it restores it.
+function wipe(index) {
+  const pen = [...window.pens][index];
+  pen.canvas.dispatchEvent(new Event("contextlost"));
+  pen.reset();
+  pen.canvas.dispatchEvent(new Event("contextrestored"));
+
+  // Otherwise the last frame would show through any part that's no longer drawn.
+  document.querySelector("canvas").getContext("2d").reset();
+}
+
+// A browser restores its canvases one by one, so the page mustn't rely on what any of them holds.
+await withChromium([], async ({ newVisitor }) => {
+  const tab = await (await newVisitor()).open({ before: spy });
+  await tab.makeStill();
+  await tab.pipe(0, 0);
+  const count = await tab.run(() => window.pens.size);
+  assert.ok(count > 1);
+  for (const view of ["from the front", "from above"]) {
+    if (view === "from above") await tab.click("From above");
+    const picture = await lookOnceStill(tab);
+    for (let index = 0; index < count; index++) {
+      await tab.run(wipe, index);
+      await tab.frames(2);
+      await assertShows(tab, picture, `With canvas ${index} wiped, ${view}`);
+    }
+  }
+});
 
 await withChromium(flags, async ({ send, newVisitor }) => {
   const tab = await (await newVisitor()).open({ before: spy });
