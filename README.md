@@ -29,6 +29,7 @@ The page decorates a cake by itself, until you change a setting or take the bag.
   the bag is being squeezed at that very spot. The stand keeps its speed, and a sway doesn't come
   back.
 - **Take back** and **Put back** undo and redo a stroke. Their tooltips say which kind it is.
+- If the browser's graphics restart, the picture is whole again as soon as it restores its canvases.
 
 ## Letting go
 

@@ -26,7 +26,8 @@ fn spare_pen() -> Pen { pen_of(document.create_element("canvas")) }
 
 // The scene's icing was painted with `detail` pixels across each of the canvas's.
 pub fn Easel.draw(edit self, scene: Scene, camera: Camera, detail: F64) {
-  if @backdrop_camera != camera { @prepare(camera) }
+  if @backdrop_camera != camera { @resize(camera) }
+  if @is_backdrop_blank() { @draw_backdrop(camera) }
   @pen.reset_transform()
   @pen.draw_image(@backdrop.canvas, 0, 0)
   use_millimeters(@pen, camera)
@@ -41,18 +42,25 @@ pub fn Easel.draw_torch(self, spot: Vec2, camera: Camera) {
   shapes.fill_glow(@pen, vec2(spot.x, -spot.y * camera.sin), vec2(24.0, 24.0), "255 176 72", 0.5)
 }
 
-// The backdrop's gradients are slow to fill, so it's only drawn when the view changes.
-fn Easel.prepare(edit self, camera: Camera) {
+fn Easel.resize(edit self, camera: Camera) {
   for pen in [@pen, @backdrop] {
     pen.canvas.width = camera.size.x
     pen.canvas.height = camera.size.y
   }
 
+  @backdrop_camera = camera
+}
+
+// A canvas is wiped when it's resized, and when the browser's graphics restart. Either also resets
+// its pen, which `draw_backdrop` leaves measuring in millimeters.
+fn Easel.is_backdrop_blank(self) -> Bool { @backdrop.get_transform().is_identity }
+
+// The backdrop's gradients are slow to fill, so it's only drawn when it has been wiped.
+fn Easel.draw_backdrop(self, camera: Camera) {
   @backdrop.fill_style = wall_color
   @backdrop.fill_rect(0, 0, camera.size.x, camera.size.y)
   use_millimeters(@backdrop, camera)
   stand.draw_still_parts(@backdrop, camera)
-  @backdrop_camera = camera
 }
 
 fn use_millimeters(pen: Pen, camera: Camera) {
