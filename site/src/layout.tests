@@ -57,3 +57,19 @@ test "on a small phone held sideways, nothing overlaps, and each button can be t
     expect tab.is_disabled(button) and tab.is_enabled(other)
   }
 }
+
+// The sizes include both sides of each width and height at which style.css changes the layout.
+test "the same goes for any touch screen that's held sideways, and for the keyboard's hint" {
+  set_time_limit(5m)
+  tab = open_with_longest_caption(568, 320)
+  hint = each("Pipe", "Poke", "Melt", "keys")
+  if hint == "keys" { tab.press_in(css("canvas"), "shift") } else { tab.tap(hint) }
+  for width in [568, 590, 615, 640, 664, 690, 704, 705, 740, 812, 896, 897, 1024, 1366] {
+    for height in [320, 512, 513, 567, 784, 785].filter(height => height < width) {
+      tab.resize(width, height)
+      expect (width, height, clashes(tab, width, height)) == (width, height, [])
+      expect not tab.overflows_horizontally(css("html, .panel, .panel button"))
+      expect width < 740 or tab.is_visible(css(".toolbar p"))
+    }
+  }
+}
