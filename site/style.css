@@ -128,7 +128,8 @@ h1 em { font-weight: 400 }
 }
 
 @media (max-width: 56rem), (max-height: 32rem) {
-  .stage header { inset: 0.8rem auto auto 1rem }
+  /* In a wide font, the title wraps before it gets to Take back. */
+  .stage header { inset: 0.8rem auto auto 1rem; max-width: calc(100% - 9.8rem) }
 
   .toolbar {
     inset: auto 0.8rem 0.6rem;
@@ -155,6 +156,21 @@ h1 em { font-weight: 400 }
 }
 
 /* The title leaves room for just the arrows. */
-@media (max-width: 22rem) {
+@media (max-width: 22rem), (max-width: 44rem) and (orientation: landscape) {
+  .stage header { max-width: calc(100% - 7.6rem) }
   .strokes button { width: 2.75rem; font-size: 0 }
+}
+
+/* On a small phone held sideways, the panel gives way, so that the stage is as wide as upright. */
+@media (max-width: 44rem) and (orientation: landscape) {
+  main { grid-template-columns: minmax(min(20rem, 57%), 1fr) minmax(0, 21.5rem) }
+  .toolbar p { display: none }
+  .panel { padding: 0.7rem }
+}
+
+@media (width < 40rem) and (orientation: landscape) {
+  .panel .segmented button { padding-inline: 0.3rem }
+  .recipes { grid-template-columns: repeat(3, 1fr) }
+  .ledger dd, .actions button { font-size: 0.85rem }
+  .actions { grid-template-columns: 1fr }
 }

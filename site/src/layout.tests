@@ -64,7 +64,7 @@ test "the same goes for any touch screen that's held sideways, and for the keybo
   tab = open_with_longest_caption(568, 320)
   hint = each("Pipe", "Poke", "Melt", "keys")
   if hint == "keys" { tab.press_in(css("canvas"), "shift") } else { tab.tap(hint) }
-  for width in [568, 590, 615, 640, 664, 690, 704, 705, 740, 812, 896, 897, 1024, 1366] {
+  for width in [568, 590, 615, 639, 640, 664, 690, 704, 705, 740, 812, 896, 897, 1024, 1366] {
     for height in [320, 512, 513, 567, 784, 785].filter(height => height < width) {
       tab.resize(width, height)
       expect (width, height, clashes(tab, width, height)) == (width, height, [])

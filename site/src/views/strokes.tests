@@ -356,7 +356,7 @@ fn covers_the_top(box: BoundingBox, camera: Camera) -> Bool {
 test "both buttons are in view, and clear of the cake's top, the tools and the title" {
   set_time_limit(5m)
   tab = open_page()
-  (width, height) = each((1280, 800), (390, 844), (390, 664), (844, 390), (320, 568))
+  (width, height) = each((1280, 800), (390, 844), (390, 664), (844, 390), (320, 568), (568, 320))
   tab.resize(width, height)
   wait(200ms)
   canvas = tab.bounding_box(css("canvas"))
