@@ -9,6 +9,7 @@ The page is written in Stet, whose pages are experimental. It has only been trie
     stet run --watch    # serves it on port 8080, and needs Node 22.15 or later
     stet prove          # proves the claims
     stet test           # runs the tests, and needs Chromium
+    stet test --scripts # also runs those in test/, which stall Chromium's storage and crash its GPU
     stet release        # writes the site to site/dist
 
 ## Using it
@@ -25,9 +26,9 @@ The page decorates a cake by itself, until you change a setting or take the bag.
   while its notice shows. So can the Undo, with **Switch back**.
 - After Undo or Switch back with By hand chosen, nothing leaves the bag, even if a press is still
   held, and it stays over its spot on that cake while the thread comes down. With Steady, In bursts
-  or the tour, the flow goes on where it's aimed. The rope that came back ends where it hangs, unless
-  the bag is being squeezed at that very spot. The stand keeps its speed, and a sway doesn't come
-  back.
+  or the tour, the flow goes on where it's aimed. The rope that came back ends where it hangs,
+  unless the bag is being squeezed at that very spot. The stand keeps its speed, and a sway doesn't
+  come back.
 - **Take back** and **Put back** undo and redo a stroke. Their tooltips say which kind it is.
 - On a touch screen held sideways, from 568 by 320 up, the title, the caption and the stage's buttons
   are clear of each other and of the panel. Up to 704 wide, there's no hint, and Take back and Put
@@ -146,14 +147,16 @@ in the air. Rope that has been laid never parts, though after a drop or a melt o
 **A rope that's been let go of isn't dragged.** Pinching it off only stretches the thread, so the
 proofs above cover its break too.
 
-- Proved: the end of a press counts as letting go just when By hand is chosen. Letting go doesn't
-  itself change any icing, or begin, count or lose a stroke.
+- Proved: the end of a press counts as letting go just when By hand is chosen. Telling the bag to
+  end its rope starts that ending, and doesn't itself change any icing, or begin, count or lose a
+  stroke.
 - Proved: while a rope that's being ended still joins the nozzle to the cake, the bag ignores where
   it's aimed, and its flow gets no faster.
-- Only tested: that letting go starts that ending, and that it goes on after Take back, Put back or
-  a reload. So is that the bag heads for the end of the stroke, even if another tap comes, and that
-  a rope which hasn't reached the cake yet isn't dragged either.
-- Only tested: that no other rope is pinched off or goes slack, such as Steady's.
+- Only tested: that the page tells it to, on letting go, on taking the bag by hand and after Undo,
+  and that the ending goes on after Take back, Put back or a reload. So is that the bag heads for
+  the end of the stroke, even if another tap comes, and that a rope which hasn't reached the cake
+  yet isn't dragged either.
+- Only tested: that no other rope is pinched off or goes slack, such as Steady's while it flows.
 - Only tested: how soon the bag is free, how much more leaves it, where the rope comes down, and
   when and where the next starts. Over about 640 random presses, which emptied five bags, the bag
   was always free within 0.3 seconds, and at most 160 µL followed. The 25 mm is measured to the
@@ -198,7 +201,8 @@ icing is still on top, so a slump may leave no height between their tops, but go
   changes none of its icing.
 - Only tested: that what's read is what was written, that a real cake is never refused, and that it
   goes on falling and slumping as it would have. So are the checksum that refuses a damaged cake,
-  that a forged one can't break the page, when a cake is saved, and which tab's it is.
+  that a forged one can't break the page, when a cake is saved, which tab's it is, and that a visit
+  which wasn't handed its cake keeps nothing.
 
 **Taking back and putting back give a moment that really stood on the stand.**
 
@@ -227,6 +231,9 @@ drop of up to 9 cm in one frame.
 A tower sways but never topples, so chilled icing can lean further than it would in a kitchen. The
 sway is only in the picture, where the falling thread bends to follow it. So it never makes icing
 miss, and a tall tower can lean about 3 cm, through its neighbor.
+
+A stroke loses its start unless it's held still until the rope lands. Choosing a recipe may leave a
+thin tail. High-contrast colors aren't supported.
 
 The icing is painted without the GPU, so a crowded cake on a slow device is drawn less finely, and
 then less often.
