@@ -30,9 +30,9 @@ The page decorates a cake by itself, until you change a setting or take the bag.
   unless the bag is being squeezed at that very spot. The stand keeps its speed, and a sway doesn't
   come back.
 - **Take back** and **Put back** undo and redo a stroke. Their tooltips say which kind it is.
-- On a touch screen held sideways, from 568 by 320 up, the title, the caption and the stage's buttons
-  are clear of each other and of the panel. Up to 704 wide, there's no hint, and Take back and Put
-  back are just arrows.
+- On a touch screen held sideways, from 568 by 320 up, the title, the caption, the hint and the
+  stage's buttons are clear of each other and of the panel. Up to 704 wide, there's no hint, and
+  Take back and Put back are just arrows.
 - If the browser's graphics restart, the picture is whole again as soon as it restores its canvases.
 
 ## Letting go

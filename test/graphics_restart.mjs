@@ -1,7 +1,7 @@
 #!/usr/bin/env node
 // A browser whose graphics restart wipes every canvas, including those that aren't on the page.
 import assert from "node:assert/strict";
-import { sleep, until, withChromium } from "./support/chromium.mjs";
+import { until, withChromium } from "./support/chromium.mjs";
 
 // Canvases are only lost if the GPU holds them, so this gives Chromium one that's run in software.
 const flags = [
@@ -61,7 +61,7 @@ async function lookOnceStill(tab) {
   let picture;
   await until("the picture is still", async () => {
     picture = await look(tab);
-    await tab.frames(60);
+    await tab.letPass(1);
     return difference(await look(tab), picture) <= 2;
   });
 
@@ -72,7 +72,7 @@ async function restartGraphics(send, tab) {
   const restarts = await tab.run(() => window.restarts);
   await send("Browser.crashGpuProcess");
   await until("the canvas is restored", () => tab.run((n) => window.restarts > n, restarts));
-  await sleep(1000);
+  await tab.frames(2);
 }
 
 // Does to one canvas what a browser does as it restores it.
@@ -113,7 +113,7 @@ await withChromium(flags, async ({ send, newVisitor }) => {
   const withDollop = await lookOnceStill(tab);
   assert.ok(difference(withDollop, bare) > 100);
   await restartGraphics(send, tab);
-  await assertShows(tab, withDollop, "A second after the restart");
+  await assertShows(tab, withDollop, "Two frames after the restart");
   await tab.pipe(-40, 0);
   await tab.click("Scrape it back into the bag");
   await lookOnceStill(tab);

@@ -13,7 +13,7 @@ async function keepTwoDollops(visitor) {
   let noted;
   await until("the last crumb has landed, and the cake is kept", async () => {
     noted = await tab.figures();
-    await tab.frames(120);
+    await tab.letPass(2);
     const watched = await visitor.open();
     const amounts = [await firstFigures(watched), await tab.figures()];
     await watched.close();

@@ -11,9 +11,11 @@ export { sleep };
 
 const types = { ".html": "text/html", ".js": "text/javascript", ".css": "text/css" };
 
-// The limit is long, since it's only reached by a test that fails, and the machine may be busy.
-export async function until(what, isTrue, limit = 60_000) {
-  const end = Date.now() + limit;
+// On a busy machine, a GPU that's run in software can take over a second for each frame.
+const longestWait = 240_000;
+
+export async function until(what, isTrue) {
+  const end = Date.now() + longestWait;
   while (!(await isTrue())) {
     if (Date.now() > end) throw new Error(`It never came true that ${what}.`);
     await sleep(50);
@@ -79,7 +81,7 @@ async function newVisitor(send, origin) {
   const { browserContextId } = await send("Target.createBrowserContext");
   await send("Browser.setDownloadBehavior", { behavior: "deny", browserContextId });
   return {
-    // `before` is a function that runs ahead of the page's own code. Any other path is a blank page.
+    // `before` runs ahead of the page's own code. A path that the site lacks is a blank page.
     async open({ path = "/index.html", before } = {}) {
       const target = { url: "about:blank", browserContextId, newWindow: true };
       const { targetId } = await send("Target.createTarget", target);
@@ -166,7 +168,10 @@ class Tab {
       document.querySelector("canvas").getBoundingClientRect().toJSON(),
     );
     const scale = Math.min(width / 224, height / 246);
-    const at = { x: width / 2 + x * scale, y: height / 2 + (7 - y * 0.656) * scale, button: "left" };
+
+    // The middle of the cake is 7 mm below the canvas's, and the camera looks down at 41 degrees.
+    const down = 7 - y * 0.656;
+    const at = { x: width / 2 + x * scale, y: height / 2 + down * scale, button: "left" };
     await this.send("Input.dispatchMouseEvent", { type: "mousePressed", clickCount: 1, ...at });
     await hold();
     await this.send("Input.dispatchMouseEvent", { type: "mouseReleased", ...at });
@@ -187,11 +192,16 @@ class Tab {
     await this.slide("Spin", 0);
     await until("the bag is shut", async () => {
       const { inBag } = await this.figures();
-      await this.frames(30);
+      await this.letPass(0.5);
       return (await this.figures()).inBag === inBag;
     });
     await this.click("Scrape it back into the bag");
     await this.frames(2);
+  }
+
+  // Lets at least this many seconds pass for the icing, for which a frame is at most a tenth.
+  letPass(seconds) {
+    return Promise.all([sleep(seconds * 1000), this.frames(seconds * 10)]);
   }
 
   frames(count) {
