@@ -1,5 +1,6 @@
 import test_tabs { css, role, wait }
-import ./helpers { caption, figures, open_page, seen_at }
+import ./helpers { caption, figures, open_page, open_still_page, press_for, seen_at }
+import ./keeper { kept_dabs }
 
 with test_tabs
 
@@ -88,4 +89,18 @@ test "random clicks don't break it" {
   tab = open_page()
   tab.resize(400, 600)
   tab.run_random_steps(40)
+}
+
+test "warm raspberry that's piped on the middle of a still cake slumps into a low rose" {
+  set_time_limit(5m)
+  tab = open_still_page()
+  tab.click("Raspberry")
+  tab.type("Warmth", "35")
+  press_for(tab, 4s, 0.0, 0.0)
+  expect caption(tab) == "Slumping into a rose"
+  wait(2s)
+  expect caption(tab) == "Slumping into a rose"
+  wait(13s)
+  expect caption(tab) == "The bag is resting" and (figures(tab).laid_down - 8000).abs() < 200
+  expect kept_dabs(tab).all(dab => dab.top <= 20.0)
 }

@@ -517,3 +517,37 @@ test "a whole bag's worth is kept, and comes back" {
   wait(200ms)
   expect figures(tab) == Figures { in_bag: 300_000, in_air: 0, laid_down: 0 }
 }
+
+test "choosing what's already chosen ends a tour, but doesn't replace a newer tab's cake" {
+  set_time_limit(5m)
+  first = open_page()
+  wait(2s)
+  second = open_still_page()
+  pipe_a_dollop(second, 0.0, -50.0)
+  noted = figures(second)
+  second.close()
+  expect first.attribute("Steady", "aria-pressed") == "true" and first.is_visible("Stop the show")
+  first.click("Steady")
+  expect first.is_visible("Play them all")
+  wait(3s)
+  first.hide()
+  wait(100ms)
+  first.close()
+  expect figures(open_small_page()) == noted
+}
+
+test "a tour that's watched on a cake that came back isn't kept" {
+  set_time_limit(5m)
+  tab = open_still_page()
+  pipe_a_dollop(tab, 0.0, -50.0)
+  noted = figures(tab)
+  reload(tab)
+  tab.click("Play them all")
+  wait(8s)
+  expect figures(tab).laid_down > noted.laid_down + 10_000
+  tab.hide()
+  wait(100ms)
+  tab.show()
+  reload(tab)
+  expect figures(tab) == noted and tab.value("Spin") == "0"
+}

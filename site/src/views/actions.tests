@@ -1,3 +1,4 @@
+import math
 import test_tabs { BrowserTab, css, wait }
 import ./gestures { has_icing_between }
 import ../helpers {
@@ -130,4 +131,26 @@ test "a picture is saved as a PNG" {
   wait(200ms)
   expect tab.downloads().map(file => file.name) == ["cake.png"]
   expect tab.downloads()[0].body[1..].starts_with("PNG")
+}
+
+test "Undo doesn't bring back the speed of a stand that has stopped since" {
+  set_time_limit(5m)
+  tab = open_still_page()
+  helpers.pipe_a_dollop(tab, 0.0, -50.0)
+  noted = figures(tab)
+  tab.type("Spin", "180")
+  wait(5s)
+  tab.click(scrape)
+  tab.type("Spin", "0")
+  wait(3s)
+  tab.click("Undo")
+  wait(200ms)
+  expect figures(tab) == noted
+  angle = kept(tab).table.angle
+  wait(5s)
+
+  // Hiding the tab saves this very moment.
+  tab.hide()
+  wait(100ms)
+  expect (kept(tab).table.angle - angle).abs() < 0.1 * math.tau / 360.0
 }

@@ -324,3 +324,13 @@ test "neither a press nor the arrow keys drag the rope that Steady left" {
   expect not has_icing_between(kept_dabs(tab), -10.0, 10.0)
   expect_dollops(tab, [vec2(-55.0, -20.0), vec2(55.0, -20.0)], 3000)
 }
+
+test "a press beside the cake pipes just inside its rim" {
+  set_time_limit(5m)
+  tab = open_still_page()
+  press_for(tab, 2s, -130.0, 0.0)
+  wait(15s)
+  expect (kept(tab).table.nozzle.position.xy() - vec2(-82.0, 0.0)).length() < 0.5
+  expect (figures(tab).laid_down - 3100).abs() < 100
+  expect kept_dabs(tab).all(dab => dab.spot.length() + dab.radius <= 92.0)
+}

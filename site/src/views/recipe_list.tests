@@ -1,5 +1,5 @@
 import test_tabs { becomes_true, css, wait }
-import ../helpers { caption, figures, open_page }
+import ../helpers { Figures, caption, figures, open_page }
 
 with test_tabs
 
@@ -44,4 +44,14 @@ test "stopping the show stops the icing, and playing it starts again" {
   tab.click("Play them all")
   wait(1s)
   expect figures(tab).in_bag < in_bag
+}
+
+test "the whole show always pipes the same amounts" {
+  set_time_limit(10m)
+  tab = open_page()
+  tab.resize(300, 500)
+  wait(1s)
+  expect caption(tab) == "Here it comes"
+  wait(83s)
+  expect figures(tab) == Figures { in_bag: 211_072, in_air: 36, laid_down: 88_892 }
 }

@@ -2,7 +2,7 @@
 import random
 import test_tabs { BrowserTab, css, wait }
 import ./gestures { has_icing_between }
-import ../helpers { figures, open_page, reload }
+import ../helpers { figures, open_page, open_still_page, point_at, reload }
 import ../keeper { kept, kept_dabs }
 import ../physics/turntable { long_ropes }
 import ../picture/camera { Camera }
@@ -159,4 +159,24 @@ test "the tour goes on after Undo, and doesn't drag the rope, even if it's about
   save(tab)
   expect tab.is_visible("Stop the show") and figures(tab).in_bag < in_bag - 5000
   expect kept_dabs(tab).all(dab => dab.spot.length() > 40.0)
+}
+
+test "picking up another tool ends a held press, and its rope isn't dragged" {
+  set_time_limit(5m)
+  tab = open_still_page()
+  point_at(tab, -45.0, -30.0)
+  tab.pointer_down()
+  wait(2s)
+
+  // A real click would take the focus, and end the press that way.
+  tab.fire_event("Poke", "click")
+  in_bag = figures(tab).in_bag
+  point_at(tab, 45.0, -30.0)
+  wait(2s)
+  tab.pointer_up()
+  wait(15s)
+  place = vec2(-45.0, -30.0)
+  expect in_bag - figures(tab).in_bag <= 200 and figures(tab).laid_down > 3000
+  expect (kept(tab).table.nozzle.position.xy() - place).length() < 0.5
+  expect kept_dabs(tab).all(dab => (dab.spot - place).length() + dab.radius <= 25.0)
 }

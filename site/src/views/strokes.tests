@@ -373,3 +373,17 @@ test "both buttons are in view, and clear of the cake's top, the tools and the t
     }
   }
 }
+
+test "a scrape can still be taken back once its notice has gone" {
+  set_time_limit(5m)
+  tab = open_bare_page()
+  pipe_a_dollop(tab, 0.0, -50.0)
+  noted = figures(tab)
+  use(tab, scrape)
+  expect notices(tab) == 1
+  point_at(tab, 0.0, 0.0)
+  wait(1m)
+  expect notices(tab) == 0 and figures(tab) == bare
+  use(tab, "Take back")
+  expect figures(tab) == noted
+}
