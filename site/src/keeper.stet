@@ -29,10 +29,11 @@ var last_cake = LastCake.unseen
 var worked_at: Int? = none
 var pressed_at: Int? = none
 var opened_at = next_time()
-var is_saved = false
 
 // A stand or a bag that has only moved isn't worth megabytes, until the tab is hidden.
-var can_wait = false
+type Need = saved | when_hidden | soon
+
+var need = Need.soon
 var next_save = Clock.monotonic()
 var has_warned = false
 
@@ -57,14 +58,16 @@ pub fn count_press() {
 fn count_work(time: Int) {
   if @worked_at is some(latest) and latest >= time { return }
   @worked_at = time
-  note(:decoration)
+  @need = :soon
   _ = hold_keeping()
 }
 
 pub fn note(change: Change) {
-  if change is :nothing { return }
-  @is_saved = false
-  if change is not :motion { @can_wait = false }
+  match change {
+    :nothing => {}
+    :motion => if @need is :saved { @need = :when_hidden }
+    :icing => @need = :soon
+  }
 }
 
 // Returns whether this is the tab that was last worked in, and sees that the others know it.
@@ -85,12 +88,12 @@ fn next_time() -> Int {
 }
 
 pub fn is_due() -> Bool {
-  not @can_wait and not write.running and Clock.monotonic() >= @next_save
+  @need is :soon and not write.running and Clock.monotonic() >= @next_save
 }
 
 pub fn save(studio: Studio, dials: Dials) {
-  if @is_saved or not hold_keeping() { return }
-  (@is_saved, @can_wait) = (true, true)
+  if @need is :saved or not hold_keeping() { return }
+  @need = :saved
   @next_save = Clock.monotonic() + pause_between_saves
   write(Files.from_bytes("cake", "application/octet-stream", studio.keepsake(dials)))
 }
@@ -99,7 +102,7 @@ action write(file: File) {
   overlap if running
 
   if await Storage.set_file(cake_key, file) { return }
-  (@is_saved, @can_wait) = (false, false)
+  @need = :soon
   warn()
 }
 

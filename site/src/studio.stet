@@ -30,10 +30,9 @@ data Look { in_bag: Int, dabs: List<Dab>, angle: F64, nozzle: Nozzle, hang: F64 
 // bag. So the thread is at rest until it has come down by this many millimeters.
 const least_fall = 1.0
 
-// The decoration has changed if a setting has, or if icing has left the bag, landed, slumped,
-// melted or come off the stand. Short of that, some thread may be falling. It's only motion if the
-// icing is at rest, and the stand or the bag has moved.
-pub type Change = nothing | motion | falling | decoration
+// The icing has changed if some has left the bag, fallen, landed, slumped, melted or come off the
+// stand. It's only motion if the icing is at rest, and the stand or the bag has moved.
+pub type Change = nothing | motion | icing
 
 // What the bytes that the browser kept turned out to be. `aim` is where the bag is.
 pub type Homecoming = cake(dials: Dials, aim: Vec2) | bare | damaged
@@ -94,14 +93,14 @@ export fn Studio.take_change(edit self) -> Change {
   icing = @table.piping.icing
   if icing.in_bag != @seen.in_bag or icing.heap.dabs != @seen.dabs {
     @seen = Look.at(@table)
-    return :decoration
+    return :icing
   }
 
   is_still = @table.angle == @seen.angle and @table.nozzle.position == @seen.nozzle.position
   (@seen.angle, @seen.nozzle) = (@table.angle, @table.nozzle)
   if (@table.hang() - @seen.hang).abs() >= least_fall {
     @seen.hang = @table.hang()
-    return :falling
+    return :icing
   }
 
   if is_still { :nothing } else { :motion }

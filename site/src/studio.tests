@@ -79,7 +79,7 @@ test "a cake is brought back with its settings and the bag's place, unless it's 
   expect second.bring_back(written[..written.size / 2]) == :damaged
   expect second.advance(resting, 0.0).tally == Report {}.tally
   expect second.bring_back(written) == :cake(Dials { spin: 7 }, vec2(30.0, -20.0))
-  expect second.take_change() != :decoration and second.advance(resting, 0.0).tally == tally
+  expect second.take_change() == :nothing and second.advance(resting, 0.0).tally == tally
 }
 
 fn change_in(edit studio: Studio, controls: Controls, seconds: F64) -> Change {
@@ -87,12 +87,19 @@ fn change_in(edit studio: Studio, controls: Controls, seconds: F64) -> Change {
   studio.take_change()
 }
 
+// A falling thread is a change too, but only one to the bag or the heap makes the studio look
+// again.
+fn has_seen_the_decoration(studio: Studio) -> Bool {
+  icing = studio.table.piping.icing
+  studio.seen.in_bag == icing.in_bag and studio.seen.dabs == icing.heap.dabs
+}
+
 test "piping, slumping, melting, scraping and Undo change the icing, and turning and poking don't" {
   var studio = Studio(still)
-  expect change_in(edit studio, Controls { ..still, paste: Paste { warmth: 1.0 } }, 2.0)
-    == :decoration
+  expect change_in(edit studio, Controls { ..still, paste: Paste { warmth: 1.0 } }, 2.0) == :icing
+  expect has_seen_the_decoration(studio)
   _ = change_in(edit studio, resting, 5.0)
-  expect change_in(edit studio, resting, 0.1) == :decoration
+  expect change_in(edit studio, resting, 0.1) == :icing and has_seen_the_decoration(studio)
   _ = change_in(edit studio, resting, 15.0)
   expect change_in(edit studio, resting, 1.0) == :nothing
   expect change_in(edit studio, Controls { ..resting, turns_a_minute: 18.0 }, 20.0) == :motion
@@ -101,7 +108,8 @@ test "piping, slumping, melting, scraping and Undo change the icing, and turning
   expect change_in(edit studio, resting, 1.0) == :motion
   for order in [Order.warm(middle, 0.1), :scrape(1), :swap(1)] {
     studio.carry_out(order)
-    expect studio.take_change() == :decoration and studio.take_change() != :decoration
+    expect studio.take_change() == :icing and has_seen_the_decoration(studio)
+    expect studio.take_change() == :nothing
   }
 }
 
@@ -112,7 +120,10 @@ test "thread is falling until only the last drop is left, however the stand and 
   var studio = Studio(high)
   _ = change_in(edit studio, high, seconds)
   _ = change_in(edit studio, Controls { ..high, squeeze: 0.0 }, released)
-  expect change_in(edit studio, Controls { ..high, squeeze: 0.0 }, 0.5) == :falling
+  before = copy studio.table.piping.icing
+  expect change_in(edit studio, Controls { ..high, squeeze: 0.0 }, 0.5) == :icing
+  icing = studio.table.piping.icing
+  expect icing.in_bag == before.in_bag and icing.heap.dabs == before.heap.dabs
   _ = change_in(edit studio, Controls { ..high, squeeze: 0.0 }, 15.0)
   expect studio.advance(resting, 0.0).tally.in_air == drop
   for _ in 0..300 {
