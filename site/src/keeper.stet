@@ -2,7 +2,8 @@
 // takes megabytes, and a file is written without holding up the page.
 import widgets/toasts
 import ./controls/dials { Dials }
-import ./studio { Change, Homecoming, Studio }
+import ./keepsake { LastCake }
+import ./studio { Change, Studio }
 
 const cake_key = "icing-cake"
 
@@ -19,11 +20,7 @@ const longest_fetch = 10s
 const withheld_notice = "The browser hasn’t handed over your cake, so this visit won’t be kept. "
   + "A reload may bring the last cake back."
 
-// A cake that the browser hasn't handed over may still be whole, so nothing is written while it's
-// awaited, nor in the rest of a visit that has given up on it.
-type LastCake = unseen | gone | back
-
-var last_cake = LastCake.unseen
+var last_cake = LastCake.awaited
 
 // Nothing is kept for someone who has only watched.
 var worked_at: Int? = none
@@ -40,7 +37,7 @@ var has_warned = false
 // Choosing what was already chosen, or a press that does nothing, isn't work. It still starts the
 // keeping of a new cake, unless there's been work in another tab since this one opened.
 pub fn start() {
-  if @last_cake is not :back { count_work(@opened_at) }
+  if @last_cake is not :back(_, _) { count_work(@opened_at) }
 }
 
 pub fn note_work() { count_work(next_time()) }
@@ -72,7 +69,8 @@ pub fn note(change: Change) {
 
 // Returns whether this is the tab that was last worked in, and sees that the others know it.
 fn hold_keeping() -> Bool {
-  if @last_cake is :unseen { return false }
+  // A cake that the browser hasn't handed over may still be whole, so nothing may replace it.
+  if @last_cake is :awaited | :withheld { return false }
   time = @worked_at else return false
   if last_change() is some(last) and last >= time { return last == time }
   is_announced = Storage.set(:local, change_key, "{time}")
@@ -114,46 +112,36 @@ fn warn() {
   @has_warned = true
 }
 
-pub fn bring_back(edit studio: Studio) -> Homecoming {
-  fetched = await race(
+pub fn bring_back(edit studio: Studio) -> LastCake {
+  outcome = studio.bring_back(await fetch_in_time()) catch reason { reason }
+  @last_cake = outcome
+  match outcome {
+    :withheld => toasts.show(withheld_notice, kind: :warning, duration: 0s)
+    :damaged => toasts.show("The last cake couldn’t be brought back.", kind: :warning)
+    // A cake brings its own settings, in place of any that were chosen during the wait.
+    :back(_, _) => @worked_at = none
+    :awaited | :bare => {}
+  }
+
+  outcome
+}
+
+// Returns the cake's bytes, or fails with the reason that there are none.
+fn fetch_in_time() -> List<u8> {
+  await race(
     () => await fetch(),
     () => {
       await sleep(longest_fetch)
-      Fetched.withheld
+      fail LastCake.withheld
     },
   )
-
-  homecoming: Homecoming = match fetched {
-    :found(written) => studio.bring_back(written)
-    :nothing => :bare
-    :unreadable => :damaged
-    :withheld => {
-      toasts.show(withheld_notice, kind: :warning, duration: 0s)
-      return :bare
-    }
-  }
-
-  // A cake brings its own settings, in place of any that were chosen during the wait.
-  if homecoming is :cake(_, _) {
-    (@last_cake, @worked_at) = (:back, none)
-  } else {
-    @last_cake = :gone
-  }
-
-  if homecoming is :damaged {
-    toasts.show("The last cake couldn’t be brought back.", kind: :warning)
-  }
-
-  homecoming
 }
 
-type Fetched = found(List<u8>) | nothing | unreadable | withheld
-
-fn fetch() -> Fetched {
+fn fetch() -> List<u8> {
   match await Storage.get_file(cake_key) {
-    :found(file) => :found(await Files.read_bytes(file) else return :unreadable)
-    :missing => :nothing
+    :found(file) => await Files.read_bytes(file) else fail LastCake.damaged
+    :missing => fail LastCake.bare
     // A browser that allows no storage at all had no last cake.
-    :failed(_) => if last_change() is none { :nothing } else { :withheld }
+    :failed(_) => fail if last_change() is none { LastCake.bare } else { LastCake.withheld }
   }
 }

@@ -3,9 +3,21 @@ import bytes { Bytes }
 import crc
 import ./controls/dials { Dials }
 import ./physics/turntable { Turntable }
+import ./rules/space { Vec2 }
 
 pub data Keepsake { dials: Dials, table: Turntable }
 Keepsake is Bytes
+
+// What has become of the cake that was kept before this visit.
+pub type LastCake =
+  | awaited
+  // The browser was too slow to hand it over, or refused to. It may still be whole.
+  | withheld
+  | damaged
+  // There was none, or all of its icing was in the bag.
+  | bare
+  // It's on the stand, with the bag over `aim`.
+  | back(dials: Dials, aim: Vec2)
 
 // A damaged cake may still keep every rule, but it isn't one that stood on the stand. So the bytes
 // end with their checksum.

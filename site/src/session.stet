@@ -43,7 +43,7 @@ pub live is_touring = @show is not none
 
 // If the browser has kept a cake, the page opens on that, and there's no tour.
 pub fn open(edit studio: Studio) {
-  :cake(dials, aim) = await keeper.bring_back(edit studio) else return
+  :back(dials, aim) = await keeper.bring_back(edit studio) else return
   stop_tour()
   @decorator.set_dials(dials)
   @decorator.aim_at(aim)

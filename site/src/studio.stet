@@ -1,7 +1,7 @@
 // The physics and the painter, behind the few calls that the page makes. This runs as Wasm, and
 // the icing stays on this side, so only the controls and the finished picture cross over.
 import ./controls/dials { Dials }
-import ./keepsake { Keepsake }
+import ./keepsake { Keepsake, LastCake }
 import ./physics/pattern { Pattern }
 import ./physics/piping { Nozzle }
 import ./physics/touch { Sight }
@@ -33,9 +33,6 @@ const least_fall = 1.0
 // The icing has changed if some has left the bag, fallen, landed, slumped, melted or come off the
 // stand. It's only motion if the icing is at rest, and the stand or the bag has moved.
 pub type Change = nothing | motion | icing
-
-// What the bytes that the browser kept turned out to be. `aim` is where the bag is.
-pub type Homecoming = cake(dials: Dials, aim: Vec2) | bare | damaged
 
 // Something to do to the icing, besides piping. A scrape or a swap begins its own stroke. `let_go`
 // ends a rope at the end of its stroke, and `end_rope` ends one where it hangs.
@@ -111,8 +108,8 @@ export fn Studio.keepsake(self, dials: Dials) -> List<u8> {
 }
 
 // Puts a cake that the browser kept on the stand, unless it's damaged or all in the bag.
-export fn Studio.bring_back(edit self, written: [u8]) -> Homecoming {
-  claim if result is :cake(_, _) {
+export fn Studio.bring_back(edit self, written: [u8]) -> LastCake {
+  claim if result is :back(_, _) {
     @icing().thread.is_sound() and @icing().in_bag < 300_000
   } else {
     identical(@table, old @table)
@@ -124,7 +121,7 @@ export fn Studio.bring_back(edit self, written: [u8]) -> Homecoming {
   if is_bare(table) { return :bare }
   @seen = Look.at(table)
   @table = table
-  :cake(dials, @spot_of_bag())
+  :back(dials, @spot_of_bag())
 }
 
 // Returns whether that melted any icing.

@@ -78,7 +78,7 @@ test "a cake is brought back with its settings and the bag's place, unless it's 
   written = first.keepsake(Dials { spin: 7 })
   expect second.bring_back(written[..written.size / 2]) == :damaged
   expect second.advance(resting, 0.0).tally == Report {}.tally
-  expect second.bring_back(written) == :cake(Dials { spin: 7 }, vec2(30.0, -20.0))
+  expect second.bring_back(written) == :back(Dials { spin: 7 }, vec2(30.0, -20.0))
   expect second.take_change() == :nothing and second.advance(resting, 0.0).tally == tally
 }
 
