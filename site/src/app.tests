@@ -1,6 +1,6 @@
 import test_tabs { css, role, wait }
 import ./helpers { caption, figures, open_page, open_still_page, press_for, seen_at }
-import ./keeper { kept_dabs }
+import ./keeping/keeper { kept_dabs }
 
 with test_tabs
 

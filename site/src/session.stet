@@ -4,7 +4,8 @@ import ./controls/dials { Dials, Rhythm }
 import ./controls/hands { Hands }
 import ./controls/recipes { Recipe }
 import ./controls/tour { Tour }
-import ./keeper
+import ./keeping/keeper
+import ./keeping/saves
 import ./physics/touch { Sight }
 import ./picture/camera { Camera }
 import ./rules/space { Vec2, vec2 }
@@ -43,7 +44,7 @@ pub live is_touring = @show is not none
 
 // If the browser has kept a cake, the page opens on that, and there's no tour.
 pub fn open(edit studio: Studio) {
-  :back(dials, aim) = await keeper.bring_back(edit studio) else return
+  :back(dials, aim) = await keeper.open(edit studio) else return
   stop_tour()
   @decorator.set_dials(dials)
   @decorator.aim_at(aim)
@@ -51,24 +52,25 @@ pub fn open(edit studio: Studio) {
 }
 
 pub fn set_dials(dials: Dials) {
-  keeper.start()
-  if dials != @decorator.dials { keeper.note_work() }
-  @show = none
+  choose(dials != @decorator.dials)
   @decorator.set_dials(dials)
 }
 
 pub fn set_rhythm(rhythm: Rhythm) {
-  keeper.start()
-  if rhythm != @decorator.rhythm { keeper.note_work() }
-  @show = none
+  choose(rhythm != @decorator.rhythm)
   @decorator.set_rhythm(rhythm)
 }
 
 pub fn follow(recipe: Recipe) {
-  keeper.start()
-  if not @decorator.is_following(recipe) { keeper.note_work() }
-  @show = none
+  choose(not @decorator.is_following(recipe))
   @decorator.follow(recipe)
+}
+
+// Any choice ends the tour, but only one that changes something is work.
+fn choose(is_change: Bool) {
+  keeper.start_if_cake_is_new()
+  if is_change { keeper.take_over() }
+  @show = none
 }
 
 pub fn toggle_tour() {
@@ -93,7 +95,7 @@ pub fn aim_at(spot: Vec2) {
   if @is_touring { stop_tour() }
   @decorator.aim_at(spot)
   if @decorator.rhythm is not :by_hand {
-    keeper.note_work()
+    keeper.take_over()
   } else if not is_own_rope {
     @orders.push(:end_rope)
   }
@@ -101,12 +103,12 @@ pub fn aim_at(spot: Vec2) {
 
 pub fn press(sight: Sight) {
   @pressed = sight
-  if @tool is not :poke { keeper.start() }
+  if @tool is not :poke { keeper.start_if_cake_is_new() }
   match @tool {
     :pipe => {
       aim_at(sight.spot)
       @decorator.squeeze()
-      keeper.note_press()
+      keeper.take_over_once_piped()
     }
     :poke => @orders.push(:poke(sight, prod))
     :melt => @orders.push(:begin(:melting))
@@ -131,7 +133,7 @@ pub fn release() {
 pub action scrape() {
   overlap if running
 
-  keeper.note_work()
+  keeper.take_over()
   @scrapes += 1
   id = @scrapes
   @orders.push(:scrape(id))
@@ -140,7 +142,7 @@ pub action scrape() {
 
   // There may be another cake on the stand by now, so taking that off can be undone too.
   while is_wanted {
-    keeper.note_work()
+    keeper.take_over()
     if @decorator.is_piping_by_hand() { release() }
     @orders.push(:swap(id))
     is_wanted = await toasts.show_with_button("The cake is back.", "Switch back")
@@ -154,7 +156,7 @@ pub fn take_back() { return_by(:take_back) }
 pub fn put_back() { return_by(:put_back) }
 
 fn return_by(order: Order) {
-  keeper.note_work()
+  keeper.take_over()
   scrape.stop()
   release()
   stop_tour()
@@ -167,12 +169,12 @@ pub fn camera_for(size: Vec2) -> Camera {
   Camera.fitting(size, @tilt * @tilt * (3.0 - 2.0 * @tilt))
 }
 
-pub fn keep(studio: Studio) { keeper.save(studio, @decorator.dials) }
+pub fn keep(studio: Studio) { keeper.save_if_keeping(studio, @decorator.dials) }
 
 pub fn carry_out_orders(edit studio: Studio) {
   for order in @orders {
     has_melted = studio.carry_out(order)
-    if has_melted { keeper.note_work() }
+    if has_melted { keeper.take_over() }
     if order is :take_back | :put_back | :swap(_) { take_up_bag(edit studio) }
   }
 
@@ -199,11 +201,10 @@ pub fn advance(edit studio: Studio, seconds: F64) {
   if @decorator.take_new_stroke() { studio.carry_out(:begin(:piping)) }
   in_bag = @report.tally.in_bag
   @report = studio.advance(@decorator.controls(), seconds)
-  if @decorator.rhythm is not :by_hand { keeper.forget_press() }
-  if @report.tally.in_bag < in_bag { keeper.count_press() }
+  keeper.watch_press(@decorator.rhythm, @report.tally.in_bag < in_bag)
   @offer = studio.offer()
-  keeper.note(studio.take_change())
-  if keeper.is_due() { keep(studio) }
+  saves.ask_for(studio.take_change())
+  if saves.is_due() { keep(studio) }
   @decorator.tick(seconds)
   swing = if @is_overhead { seconds } else { -seconds }
   @tilt = (@tilt + swing / tilt_seconds).clamp(0.0, 1.0)

@@ -4,7 +4,7 @@ import ./gestures { has_icing_between }
 import ../helpers {
   Figures, figures, open_page, open_still_page, point_at, press_for, seen_at, seen_at_pixel,
 }
-import ../keeper { kept, kept_dabs }
+import ../keeping/keeper { kept, kept_dabs }
 
 with test_tabs
 

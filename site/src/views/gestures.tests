@@ -2,7 +2,7 @@ import test_tabs { BrowserTab, css, wait }
 import ../helpers {
   Figures, figures, flow, open_page, open_still_page, point_at, press_for, reload, seen_at,
 }
-import ../keeper { kept, kept_dabs }
+import ../keeping/keeper { kept, kept_dabs }
 import ../physics/turntable { distance_from_stroke, is_free, long_ropes }
 import ../rules/dab { Dab }
 

@@ -3,7 +3,7 @@ import random
 import test_tabs { BrowserTab, css, wait }
 import ./gestures { has_icing_between }
 import ../helpers { figures, open_page, open_still_page, point_at, reload }
-import ../keeper { kept, kept_dabs }
+import ../keeping/keeper { kept, kept_dabs }
 import ../physics/turntable { long_ropes }
 import ../picture/camera { Camera }
 import ../rules/space { vec2, vec3 }

@@ -3,7 +3,7 @@ import ../helpers {
   Figures, caption, figures, flow, notices, open_page, open_still_page, pipe_a_dollop, point_at,
   press_for, reload, shows,
 }
-import ../keeper { kept, kept_bytes, kept_dabs }
+import ../keeping/keeper { kept, kept_bytes, kept_dabs }
 import ../picture/camera { Camera }
 import ../rules/space { cake_radius, vec2 }
 

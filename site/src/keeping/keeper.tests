@@ -1,11 +1,12 @@
 import test_tabs { BrowserTab, becomes_true, css, wait }
-import ./helpers {
+import ./shelf { cake_key, work_key }
+import ../helpers {
   Figures, caption, figures, notices, open_page, open_still_page, pipe_a_dollop, press_for, reload,
   shows,
 }
-import ./keepsake { Keepsake, with_units_added }
-import ./rules/dab { Dab }
-import ./rules/space { vec2 }
+import ../keepsake { Keepsake, with_units_added }
+import ../rules/dab { Dab }
+import ../rules/space { vec2 }
 
 with test_tabs
 
@@ -158,10 +159,10 @@ test "while the icing is at rest, nothing is written until a setting changes or 
   tab = open_with_a_dollop()
   tab.type("Spin", "60")
   wait(2s)
-  (written, changed) = (kept_bytes(tab), tab.stored(:local, change_key))
+  (written, changed) = (kept_bytes(tab), tab.stored(:local, work_key))
   tab.press_in(css("canvas"), "down")
   wait(10s)
-  expect kept_bytes(tab) == written and tab.stored(:local, change_key) == changed
+  expect kept_bytes(tab) == written and tab.stored(:local, work_key) == changed
   if each(true, false) { tab.hide() } else { tab.click("Lemon") }
   expect becomes_true(1s, () => kept_bytes(tab) != written)
 }
@@ -480,15 +481,15 @@ test "a tab that pipes by itself is kept again once storage is freed or cleared"
   tab.set_storage_full(is_full)
   tab.click("Line")
   wait(3s)
-  if is_full { tab.set_storage_full(false) } else { tab.store(:local, change_key, none) }
+  if is_full { tab.set_storage_full(false) } else { tab.store(:local, work_key, none) }
   wait(3s)
   expect is_keeping_up_with_line(tab)
 }
 
-test "a time of change that's damaged, or in the future, doesn't stop the keeping" {
+test "a time of work that's damaged, or in the future, doesn't stop the keeping" {
   set_time_limit(5m)
   tab = open_small_page()
-  tab.store(:local, change_key, each("soon", "9000000000000000", "9223372036854775807"))
+  tab.store(:local, work_key, each("soon", "9000000000000000", "9223372036854775807"))
   tab.click("Tower")
   wait(3s)
   expect kept_dabs(tab).size > 50 and notices(tab) == 0
