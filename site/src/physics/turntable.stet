@@ -96,11 +96,11 @@ pub fn Turntable.in_place_of(take self, now: Turntable) -> Turntable {
   Turntable { ..self, nozzle, sway: Sway(), turns_a_minute: now.turns_a_minute }
 }
 
-// All of the icing, the stand's angle and the bag are just as they were, but the bag is at rest.
+// Only the flow, a sway and the stand's speed don't come back. All the rest is just as it was,
+// including whether the rope was being ended.
 pub spec fn Turntable.is_return_to(self, moment: Turntable) -> Bool {
-  identical(@piping, moment.piping)
-    and identical(@angle, moment.angle)
-    and identical(@nozzle, Nozzle { ..moment.nozzle, speed: 0.0 })
+  nozzle = Nozzle { ..moment.nozzle, speed: 0.0 }
+  identical(self, Turntable { ..moment, nozzle, sway: @sway, turns_a_minute: @turns_a_minute })
 }
 
 pub fn Turntable.advance(edit self, controls: Controls, seconds: F64) {
