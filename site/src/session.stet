@@ -173,8 +173,7 @@ pub fn keep(studio: Studio) { keeper.save_if_keeping(studio, @decorator.dials) }
 
 pub fn carry_out_orders(edit studio: Studio) {
   for order in @orders {
-    has_melted = studio.carry_out(order)
-    if has_melted { keeper.take_over() }
+    studio.carry_out(order)
     if order is :take_back | :put_back | :swap(_) { take_up_bag(edit studio) }
   }
 
@@ -195,8 +194,8 @@ fn take_up_bag(edit studio: Studio) {
 
 // Runs the studio for one frame.
 pub fn advance(edit studio: Studio, seconds: F64) {
-  if @torch is some(sight) { @orders.push(:warm(sight, seconds)) }
   carry_out_orders(edit studio)
+  if @torch is some(sight) and studio.melt(sight, seconds) { keeper.take_over() }
   if edit @show is some(show) and not show.guide(edit @decorator, seconds) { @show = none }
   if @decorator.take_new_stroke() { studio.carry_out(:begin(:piping)) }
   in_bag = @report.tally.in_bag

@@ -15,13 +15,23 @@ import ./rules/icing { Icing, Tally }
 import ./rules/paste { batch }
 import ./rules/space { Vec2 }
 
+part orders
+
 pub unique type Studio {
   table: Turntable,
-  // Each cake that was taken off the stand is kept for as long as that can be undone.
-  kept: Map<Int, Turntable> = Map(),
+  // Each cake that was taken off the stand is here for as long as that can be undone.
+  set_aside: Map<Int, Turntable> = Map(),
   strokes: History<Turntable> = History.new(),
   seen: Look,
 }
+  // Every moment in the history really stood on the stand.
+  claim every method {
+    every moment: Turntable {
+      if @strokes.holds(moment) {
+        (old @strokes).holds(moment) or identical(moment, old @table)
+      }
+    }
+  }
 
 // How things stood when the page last asked what had changed.
 data Look { in_bag: Int, dabs: List<Dab>, angle: F64, nozzle: Nozzle, hang: F64 }
@@ -33,20 +43,6 @@ const least_fall = 1.0
 // The icing has changed if some has left the bag, fallen, landed, slumped, melted or come off the
 // stand. It's only motion if the icing is at rest, and the stand or the bag has moved.
 pub type Change = nothing | motion | icing
-
-// Something to do to the icing, besides piping. A scrape or a swap begins its own stroke. `let_go`
-// ends a rope at the end of its stroke, and `end_rope` ends one where it hangs.
-pub type Order =
-  | begin(Kind)
-  | let_go(aim: Vec2)
-  | end_rope
-  | poke(Sight, Vec2)
-  | warm(Sight, F64)
-  | scrape(id: Int)
-  | swap(id: Int)
-  | forget(id: Int)
-  | take_back
-  | put_back
 
 // The strokes that Take back and Put back would act on.
 pub data Offer { take_back: Kind? = none, put_back: Kind? = none }
@@ -84,7 +80,7 @@ fn Look.at(table: Turntable) -> Look {
 
 // Says what has changed since it was last called.
 export fn Studio.take_change(edit self) -> Change {
-  claim identical(@table, old @table) and identical(@kept, old @kept)
+  claim identical(@table, old @table) and identical(@set_aside, old @set_aside)
   claim identical(@strokes, old @strokes)
 
   icing = @table.piping.icing
@@ -124,134 +120,17 @@ export fn Studio.bring_back(edit self, written: [u8]) -> LastCake {
   :back(dials, @spot_of_bag())
 }
 
-// Returns whether that melted any icing.
-export fn Studio.carry_out(edit self, order: Order) -> ignorable Bool {
-  claim if order is :begin(_) | :let_go(_) | :end_rope | :poke(_, _) | :forget(_) {
-    identical(@icing(), old @icing())
-  }
+// Warms the icing that's in sight, and returns whether that melted any.
+export fn Studio.melt(edit self, sight: Sight, seconds: F64) -> ignorable Bool {
+  claim @icing().is_settled_from(old @icing())
+  claim identical(@set_aside, old @set_aside)
 
-  claim if order is :warm(_, _) { @icing().is_settled_from(old @icing()) }
-
-  // No order loses the cake on the stand. It's still there, if a little warmer, or it's been kept.
-  // Put back only replaces a cake that has had no stroke since it was returned to.
-  claim identical(@icing(), old @icing())
-    or @icing().is_settled_from(old @icing())
-    or (any _, cake in @kept { identical(cake, old @table) })
-    or (order is :take_back and @strokes.holds(old @table))
-    or order is :put_back
-
-  // After a scrape, the page shows a blank report until the next frame.
-  claim if order is :scrape(id) {
-    @icing().is_all_in_bag()
-      and Report {}.tally.is_true_of(@icing())
-      and identical(@kept.get(id), some(old @table))
-  }
-
-  // Undo brings back just what was kept, which no other order has touched, with its bag at rest.
-  // The cake that was on the stand is kept in its place.
-  claim if order is :swap(id) {
-    match (old @kept).get(id) {
-      some(cake) => @table.is_return_to(cake)
-      none => identical(@table, old @table)
-    }
-  }
-
-  claim if order is :swap(id) and (old @kept).has(id) { identical(@kept.get(id), some(old @table)) }
-  claim every id, cake in old @kept {
-    order is :take_back | :put_back
-      or order == :scrape(id)
-      or order == :swap(id)
-      or order == :forget(id)
-      or identical(@kept.get(id), some(cake))
-  }
-
-  // A stroke starts from the moment before it, and a scrape of any icing counts at once.
-  claim if order is :begin(kind) {
-    identical(@strokes.begun.last(), some(Stroke { kind, before: old @table }))
-  }
-
-  claim if order is :scrape(_) and old @icing().in_bag < 300_000 {
-    identical(@strokes.made.last(), some(Stroke { kind: :scrape, before: old @table }))
-  }
-
-  // Each button goes to just the moment that the history has for it, or else changes nothing.
-  claim if order is :take_back {
-    match (old @strokes).made.last() {
-      some(stroke) => @table.is_return_to(stroke.before)
-        and identical(@strokes.made + [stroke], old @strokes.made)
-        and identical(
-          @strokes.taken_back,
-          old @strokes.taken_back + [TakenBack { stroke, left: old @table }],
-        )
-      none => identical(@table, old @table)
-    }
-  }
-
-  claim if order is :put_back {
-    match (old @strokes).taken_back.last() {
-      some(taken) => @table.is_return_to(taken.left)
-        and identical(@strokes.taken_back + [taken], old @strokes.taken_back)
-        and identical(@strokes.made, old @strokes.made + [taken.stroke])
-      none => identical(@table, old @table)
-    }
-  }
-
-  // Every moment in the history really stood on the stand.
-  claim every moment: Turntable {
-    if @strokes.holds(moment) {
-      (old @strokes).holds(moment) or identical(moment, old @table)
-    }
-  }
-
-  // Beginning a stroke, poking or letting a notice go loses no stroke.
-  claim if order is :begin(_) | :poke(_, _) | :forget(_) { @strokes.has_strokes_of(old @strokes) }
-
-  // Ending a rope is no stroke, and ends none.
-  claim if order is :let_go(_) | :end_rope {
-    @table.is_ending_rope() and identical(@strokes, old @strokes)
-  }
-
-  match order {
-    :begin(kind) => @begin(kind)
-    :let_go(aim) => @table.let_go(aim)
-    :end_rope => @table.let_go(@spot_of_bag())
-    :poke(sight, push) => @table.poke(sight, push)
-    :warm(sight, seconds) => if @table.warm(sight, seconds) {
-      @strokes.count(:melting)
-      return true
-    }
-    :scrape(id) => {
-      if not is_bare(@table) { @record(:scrape) }
-      @kept[id] = @table
-      @table.scrape()
-    }
-    :swap(id) => {
-      if @kept.get(id) is some(cake) and not (is_bare(cake) and is_bare(@table)) { @record(:swap) }
-      if edit @kept.get(id) is some(cake) { @table = replace(edit cake, @table).in_place_of(cake) }
-    }
-    :forget(id) => _ = @kept.swap_remove(id)
-    :take_back => if @strokes.take_back(@table) is some(moment) { @return_to(moment) }
-    :put_back => if @strokes.put_back() is some(moment) { @return_to(moment) }
-  }
-
-  false
+  has_melted = @table.warm(sight, seconds)
+  if has_melted { @strokes.count(:melting) }
+  has_melted
 }
 
 fn is_bare(table: Turntable) -> Bool { table.piping.icing.in_bag == batch }
-
-fn Studio.begin(edit self, kind: Kind) { @strokes.begin(Stroke { kind, before: @table }) }
-
-// Begins a stroke that counts at once.
-fn Studio.record(edit self, kind: Kind) {
-  @begin(kind)
-  @strokes.count(kind)
-}
-
-// The page dismisses every Undo, so their cakes needn't be kept.
-fn Studio.return_to(edit self, take moment: Turntable) {
-  @table = moment.in_place_of(@table)
-  @kept.clear()
-}
 
 export fn Studio.offer(self) -> Offer {
   claim (result.take_back is none) == @strokes.made.is_empty()
@@ -267,7 +146,7 @@ export fn Studio.advance(edit self, controls: Controls, seconds: F64) -> Report 
   claim result.tally.in_bag + result.tally.in_air + result.tally.laid_down == 300_000
   claim result.tally.in_bag <= old @icing().in_bag
   claim result.tally.laid_down >= old @icing().heap.units()
-  claim identical(@kept, old @kept)
+  claim identical(@set_aside, old @set_aside)
 
   // However long it's left, no stroke is lost unless icing leaves the bag.
   claim if result.tally.in_bag == old @icing().in_bag { identical(@strokes, old @strokes) }

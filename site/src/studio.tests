@@ -106,8 +106,8 @@ test "piping, slumping, melting, scraping and Undo change the icing, and turning
 
   studio.carry_out(:poke(middle, vec2(100.0, 0.0)))
   expect change_in(edit studio, resting, 1.0) == :motion
-  for order in [Order.warm(middle, 0.1), :scrape(1), :swap(1)] {
-    studio.carry_out(order)
+  for kind in [Kind.melting, :scrape, :swap] {
+    make_stroke(edit studio, kind, resting)
     expect studio.take_change() == :icing and has_seen_the_decoration(studio)
     expect studio.take_change() == :nothing
   }
@@ -147,19 +147,25 @@ fn pipe(edit studio: Studio, controls: Controls, seconds: F64) {
   _ = studio.advance(controls, seconds)
 }
 
+fn make_stroke(edit studio: Studio, kind: Kind, controls: Controls) {
+  match kind {
+    :piping => pipe(edit studio, controls, 1.0)
+    :melting => {
+      studio.carry_out(:begin(:melting))
+      studio.melt(middle, 0.1)
+    }
+    :scrape => studio.carry_out(:scrape(1))
+    :swap => studio.carry_out(:swap(1))
+  }
+}
+
 test "each kind of stroke is taken back to just before it began, and put back as it was left" {
   warm = Controls { ..still, turns_a_minute: 4.0, paste: Paste { warmth: 0.6 } }
   var studio = Studio(warm), moments = List<Turntable>()
   kinds = [Kind.piping, :melting, :scrape, :swap, :piping]
   for kind in kinds {
     moments.push(studio.table)
-    match kind {
-      :piping => pipe(edit studio, warm, 1.0)
-      :melting => for order in [Order.begin(kind), :warm(middle, 0.1)] { studio.carry_out(order) }
-      :scrape => studio.carry_out(:scrape(1))
-      :swap => studio.carry_out(:swap(1))
-    }
-
+    make_stroke(edit studio, kind, warm)
     _ = studio.advance(warm, 0.3)
   }
 
@@ -170,7 +176,7 @@ test "each kind of stroke is taken back to just before it began, and put back as
       expect studio.offer().take_back == kind
       left.push(studio.table)
       studio.carry_out(:take_back)
-      expect is_alike(studio.table, moments[i]) and studio.kept.is_empty()
+      expect is_alike(studio.table, moments[i]) and studio.set_aside.is_empty()
       expect studio.advance(resting, 0.3).tally.in_bag == moments[i].piping.icing.in_bag
     }
 
@@ -188,16 +194,13 @@ test "each kind of stroke is taken back to just before it began, and put back as
 
 test "a stroke that touches no icing doesn't count, even while a steady flow goes on" {
   var studio = Studio(still)
-  for order in [Order.scrape(1), :swap(1), :begin(:melting), :warm(middle, 0.1)] {
-    studio.carry_out(order)
-  }
-
+  for kind in [Kind.scrape, :swap, :melting] { make_stroke(edit studio, kind, still) }
   pipe(edit studio, resting, 1.0)
   expect studio.offer() == Offer {}
   studio.carry_out(:begin(:piping))
   for _ in 0..2 {
     studio.carry_out(:begin(:melting))
-    studio.carry_out(:warm(Sight { ..middle, spot: vec2(60.0, 30.0) }, 0.1))
+    studio.melt(Sight { ..middle, spot: vec2(60.0, 30.0) }, 0.1)
     _ = studio.advance(still, 1.0)
   }
 
