@@ -2,12 +2,10 @@
 // code, and compares the studio with how it was `before`.
 part of studio
 
-// A scrape or a swap begins its own stroke. `let_go` ends a rope at the end of its stroke, and
-// `end_rope` ends one where it hangs. An id names one scrape and its notice.
+// A scrape or a swap begins its own stroke. An id names one scrape and its notices.
 pub type Order =
   | begin(Kind)
-  | let_go(aim: Vec2)
-  | end_rope
+  | end_rope(Ending)
   | poke(Sight, Vec2)
   | scrape(id: Int)
   | swap(id: Int)
@@ -18,7 +16,7 @@ pub type Order =
 export fn Studio.carry_out(edit self, order: Order) {
   claim match order {
     :begin(kind) => @has_begun(kind, old self)
-    :let_go(_) | :end_rope => @table.is_ending_rope() and @has_same_cakes_as(old self)
+    :end_rope(_) => @table.is_ending_rope() and @has_same_cakes_as(old self)
     :poke(_, _) => @has_same_cakes_as(old self)
     :scrape(id) => @has_scraped(id, old self)
     :swap(id) => @has_swapped(id, old self)
@@ -36,8 +34,7 @@ export fn Studio.carry_out(edit self, order: Order) {
 
   match order {
     :begin(kind) => @begin(kind)
-    :let_go(aim) => @table.let_go(aim)
-    :end_rope => @table.let_go(@spot_of_bag())
+    :end_rope(ending) => @table.end_rope(ending)
     :poke(sight, push) => @table.poke(sight, push)
     :scrape(id) => @scrape(id)
     :swap(id) => @swap(id)

@@ -1,6 +1,7 @@
 // The page's state, apart from the icing itself, which the studio keeps.
 import widgets/toasts
 import ./controls/dials { Dials, Rhythm }
+import ./controls/endings { Occasion, ending_for }
 import ./controls/hands { Hands }
 import ./controls/recipes { Recipe }
 import ./controls/tour { Tour }
@@ -88,17 +89,17 @@ pub fn pick_up(chosen: Tool) {
   @tool = chosen
 }
 
-// Steering a bag that flows by itself is piping, and draws its rope along. By hand, only the rope
-// of a press that's still held comes too.
+// Steering a bag that flows by itself is piping, and draws its rope along.
 pub fn aim_at(spot: Vec2) {
-  is_own_rope = @decorator.is_piping_by_hand()
-  if @is_touring { stop_tour() }
+  if @is_touring or @decorator.rhythm is :by_hand { take_bag() } else { keeper.take_over() }
   @decorator.aim_at(spot)
-  if @decorator.rhythm is not :by_hand {
-    keeper.take_over()
-  } else if not is_own_rope {
-    @orders.push(:end_rope)
-  }
+}
+
+// The rope is seen to first. Stopping the tour chooses By hand, and a press that had been held
+// during the tour would then pass for the owner of the tour's rope.
+fn take_bag() {
+  end_rope_if_due(:bag_is_taken)
+  if @is_touring { stop_tour() }
 }
 
 pub fn press(sight: Sight) {
@@ -127,7 +128,12 @@ pub fn drag(sight: Sight) {
 
 pub fn release() {
   @pressed = none
-  if @decorator.let_go() { @orders.push(:let_go(@decorator.aim)) }
+  end_rope_if_due(:press_is_over)
+  @decorator.release()
+}
+
+fn end_rope_if_due(occasion: Occasion) {
+  if ending_for(occasion, @decorator) is some(ending) { @orders.push(:end_rope(ending)) }
 }
 
 pub action scrape() {
@@ -142,13 +148,18 @@ pub action scrape() {
 
   // There may be another cake on the stand by now, so taking that off can be undone too.
   while is_wanted {
-    keeper.take_over()
-    if @decorator.is_piping_by_hand() { release() }
-    @orders.push(:swap(id))
+    swap(id)
     is_wanted = await toasts.show_with_button("The cake is back.", "Switch back")
   }
 
   @orders.push(:forget(id))
+}
+
+// Piping by hand belongs to the cake that's leaving, so that press is over. Any other goes on.
+fn swap(id: Int) {
+  keeper.take_over()
+  if @decorator.is_piping_by_hand() { release() }
+  @orders.push(:swap(id))
 }
 
 pub fn take_back() { return_by(:take_back) }
@@ -181,15 +192,15 @@ pub fn carry_out_orders(edit studio: Studio) {
   @offer = studio.offer()
 }
 
-// A cake that comes back has the bag where it was then, perhaps with a rope on it. By hand the bag
-// stays there. A flow keeps its own aim, so it can only go on with that rope if it's at that spot.
+// A cake that comes back has the bag where it was then, perhaps with a rope on it. Ending that rope
+// skips the queue, since an order that's waiting there may put yet another cake on the stand.
 fn take_up_bag(edit studio: Studio) {
   spot = studio.spot_of_bag()
-  if @decorator.rhythm is :by_hand {
-    @decorator.aim_at(spot)
-  } else if not @decorator.is_squeezing_at(spot) {
-    studio.carry_out(:end_rope)
+  if ending_for(:cake_is_back(spot), @decorator) is some(ending) {
+    studio.carry_out(:end_rope(ending))
   }
+
+  if @decorator.rhythm is :by_hand { @decorator.aim_at(spot) }
 }
 
 // Runs the studio for one frame.

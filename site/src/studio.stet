@@ -5,7 +5,7 @@ import ./keepsake { Keepsake, LastCake }
 import ./physics/pattern { Pattern }
 import ./physics/piping { Nozzle }
 import ./physics/touch { Sight }
-import ./physics/turntable { Controls, Turntable }
+import ./physics/turntable { Controls, Ending, Turntable }
 import ./picture/camera { Camera }
 import ./picture/painter { Painting }
 import ./picture/rope

@@ -239,7 +239,7 @@ const by_hand = Controls { ..still, is_by_hand: true }
 test "the icing that follows a tap is the tap's stroke, and not the next press's" {
   var studio = Studio(still)
   pipe(edit studio, by_hand, 0.03)
-  studio.carry_out(:let_go(still.aim))
+  studio.carry_out(:end_rope(:toward(still.aim)))
   expect studio.offer() == Offer {}
   _ = studio.advance(resting, 0.02)
   expect studio.offer() == Offer { take_back: :piping }
@@ -247,7 +247,7 @@ test "the icing that follows a tap is the tap's stroke, and not the next press's
   // This press is over before the bag gets there.
   far = Controls { ..by_hand, aim: vec2(80.0, 0.0) }
   pipe(edit studio, far, 0.01)
-  studio.carry_out(:let_go(far.aim))
+  studio.carry_out(:end_rope(:toward(far.aim)))
   _ = studio.advance(Controls { ..resting, aim: far.aim }, 2.0)
   studio.carry_out(:take_back)
   expect studio.offer() == Offer { put_back: :piping } and is_bare(studio.table)
@@ -256,7 +256,7 @@ test "the icing that follows a tap is the tap's stroke, and not the next press's
 test "a rope that's taken back half ended goes on ending, and the bag stays over its spot" {
   var studio = Studio(still)
   pipe(edit studio, by_hand, 1.0)
-  studio.carry_out(:let_go(vec2(60.0, 0.0)))
+  studio.carry_out(:end_rope(:toward(vec2(60.0, 0.0))))
   before = copy studio.table
   pipe(edit studio, Controls { ..by_hand, aim: vec2(-60.0, 0.0) }, 1.0)
   studio.carry_out(:take_back)

@@ -23,8 +23,9 @@ pub type Hands {
   pub readonly dials: Dials = Dials {},
   pub readonly rhythm: Rhythm = :steady,
   pub readonly aim: Vec2 = Recipe.coils.aim(),
+  // A press with Pipe is being held.
+  pub readonly is_squeezing: Bool = false,
   journey: Journey? = none,
-  is_squeezing: Bool = false,
   burst_seconds: F64 = 0.0,
   // These are about the last time that `take_new_stroke` was called.
   has_pressed_since: Bool = false,
@@ -61,14 +62,10 @@ pub fn Hands.aim_at(edit self, spot: Vec2) {
 
 pub fn Hands.squeeze(edit self) { (@is_squeezing, @has_pressed_since) = (true, true) }
 
-// Returns whether that ends the rope.
-pub fn Hands.let_go(edit self) -> ignorable Bool {
-  claim result == (old @is_squeezing and @rhythm is :by_hand)
+pub fn Hands.release(edit self) {
   claim identical(self, Hands { ..old self, is_squeezing: false })
 
-  was_by_hand = @is_piping_by_hand()
   @is_squeezing = false
-  was_by_hand
 }
 
 pub fn Hands.is_piping_by_hand(self) -> Bool { @is_squeezing and @rhythm is :by_hand }

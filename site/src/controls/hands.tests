@@ -25,7 +25,7 @@ test "by hand, icing only comes while the bag is squeezed" {
   expect diary(edit hands, 1) == "tt"
   hands.squeeze()
   expect diary(edit hands, 1) == "bb"
-  hands.let_go()
+  hands.release()
   expect diary(edit hands, 1) == "tt"
 }
 
@@ -92,18 +92,6 @@ test "a press begins one stroke, unless it's over before anything has squeezed t
   hands.set_rhythm(rhythm)
   _ = hands.take_new_stroke()
   hands.squeeze()
-  if not is_held { hands.let_go() }
+  if not is_held { hands.release() }
   expect strokes_in(edit hands, 3) == expected
-}
-
-test "only the end of a press with By hand chosen ends a rope" {
-  var hands = Hands()
-  hands.set_rhythm(each(Rhythm.all))
-  expect not hands.let_go() and not hands.controls().is_by_hand
-  hands.squeeze()
-  rhythm = each(Rhythm.all)
-  hands.set_rhythm(rhythm)
-  expect hands.controls().is_by_hand == (rhythm == :by_hand)
-  expect hands.let_go() == (rhythm == :by_hand)
-  expect not hands.let_go() and not hands.controls().is_by_hand
 }

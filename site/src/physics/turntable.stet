@@ -40,8 +40,11 @@ pub data Controls {
   is_by_hand: Bool = false,
 }
 
-// Whose rope is on the bag. One that's been let go of is ending until the bag is free of it, and
-// until then the bag goes nowhere but toward the end of its stroke.
+// Whether the bag goes on to the end of a stroke while it ends a rope, or stays where it is.
+pub type Ending = toward(aim: Vec2) | where_it_hangs
+
+// Whose rope is on the bag. One that's ending stays so until the bag is free of it, and until then
+// the bag goes nowhere but toward `end`.
 type Rope = unheld | pressed | ending(end: Vec2)
 
 pub type Turntable {
@@ -113,10 +116,14 @@ pub fn Turntable.advance(edit self, controls: Controls, seconds: F64) {
 
 // Starts to end the rope. A second press may be over before that's done, and has no rope of its
 // own.
-pub fn Turntable.let_go(edit self, aim: Vec2) {
+pub fn Turntable.end_rope(edit self, ending: Ending) {
   claim @rope is :ending(_) and identical(self, Turntable { ..old self, rope: @rope })
 
-  if @rope is not :ending(_) { @rope = :ending(aim) }
+  if @rope is :ending(_) { return }
+  @rope = match ending {
+    :toward(aim) => :ending(aim)
+    :where_it_hangs => :ending(@nozzle.position.xy())
+  }
 }
 
 pub spec fn Turntable.is_ending_rope(self) -> Bool { @rope is :ending(_) }
@@ -151,7 +158,7 @@ pub fn Turntable.hang(self) -> F64 {
 }
 
 fn Turntable.step(edit self, controls: Controls) {
-  // For as long as a rope that's been let go of is on the bag, no aim can drag it, and no squeeze
+  // For as long as a rope that's being ended is on the bag, no aim can drag it, and no squeeze
   // can add to it.
   spec is_trailing = old @rope is :ending(_) and (old @piping).holds_rope()
   claim if is_trailing { identical(@rope, old @rope) }
@@ -164,7 +171,8 @@ fn Turntable.step(edit self, controls: Controls) {
     0.0 <= @nozzle.speed <= old @nozzle.speed
   }
 
-  // Nothing is pinched off while icing flows by itself, or while a press is held.
+  // A step never starts to end a flow's rope, or that of a press that's still held. But one that's
+  // already ending is pinched off even while a flow is on, as after Undo with Steady.
   claim if old @rope is :unheld or (old @rope is :pressed and controls.squeeze > 0.0) {
     @rope is not :ending(_) and Piping.slacken never called
   }
@@ -178,6 +186,7 @@ fn Turntable.step(edit self, controls: Controls) {
   @turns_a_minute = eased(@turns_a_minute, controls.turns_a_minute, 0.25)
   @angle = (@angle + @turns_a_minute * tau / 60.0 * step_seconds).floor_mod(tau)
   @sway.step(step_seconds)
+  @end_rope_of_lost_press(controls)
   is_pinching = @tend_rope(controls)
   @move_bag(controls, is_pinching)
   is_open = @rope is not :ending(_) and @may_pipe(controls.aim)
@@ -190,14 +199,17 @@ fn Turntable.step(edit self, controls: Controls) {
   @piping.step(Nozzle { ..@nozzle, position }, is_pinching: is_pinching)
 }
 
-// Once a rope is let go of, its flow dies away, or stops at once if the bag is squeezed again. Then
+// A moment can come back from the middle of a press that's over by now, so that nothing else would
+// end its rope. Every other ending is asked for by the page, in controls/endings.stet.
+fn Turntable.end_rope_of_lost_press(edit self, controls: Controls) {
+  if @rope is :pressed and controls.squeeze == 0.0 { @end_rope(:where_it_hangs) }
+}
+
+// While a rope is ending, its flow dies away, or stops at once if the bag is squeezed again. Then
 // the bag pinches it off. Returns whether it's pinching now.
 fn Turntable.tend_rope(edit self, controls: Controls) -> Bool {
   claim identical(@nozzle, old @nozzle) or identical(@nozzle, Nozzle { ..old @nozzle, speed: 0.0 })
   claim if old @rope is :ending(_) and (old @piping).holds_rope() { identical(@rope, old @rope) }
-
-  // This moment has come back from the middle of a press, which is over by now.
-  if @rope is :pressed and controls.squeeze == 0.0 { @let_go(@nozzle.position.xy()) }
 
   if @rope is :ending(_) {
     if controls.squeeze > 0.0 { @nozzle.speed = 0.0 }

@@ -278,10 +278,10 @@ pub fn is_free(table: Turntable) -> Bool {
   true
 }
 
-// Lets go, and then follows `next` until the bag is free, which mustn't take a third of a second.
-fn end_rope(edit table: Turntable, aim: Vec2, next: Controls) {
+// Ends the rope, and follows `next` until the bag is free, which mustn't take a third of a second.
+fn check_ending(edit table: Turntable, aim: Vec2, next: Controls) {
   (in_bag, from) = (copy table.piping.icing.in_bag, table.nozzle.position.xy())
-  table.let_go(aim)
+  table.end_rope(:toward(aim))
   var steps = 0, was_free = false
   while table.rope is :ending(_) {
     // The last of these steps may already squeeze out some of the next rope.
@@ -316,7 +316,7 @@ test "whatever the sliders say, a rope that's let go of comes down by its stroke
   }
 
   away = Controls { ..controls, aim: vec2(0.0, 80.0) }
-  end_rope(edit table, controls.aim, if is_pressed_again { away } else { away.at_rest() })
+  check_ending(edit table, controls.aim, if is_pressed_again { away } else { away.at_rest() })
   run(edit table, away.at_rest(), 2)
   expect table.piping.icing.tally().in_air < 200
   for dab in table.piping.icing.heap.dabs { expect distance_from_stroke(dab.spot, from, to) < 25.0 }
@@ -334,7 +334,7 @@ test "a rope that a flow left on the bag ends where it hangs, however long it ha
   table.advance(controls, F64(tenths_flowing % 20) / 10.0)
   table.advance(controls.at_rest(), F64(tenths_hanging % 30) / 10.0)
   away = Controls { ..still, aim: vec2(0.0, 80.0) }
-  end_rope(edit table, controls.aim, if is_pressed { away.pressed() } else { away.at_rest() })
+  check_ending(edit table, controls.aim, if is_pressed { away.pressed() } else { away.at_rest() })
 }
 
 test "however the bag is pressed and let go near a tower, it's soon free, and drags nothing" (
@@ -346,7 +346,7 @@ test "however the bag is pressed and let go near a tower, it's soon free, and dr
   for (whim, steps) in whims {
     controls = Controls { ..whim.controls(), aim: whim.controls().aim / 3.0 }
     next = if controls.squeeze > 0.0 { controls.pressed() } else { controls }
-    end_rope(edit table, aim, next)
+    check_ending(edit table, aim, next)
     for _ in 0..Int(steps) * 2 { expect hop_in_a_step(edit table, next).is_short() }
     aim = next.aim
   }
@@ -361,7 +361,7 @@ test "a bag at its ceiling is freed from a tower that blocks it" {
   while not table.is_blocked() { table.advance(controls, 0.05) }
   table.advance(controls, each(0.0, 0.5))
   expect not is_free(table)
-  end_rope(edit table, controls.aim, controls.at_rest())
+  check_ending(edit table, controls.aim, controls.at_rest())
 }
 
 test "a low bag is freed at any moment as it's run into the side of a tower" {
@@ -372,7 +372,7 @@ test "a low bag is freed at any moment as it's run into the side of a tower" {
   for _ in 0..80 {
     table.advance(Controls { ..beside, aim: still.aim }, 2.0 * step_seconds)
     var ended = copy table
-    end_rope(edit ended, still.aim, beside)
+    check_ending(edit ended, still.aim, beside)
   }
 }
 
@@ -387,13 +387,13 @@ test "a bag that has just run out is freed too" {
   }
 
   expect not is_free(table)
-  end_rope(edit table, controls.aim, controls.at_rest())
+  check_ending(edit table, controls.aim, controls.at_rest())
 }
 
 test "a press falls as a steady flow does, and leaves the bag as much icing" {
   var pressed = after(still.pressed(), 2), steady = after(still, 2)
   expect is_alike(pressed, steady)
-  pressed.let_go(still.aim)
+  pressed.end_rope(:toward(still.aim))
   run(edit pressed, still.at_rest(), 1)
   run(edit steady, still.at_rest(), 1)
   expect pressed.piping.icing.in_bag == steady.piping.icing.in_bag
@@ -402,7 +402,7 @@ test "a press falls as a steady flow does, and leaves the bag as much icing" {
 test "a turning stand goes on turning, and carries the end of the rope with it" {
   turning = Controls { ..still, turns_a_minute: 18.0, aim: vec2(60.0, 0.0) }
   var table = after(turning.pressed(), 1)
-  table.let_go(turning.aim)
+  table.end_rope(:toward(turning.aim))
   run(edit table, turning.at_rest(), 2)
   expect is_free(table) and table.angle == after(turning, 3).angle
 
@@ -435,7 +435,7 @@ test "the next press starts a rope at its own place, and is only late if it come
   pause = each(0.0, 0.1, 0.26, 1.0)
   between = if pause == 1.0 and each(true, false) { second.at_rest() } else { first.at_rest() }
   var table = after(first.pressed(), 1), unended = after(first, 1)
-  table.let_go(first.aim)
+  table.end_rope(:toward(first.aim))
   table.advance(between, pause)
   unended.advance(between, pause)
   delay = wait_for_icing(edit table, second.pressed()) - wait_for_icing(edit unended, second)
@@ -449,7 +449,7 @@ test "the next press starts a rope at its own place, and is only late if it come
 test "a moment from the middle of a press, or of its ending, ends its rope when it comes back" {
   var table = after(still.pressed(), 1)
   if each(true, false) {
-    table.let_go(still.aim)
+    table.end_rope(:toward(still.aim))
     table.advance(still.at_rest(), 0.1)
   }
 
@@ -468,7 +468,7 @@ test "a row of short presses stays a low ridge" {
   var table = after(controls.at_rest(), each(1, 2, 3))
   for _ in 0..22 {
     table.advance(controls.pressed(), 0.5)
-    table.let_go(controls.aim)
+    table.end_rope(:toward(controls.aim))
     run(edit table, controls.at_rest(), 1)
     controls.aim.x -= 6.0
   }

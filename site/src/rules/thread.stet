@@ -25,7 +25,7 @@ pub data Bead {
   link: Link,
   position: Vec3,
   velocity: Vec3 = Vec3.zero(),
-  // It's at the tip of a rope that's been let go of. It gives more easily, but is as strong.
+  // It's at the tip of a rope that's been ended. It gives more easily, but is as strong.
   is_slack: Bool = false,
 }
 
