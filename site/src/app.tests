@@ -1,6 +1,5 @@
 import test_tabs { css, role, wait }
-import ./helpers { caption, figures, open_page, open_still_page, press_for, seen_at }
-import ./keeping/keeper { kept_dabs }
+import ./helpers { caption, figures, kept_dabs, open_page, open_still_page, press_for, seen_at }
 
 with test_tabs
 
@@ -86,8 +85,7 @@ test "the icing waits while the tab is hidden" {
 
 test "random clicks don't break it" {
   set_time_limit(120s)
-  tab = open_page()
-  tab.resize(400, 600)
+  tab = open_page(screen: :small)
   tab.run_random_steps(40)
 }
 

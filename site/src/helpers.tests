@@ -1,19 +1,34 @@
 // What the page tests have in common.
 import test_tabs { BrowserTab, css, open_tab, wait }
+import ./keeping/shelf { cake_key }
+import ./keepsake { Keepsake }
+import ./rules/dab { Dab }
 
-pub fn open_page() -> BrowserTab {
+pub const scrape = "Scrape it back into the bag"
+
+// A small page is quicker to paint, but `pixel_of` only knows the full one. A test's tabs share
+// one window, so once one is small, they all are.
+pub type Screen = full | small
+
+pub fn open_page(screen: Screen = :full) -> BrowserTab {
   tab = open_tab("/")
   tab.set_frame_rate(10)
+  if screen is :small { tab.resize(400, 500) }
   tab
 }
 
 // Opens the page with a bare cake that stands still.
-pub fn open_still_page() -> BrowserTab {
-  tab = open_page()
+pub fn open_still_page(screen: Screen = :full) -> BrowserTab {
+  tab = open_page(screen: screen)
   tab.type("Spin", "0")
   tab.click("By hand")
   wait(1s)
   tab
+}
+
+pub fn reload(tab: BrowserTab) {
+  tab.reload()
+  wait(300ms)
 }
 
 pub fn point_at(tab: BrowserTab, x: F64, y: F64, z: F64 = 0.0) {
@@ -21,11 +36,22 @@ pub fn point_at(tab: BrowserTab, x: F64, y: F64, z: F64 = 0.0) {
   tab.point_at(css("canvas"), across, down)
 }
 
-pub fn press_for(tab: BrowserTab, time: Duration, x: F64, y: F64) {
-  point_at(tab, x, y)
+pub fn hold_pointer(tab: BrowserTab, time: Duration) {
   tab.pointer_down()
   wait(time)
   tab.pointer_up()
+}
+
+pub fn hold_space(tab: BrowserTab, time: Duration) {
+  tab.focus(css("canvas"))
+  tab.key_down("space")
+  wait(time)
+  tab.key_up("space")
+}
+
+pub fn press_for(tab: BrowserTab, time: Duration, x: F64, y: F64) {
+  point_at(tab, x, y)
+  hold_pointer(tab, time)
 }
 
 pub fn pipe_a_dollop(tab: BrowserTab, x: F64, y: F64) {
@@ -33,13 +59,8 @@ pub fn pipe_a_dollop(tab: BrowserTab, x: F64, y: F64) {
   wait(15s)
 }
 
-pub fn shows(tab: BrowserTab, color: Str, x: F64, y: F64) -> Bool {
-  any dx in -10..10 { seen_at(tab, x + F64(dx), y) == color }
-}
-
-pub fn reload(tab: BrowserTab) {
-  tab.reload()
-  wait(300ms)
+pub fn is_chosen(tab: BrowserTab, button: Str) -> Bool {
+  tab.attribute(button, "aria-pressed") == "true"
 }
 
 pub fn notices(tab: BrowserTab) -> Int { tab.count(css(".toast")) }
@@ -53,6 +74,8 @@ pub fn flow(tab: BrowserTab) -> Int {
 }
 
 pub data Figures { in_bag: Int, in_air: Int, laid_down: Int }
+
+pub const bare = Figures { in_bag: 300_000, in_air: 0, laid_down: 0 }
 
 pub fn figures(tab: BrowserTab) -> Figures {
   numbers =
@@ -80,3 +103,24 @@ pub fn seen_at_pixel(tab: BrowserTab, x: F64, y: F64) -> Text {
   if color.r > color.g + 30 and color.b < color.r { return "pink" }
   if color.b > color.g + 20 { "violet" } else { "something else" }
 }
+
+pub fn shows(tab: BrowserTab, color: Str, x: F64, y: F64) -> Bool {
+  any dx in -10..10 { seen_at(tab, x + F64(dx), y) == color }
+}
+
+// Hiding the tab saves this very moment.
+pub fn save_now(tab: BrowserTab) {
+  tab.hide()
+  wait(10ms)
+  tab.show()
+}
+
+pub fn kept_bytes(tab: BrowserTab) -> List<u8> {
+  tab.stored_file(cake_key)?.body else panic("nothing is kept")
+}
+
+pub fn kept(tab: BrowserTab) -> Keepsake {
+  Keepsake.read(kept_bytes(tab)) else panic("it's damaged")
+}
+
+pub fn kept_dabs(tab: BrowserTab) -> List<Dab> { copy kept(tab).table.piping.icing.heap.dabs }

@@ -1,5 +1,7 @@
+import ./forgery { forged, with_units_added }
+import ./physics/measures { is_alike }
 import ./physics/pattern
-import ./physics/turntable { Controls, is_alike, still }
+import ./physics/turntable { Controls, still }
 import ./picture/camera { Camera }
 import ./picture/painter
 import ./picture/rope
@@ -42,19 +44,6 @@ test "bytes that are cut short, or have any one changed, are refused" {
     changed[at] ^= 1
     expect Keepsake.read(written[..at]) is none and Keepsake.read(changed) is none
   }
-}
-
-// Alters a cake as someone would who knew to mend its checksum.
-fn forged(written: [u8], at: Int, replacement: [u8]) -> List<u8> {
-  contents = written[..written.size - checksum_size]
-  rest = contents[min(at + replacement.size, contents.size)..]
-  with_checksum(concat([contents[..at], replacement, rest]))
-}
-
-pub fn with_units_added(written: [u8], units: Int) -> List<u8> {
-  in_bag = Keepsake.read(written)?.table.piping.icing.in_bag else panic("it's a cake")
-  at = written.find_bytes(bytes.encode(Int(in_bag))) else panic("the amount is in there")
-  forged(written, at, bytes.encode(in_bag + units))
 }
 
 test "a cake whose amounts add up to 300,001 is refused" {

@@ -1,6 +1,6 @@
 // Where the things on the stage sit, on a touch screen that's held sideways.
 import test_tabs { BrowserTab, becomes_true, css, open_blank_tab, wait }
-import ./helpers { caption }
+import ./helpers { caption, is_chosen }
 
 with test_tabs
 
@@ -47,7 +47,7 @@ test "on a small phone held sideways, nothing overlaps, and each button can be t
   tab = open_with_longest_caption(width, height)
   for tool in ["Poke", "Melt", "Pipe"] {
     tab.tap(tool)
-    expect tab.attribute(tool, "aria-pressed") == "true" and caption(tab) == longest_caption
+    expect is_chosen(tab, tool) and caption(tab) == longest_caption
     expect clashes(tab, width, height) == []
   }
 

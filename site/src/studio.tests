@@ -1,7 +1,7 @@
 import ./controls/hands { Hands }
 import ./controls/tour { Tour }
-import ./physics/slump { buried_count }
-import ./physics/turntable { is_alike, is_free, still }
+import ./physics/measures { buried_count, is_alike, is_free }
+import ./physics/turntable { still }
 import ./rules/paste { Paste }
 import ./rules/space { vec2 }
 

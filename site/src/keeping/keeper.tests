@@ -1,32 +1,20 @@
 import test_tabs { BrowserTab, becomes_true, css, wait }
 import ./shelf { cake_key, work_key }
+import ../forgery { with_units_added }
 import ../helpers {
-  Figures, caption, figures, notices, open_page, open_still_page, pipe_a_dollop, press_for, reload,
-  shows,
+  bare, caption, figures, hold_pointer, hold_space, is_chosen, kept, kept_bytes, kept_dabs, notices,
+  open_page, open_still_page, pipe_a_dollop, press_for, reload, save_now, scrape, shows,
 }
-import ../keepsake { Keepsake, with_units_added }
-import ../rules/dab { Dab }
 import ../rules/space { vec2 }
 
 with test_tabs
 
-const scrape = "Scrape it back into the bag"
 const cannot_keep = "This browser can’t keep your cake."
 const not_back = "The last cake couldn’t be brought back."
 
 fn is_touring_afresh(tab: BrowserTab) -> Bool {
   tab.is_visible("Stop the show") and figures(tab).in_bag > 299_000
 }
-
-pub fn kept_bytes(tab: BrowserTab) -> List<u8> {
-  tab.stored_file(cake_key)?.body else panic("nothing is kept")
-}
-
-pub fn kept(tab: BrowserTab) -> Keepsake {
-  Keepsake.read(kept_bytes(tab)) else panic("it's damaged")
-}
-
-pub fn kept_dabs(tab: BrowserTab) -> List<Dab> { copy kept(tab).table.piping.icing.heap.dabs }
 
 test "two dollops and the settings come back, and a third lands on top" {
   set_time_limit(5m)
@@ -41,7 +29,7 @@ test "two dollops and the settings come back, and a third lands on top" {
   expect figures(tab) == before and notices(tab) == 0 and tab.is_visible("Play them all")
   expect shows(tab, "pink", -50.0, -30.0) and shows(tab, "violet", 50.0, -30.0)
   expect tab.texts(css(".segmented [aria-pressed=true]")) == ["Pipe", "By hand", "Round tip"]
-  expect tab.attribute("Violet", "aria-pressed") == "true"
+  expect is_chosen(tab, "Violet")
   expect tab.value("Height") == "30" and tab.value("Spin") == "0"
   wait(10s)
   expect figures(tab) == before
@@ -62,8 +50,7 @@ test "two dollops and the settings come back, and a third lands on top" {
 
 test "someone who has only watched gets the tour again" {
   set_time_limit(5m)
-  tab = open_page()
-  tab.resize(400, 600)
+  tab = open_page(screen: :small)
   wait(20s)
   reload(tab)
   expect is_touring_afresh(tab) and notices(tab) == 0
@@ -84,8 +71,7 @@ test "poking, looking, aiming and stopping the show don't start the keeping" {
 
 test "piping, melting, scraping and each kind of choice start the keeping" {
   set_time_limit(5m)
-  tab = open_page()
-  tab.resize(400, 600)
+  tab = open_page(screen: :small)
   wait(1s)
   match each("Pipe", "Melt", scrape, "Coils", "Steady", "Rose", "Round tip", "Warmth") {
     "Pipe" => tab.click(css("canvas"))
@@ -114,7 +100,7 @@ test "a reload in the middle of a tower brings back a recent moment, and the thr
   expect becomes_true(1s, () => tab.is_visible("Play them all"))
   back = figures(tab)
   expect recent.has(back.in_bag) and back.in_bag + back.in_air + back.laid_down == 300_000
-  expect back.in_air > 400 and tab.attribute("By hand", "aria-pressed") == "true"
+  expect back.in_air > 400 and is_chosen(tab, "By hand")
   wait(15s)
   expect figures(tab).in_air < 200 and figures(tab).in_bag == back.in_bag
 }
@@ -169,7 +155,7 @@ test "while the icing is at rest, nothing is written until a setting changes or 
 
 test "thread that's still on its way down is kept as it falls" {
   set_time_limit(5m)
-  tab = open_small_page()
+  tab = visit()
   for (slider, value) in [("Spin", "0"), ("Height", "100"), ("Warmth", "5")] {
     tab.type(slider, value)
   }
@@ -259,24 +245,21 @@ test "a damaged cake opens with the tour and a notice, and the next one is kept"
   expect figures(tab) == before and shows(tab, "pink", -50.0, -30.0) and notices(tab) == 0
 }
 
-// The page is small, since each tab has to be painted.
-fn open_small_page() -> BrowserTab {
-  tab = open_page()
-  tab.resize(400, 600)
+// Gives any cake that was kept time to come back. The page is small, since each tab is painted.
+fn visit() -> BrowserTab {
+  tab = open_page(screen: :small)
   wait(300ms)
   tab
 }
 
 fn pipe_by_keys(tab: BrowserTab, key: Str) {
   for _ in 0..8 { tab.press_in(css("canvas"), key) }
-  tab.key_down("space")
-  wait(2s)
-  tab.key_up("space")
+  hold_space(tab, 2s)
   wait(15s)
 }
 
 fn open_with_a_dollop() -> BrowserTab {
-  tab = open_small_page()
+  tab = visit()
   tab.type("Spin", "0")
   tab.click("By hand")
   pipe_by_keys(tab, "left")
@@ -289,7 +272,7 @@ test "the tab whose icing changed last is kept, though another's stand goes on t
   one = figures(first)
   first.type("Spin", "30")
   wait(3s)
-  second = open_small_page()
+  second = visit()
   expect figures(second) == one
   pipe_by_keys(second, "down")
   two = figures(second)
@@ -297,13 +280,13 @@ test "the tab whose icing changed last is kept, though another's stand goes on t
   second.close()
   wait(5s)
   first.close()
-  expect figures(open_small_page()) == two
+  expect figures(visit()) == two
 }
 
 test "a setting takes the keeping back for an older tab, but choosing the same again doesn't" {
   set_time_limit(5m)
   first = open_with_a_dollop()
-  (second, third) = (open_small_page(), open_small_page())
+  (second, third) = (visit(), visit())
   second.click("Lemon")
   wait(2s)
   for tab in [first, third] { tab.click("Rose") }
@@ -312,18 +295,18 @@ test "a setting takes the keeping back for an older tab, but choosing the same a
   first.click("Violet")
   wait(2s)
   expect kept(first).dials.flavor == :violet
-  expect second.attribute("Lemon", "aria-pressed") == "true"
+  expect is_chosen(second, "Lemon")
 }
 
 test "a tab that's only watched overwrites nothing, though its tour goes on piping" {
   set_time_limit(5m)
-  watched = open_small_page()
+  watched = visit()
   other = open_with_a_dollop()
   before = figures(other)
   other.close()
   wait(3s)
   watched.close()
-  expect figures(open_small_page()) == before
+  expect figures(visit()) == before
 }
 
 test "a tab that's only shown again doesn't replace a cake that was decorated since" {
@@ -352,12 +335,12 @@ test "a tab that's only shown again doesn't replace a cake that was decorated si
   }
 
   first.close()
-  expect figures(open_small_page()) == noted
+  expect figures(visit()) == noted
 }
 
 test "of two tabs that pipe at once, the one that was touched last is kept" {
   set_time_limit(5m)
-  tabs = [open_small_page(), open_small_page()]
+  tabs = [visit(), visit()]
   tabs[0].click("Line")
   tabs[1].click("Loops")
   wait(2s)
@@ -375,29 +358,24 @@ test "of two tabs that pipe at once, the one that was touched last is kept" {
 // On the small page, this is beside the cake and far from any icing.
 fn press_the_wall(tab: BrowserTab) {
   tab.point_at(css("canvas"), 5.0, 150.0)
-  tab.pointer_down()
-  wait(300ms)
-  tab.pointer_up()
+  hold_pointer(tab, 300ms)
 }
 
 test "whatever a tab's icing does, and however it's looked at, it doesn't take the keeping" {
   set_time_limit(5m)
-  idle = open_small_page()
+  idle = visit()
   for (slider, value) in [("Spin", "0"), ("Warmth", "35")] { idle.type(slider, value) }
   wait(2s)
   match each("Steady", "In bursts", "Roses", "By hand", "Play them all", "a press", scrape) {
     "a press" => {
       idle.click("By hand")
-      idle.focus(css("canvas"))
-      idle.key_down("space")
-      wait(1s)
-      idle.key_up("space")
+      hold_space(idle, 1s)
     }
     button => idle.click(button)
   }
 
   idle.hide()
-  worked = open_small_page()
+  worked = visit()
   worked.type("Height", "77")
   wait(1500ms)
   worked.close()
@@ -429,7 +407,7 @@ test "whatever a tab's icing does, and however it's looked at, it doesn't take t
 test "each kind of work takes the keeping from a tab that goes on piping" {
   set_time_limit(5m)
   mine = open_with_a_dollop()
-  other = open_small_page()
+  other = visit()
   other.click("Line")
   works = [
     "Pipe", "Melt", scrape, "Undo", "Switch back", "Take back", "Put back", "Spin", "Violet",
@@ -442,10 +420,7 @@ test "each kind of work takes the keeping from a tab that goes on piping" {
     match work {
       "Pipe" | "Melt" => {
         mine.click(work)
-        mine.focus(css("canvas"))
-        mine.key_down("space")
-        wait(300ms)
-        mine.key_up("space")
+        hold_space(mine, 300ms)
       }
       "Spin" => mine.type("Spin", "5")
       "left" => mine.press_in(css("canvas"), "left")
@@ -464,10 +439,10 @@ fn is_keeping_up_with_line(tab: BrowserTab) -> Bool {
 
 test "a newer tab that chooses what's already chosen leaves the keeping with one that's piping" {
   set_time_limit(5m)
-  first = open_small_page()
+  first = visit()
   first.click("Line")
   wait(3s)
-  second = open_small_page()
+  second = visit()
   second.click("By hand")
   wait(3s)
   second.close()
@@ -476,7 +451,7 @@ test "a newer tab that chooses what's already chosen leaves the keeping with one
 
 test "a tab that pipes by itself is kept again once storage is freed or cleared" {
   set_time_limit(5m)
-  tab = open_small_page()
+  tab = visit()
   is_full = each(true, false)
   tab.set_storage_full(is_full)
   tab.click("Line")
@@ -488,7 +463,7 @@ test "a tab that pipes by itself is kept again once storage is freed or cleared"
 
 test "a time of work that's damaged, or in the future, doesn't stop the keeping" {
   set_time_limit(5m)
-  tab = open_small_page()
+  tab = visit()
   tab.store(:local, work_key, each("soon", "9000000000000000", "9223372036854775807"))
   tab.click("Tower")
   wait(3s)
@@ -504,7 +479,7 @@ test "a whole bag's worth is kept, and comes back" {
     _ = studio.advance(dials.controls(vec2(80.0 - F64(second % 50), 0.0)), 1.0)
   }
 
-  tab = open_small_page()
+  tab = visit()
   tab.store_file(cake_key, studio.keepsake(dials))
   reload(tab)
   tab.click("Steady")
@@ -516,7 +491,7 @@ test "a whole bag's worth is kept, and comes back" {
   expect figures(tab) == before and caption(tab) == "The bag is empty" and notices(tab) == 0
   tab.click(scrape)
   wait(200ms)
-  expect figures(tab) == Figures { in_bag: 300_000, in_air: 0, laid_down: 0 }
+  expect figures(tab) == bare
 }
 
 test "choosing what's already chosen ends a tour, but doesn't replace a newer tab's cake" {
@@ -527,14 +502,14 @@ test "choosing what's already chosen ends a tour, but doesn't replace a newer ta
   pipe_a_dollop(second, 0.0, -50.0)
   noted = figures(second)
   second.close()
-  expect first.attribute("Steady", "aria-pressed") == "true" and first.is_visible("Stop the show")
+  expect is_chosen(first, "Steady") and first.is_visible("Stop the show")
   first.click("Steady")
   expect first.is_visible("Play them all")
   wait(3s)
   first.hide()
   wait(100ms)
   first.close()
-  expect figures(open_small_page()) == noted
+  expect figures(visit()) == noted
 }
 
 test "a tour that's watched on a cake that came back isn't kept" {
@@ -546,9 +521,7 @@ test "a tour that's watched on a cake that came back isn't kept" {
   tab.click("Play them all")
   wait(8s)
   expect figures(tab).laid_down > noted.laid_down + 10_000
-  tab.hide()
-  wait(100ms)
-  tab.show()
+  save_now(tab)
   reload(tab)
   expect figures(tab) == noted and tab.value("Spin") == "0"
 }

@@ -98,23 +98,6 @@ test "warm icing doesn't creep off the cake" {
   expect settled.heap.dabs.all(dab => dab.spot.length() + dab.radius < cake_radius + 1e-9)
 }
 
-// How many dabs are lower than one that they're over, and that landed before them. This doesn't ask
-// the heap what overlaps.
-pub fn buried_count(dabs: [Dab]) -> Int {
-  var count = 0
-  for i, dab in dabs {
-    is_buried = dabs[..i].any(other => {
-      dab.top < other.top
-        and (dab.spot - other.spot).length() < (dab.radius + other.radius) * 0.84
-        and (dab.place.rope != other.place.rope or dab.place.along - other.place.along >= 10.0)
-    })
-
-    if is_buried { count += 1 }
-  }
-
-  count
-}
-
 // How many dabs are further above all that's under them than they could have landed. The margin is
 // for the last of a dab's sinking.
 fn floating_count(dabs: [Dab]) -> Int {

@@ -1,6 +1,6 @@
 import random
 import shading { rgb }
-import ./slump { buried_count }
+import ./measures { buried_count, distance_from_stroke, is_alike, is_free, long_ropes }
 import ../rules/dab { Dab }
 import ../rules/space { vec2 }
 
@@ -52,15 +52,6 @@ test "a new color shades in along the rope" {
 
 fn read_back(table: Turntable) -> Turntable {
   bytes.try_decode<Turntable>(bytes.encode(table))?.resumed() else panic("it was refused")
-}
-
-pub fn is_alike(a: Turntable, b: Turntable) -> Bool {
-  a.piping.icing.in_bag == b.piping.icing.in_bag
-    and a.piping.icing.thread == b.piping.icing.thread
-    and a.piping.icing.heap.dabs == b.piping.icing.heap.dabs
-    and a.angle == b.angle
-    and a.nozzle.position == b.nozzle.position
-    and a.nozzle.paste == b.nozzle.paste
 }
 
 test "a cake that's read back goes on falling and slumping just as it would have" {
@@ -267,17 +258,6 @@ fn Controls.pressed(self) -> Controls { Controls { ..self, is_by_hand: true } }
 
 fn Controls.at_rest(self) -> Controls { Controls { ..self, squeeze: 0.0, is_by_hand: false } }
 
-// Whether the nozzle has only its last drop. This doesn't ask the piping.
-pub fn is_free(table: Turntable) -> Bool {
-  var units = 0
-  for _, bead in reverse table.piping.icing.thread.beads {
-    units += bead.units
-    if bead.link is not :joined { return bead.is_loose() and units <= 72 }
-  }
-
-  true
-}
-
 // Ends the rope, and follows `next` until the bag is free, which mustn't take a third of a second.
 fn check_ending(edit table: Turntable, aim: Vec2, next: Controls) {
   (in_bag, from) = (copy table.piping.icing.in_bag, table.nozzle.position.xy())
@@ -292,11 +272,6 @@ fn check_ending(edit table: Turntable, aim: Vec2, next: Controls) {
   }
 
   expect was_free and in_bag - table.piping.icing.in_bag <= 200
-}
-
-pub fn distance_from_stroke(spot: Vec2, from: Vec2, to: Vec2) -> F64 {
-  along = (to - from).normalize_or_zero()
-  (spot - from - along * (spot - from).dot(along).clamp(0.0, (to - from).length())).length()
 }
 
 test "whatever the sliders say, a rope that's let go of comes down by its stroke" (
@@ -409,11 +384,6 @@ test "a turning stand goes on turning, and carries the end of the rope with it" 
   // The cake had turned by 2.4 radians when the rope came off the bag.
   last = table.piping.icing.heap.dabs.last() else panic("some icing has landed")
   expect (turned(last.spot, 2.4) - turning.aim).length() < 25.0
-}
-
-// The first dab of each rope, leaving out any crumb that came off a rope's point as it landed.
-pub fn long_ropes(dabs: [Dab]) -> List<Int> {
-  List.filled_by(dabs.size, i => i).filter(rope => dabs.count(dab => dab.place.rope == rope) > 10)
 }
 
 // Steps until some icing leaves the bag, and returns how many seconds that took.

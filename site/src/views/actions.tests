@@ -1,36 +1,24 @@
 import math
 import test_tabs { BrowserTab, css, wait }
-import ./gestures { has_icing_between }
 import ../helpers {
-  Figures, figures, open_page, open_still_page, point_at, press_for, seen_at, seen_at_pixel,
+  bare, figures, hold_pointer, kept, kept_dabs, open_page, open_still_page, pipe_a_dollop,
+  press_for, save_now, scrape, seen_at_pixel, shows,
 }
-import ../keeping/keeper { kept, kept_dabs }
+import ../physics/measures { has_icing_between }
 
 with test_tabs
 
-const scrape = "Scrape it back into the bag"
-
-fn pipe_a_dollop(tab: BrowserTab) {
-  tab.pointer_down()
-  wait(2s)
-  tab.pointer_up()
-  wait(3s)
-}
-
-fn has_dollop(tab: BrowserTab) -> Bool {
-  any x in -10..10 { seen_at(tab, F64(x), -50.0) == "pink" }
-}
+fn has_dollop(tab: BrowserTab) -> Bool { shows(tab, "pink", 0.0, -50.0) }
 
 test "scraping puts every unit back in the bag, and Undo puts the cake back as it was" {
   set_time_limit(120s)
   tab = open_still_page()
   expect tab.is_disabled(scrape)
-  point_at(tab, 0.0, -50.0)
-  pipe_a_dollop(tab)
+  pipe_a_dollop(tab, 0.0, -50.0)
   before = figures(tab)
   tab.click(scrape)
   wait(200ms)
-  expect figures(tab) == Figures { in_bag: 300_000, in_air: 0, laid_down: 0 }
+  expect figures(tab) == bare
   expect not has_dollop(tab)
   tab.click("Undo")
   wait(200ms)
@@ -40,8 +28,7 @@ test "scraping puts every unit back in the bag, and Undo puts the cake back as i
 test "scraping twice doesn't lose the first cake" {
   set_time_limit(120s)
   tab = open_still_page()
-  point_at(tab, 0.0, -50.0)
-  pipe_a_dollop(tab)
+  pipe_a_dollop(tab, 0.0, -50.0)
   tab.double_click(scrape)
   wait(200ms)
   tab.click("Undo")
@@ -52,8 +39,7 @@ test "scraping twice doesn't lose the first cake" {
 test "a cake that Undo takes off the stand can be had back" {
   set_time_limit(120s)
   tab = open_still_page()
-  point_at(tab, 0.0, -50.0)
-  pipe_a_dollop(tab)
+  pipe_a_dollop(tab, 0.0, -50.0)
   first = figures(tab)
   tab.click(scrape)
   tab.click("Steady")
@@ -117,7 +103,8 @@ test "from above, icing still lands under the pointer" {
 
   // The 800 pixels now show 250 mm, of which 138 are behind the middle. This is 50 in front.
   tab.point_at(css("canvas"), 468.0, 601.6)
-  pipe_a_dollop(tab)
+  hold_pointer(tab, 2s)
+  wait(3s)
   expect any x in 438..498 by 3 { seen_at_pixel(tab, F64(x), 601.6) == "pink" }
   tab.click("From above")
   wait(1s)
@@ -136,7 +123,7 @@ test "a picture is saved as a PNG" {
 test "Undo doesn't bring back the speed of a stand that has stopped since" {
   set_time_limit(5m)
   tab = open_still_page()
-  helpers.pipe_a_dollop(tab, 0.0, -50.0)
+  pipe_a_dollop(tab, 0.0, -50.0)
   noted = figures(tab)
   tab.type("Spin", "180")
   wait(5s)
@@ -148,9 +135,6 @@ test "Undo doesn't bring back the speed of a stand that has stopped since" {
   expect figures(tab) == noted
   angle = kept(tab).table.angle
   wait(5s)
-
-  // Hiding the tab saves this very moment.
-  tab.hide()
-  wait(100ms)
+  save_now(tab)
   expect (kept(tab).table.angle - angle).abs() < 0.1 * math.tau / 360.0
 }

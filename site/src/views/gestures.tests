@@ -1,9 +1,9 @@
 import test_tabs { BrowserTab, css, wait }
 import ../helpers {
-  Figures, figures, flow, open_page, open_still_page, point_at, press_for, reload, seen_at,
+  bare, figures, flow, hold_space, kept, kept_dabs, open_page, open_still_page, point_at, press_for,
+  reload, save_now, seen_at,
 }
-import ../keeping/keeper { kept, kept_dabs }
-import ../physics/turntable { distance_from_stroke, is_free, long_ropes }
+import ../physics/measures { distance_from_stroke, has_icing_between, is_free, long_ropes }
 import ../rules/dab { Dab }
 
 with test_tabs
@@ -121,10 +121,7 @@ test "three presses a second apart are three dollops and three strokes, and are 
   wait(14s)
   expect_dollops(tab, three_places, 3000)
   noted = figures(tab)
-  for (button, end) in [
-    ("Take back", Figures { in_bag: 300_000, in_air: 0, laid_down: 0 }),
-    ("Put back", noted),
-  ] {
+  for (button, end) in [("Take back", bare), ("Put back", noted)] {
     for _ in 0..3 {
       expect tab.is_enabled(button)
       tab.click(button)
@@ -145,12 +142,8 @@ test "a second after letting go, the bag is free, and little more has left it" {
   press_for(tab, 2s, -50.0, -30.0)
   in_bag = figures(tab).in_bag
   wait(1s)
-
-  // Hiding the tab saves this very moment.
-  tab.hide()
-  wait(100ms)
+  save_now(tab)
   expect is_free(kept(tab).table)
-  tab.show()
   wait(14s)
   now = figures(tab)
   expect in_bag - now.in_bag <= 200 and (now.laid_down - 3300).abs() <= 50 and now.in_air < 100
@@ -168,13 +161,6 @@ fn draw_stroke(tab: BrowserTab, from: Vec2, to: Vec2, seconds: Int) {
   }
 
   tab.pointer_up()
-}
-
-pub fn has_icing_between(dabs: [Dab], left: F64, right: F64) -> Bool {
-  dabs.any(dab => {
-    joined = dab.place.previous.map(index => dabs[index].spot.x) else dab.spot.x
-    min(dab.spot.x, joined) - dab.radius < right and max(dab.spot.x, joined) + dab.radius > left
-  })
 }
 
 test "four strokes write HI" {
@@ -206,12 +192,6 @@ test "four strokes write HI" {
     )
     expect [from, to].all(end => spots.any(spot => (spot - end).length() < 7.0))
   }
-}
-
-fn hold_space(tab: BrowserTab, time: Duration) {
-  tab.key_down("space")
-  wait(time)
-  tab.key_up("space")
 }
 
 test "the arrow keys don't drag a rope that the space bar has let go of, however soon they come" {

@@ -13,8 +13,7 @@ test "each recipe makes what it's named for" {
     ("Roses", "Slumping into a rose"),
     ("Tower", "Stacking up a tower"),
   )
-  tab = open_page()
-  tab.resize(400, 600)
+  tab = open_page(screen: :small)
   tab.click(recipe)
   wait(5s)
   expect caption(tab) == expected
@@ -23,8 +22,7 @@ test "each recipe makes what it's named for" {
 
 test "the show moves the sliders, until someone takes one" {
   set_time_limit(120s)
-  tab = open_page()
-  tab.resize(400, 600)
+  tab = open_page(screen: :small)
   expect becomes_true(18s, () => tab.value("Spin") == "110")
   tab.type("Height", "60")
   expect tab.is_visible("Play them all") and tab.count(css(".recipes [aria-pressed=true]")) == 0
@@ -48,8 +46,7 @@ test "stopping the show stops the icing, and playing it starts again" {
 
 test "the whole show always pipes the same amounts" {
   set_time_limit(10m)
-  tab = open_page()
-  tab.resize(300, 500)
+  tab = open_page(screen: :small)
   wait(1s)
   expect caption(tab) == "Here it comes"
   wait(83s)

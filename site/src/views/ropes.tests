@@ -1,16 +1,12 @@
 // Whatever left a rope on the bag, only a flow that's steered may draw it across the cake.
 import random
 import test_tabs { BrowserTab, css, wait }
-import ./gestures { has_icing_between }
-import ../helpers { figures, open_page, open_still_page, point_at, reload }
-import ../keeping/keeper { kept, kept_dabs }
-import ../physics/turntable { long_ropes }
+import ../helpers { figures, kept, kept_dabs, open_still_page, point_at, reload, save_now, scrape }
+import ../physics/measures { has_icing_between, long_ropes }
 import ../picture/camera { Camera }
 import ../rules/space { vec2, vec3 }
 
 with test_tabs
-
-const scrape = "Scrape it back into the bag"
 
 type Way = tap | press | arrows
 type Interruption = nothing | take_back | put_back | reload
@@ -36,30 +32,21 @@ fn cross(tab: BrowserTab, way: Way, is_to_left: Bool) {
   if way is :press { tab.pointer_up() }
 }
 
-// Hiding the tab saves this very moment.
-fn save(tab: BrowserTab) {
-  tab.hide()
-  wait(10ms)
-  tab.show()
-}
-
 fn is_middle_bare(tab: BrowserTab) -> Bool {
-  save(tab)
+  save_now(tab)
   not has_icing_between(kept_dabs(tab), -15.0, 15.0)
 }
 
-fn open_small_still_page() -> BrowserTab {
-  tab = open_page()
-  tab.resize(300, 500)
-  for (slider, value) in [("Spin", "0"), ("Height", "30")] { tab.type(slider, value) }
-  tab.click("By hand")
+fn open_with_low_bag() -> BrowserTab {
+  tab = open_still_page(screen: :small)
+  tab.type("Height", "30")
   wait(1s)
   tab
 }
 
 test "with By hand chosen, no press or arrow key drags an earlier rope" {
   set_time_limit(5m)
-  tab = open_small_still_page()
+  tab = open_with_low_bag()
   var dice = random.new(each(1..=3))
   for round in 0..8 {
     tab.type("Warmth", "{5 + dice.below(31)}")
@@ -72,7 +59,7 @@ test "with By hand chosen, no press or arrow key drags an earlier rope" {
       :take_back => tab.press("ctrl+z")
       :put_back => for keys in ["ctrl+z", "ctrl+shift+z"] { tab.press(keys) }
       :reload => {
-        save(tab)
+        save_now(tab)
         reload(tab)
       }
     }
@@ -100,7 +87,7 @@ fn scrape_with_a_rope(tab: BrowserTab, flow: Str) -> Int {
 
 test "whatever flows, neither Undo nor Switch back drags the rope that it brings back" {
   set_time_limit(5m)
-  tab = open_small_still_page()
+  tab = open_with_low_bag()
   var in_bag = scrape_with_a_rope(tab, each("Steady", "By hand"))
   tab.click("By hand")
   cross(tab, :press, false)
@@ -125,18 +112,18 @@ test "whatever flows, neither Undo nor Switch back drags the rope that it brings
 
 test "a flow that hasn't moved goes on with the rope that Undo brings back" {
   set_time_limit(5m)
-  tab = open_small_still_page()
+  tab = open_with_low_bag()
   _ = scrape_with_a_rope(tab, "Steady")
   wait(1s)
   tab.click("Undo")
   wait(2s)
-  save(tab)
+  save_now(tab)
   expect long_ropes(kept_dabs(tab)).size == 1 and figures(tab).laid_down > 5000
 }
 
 test "a press by hand that's still held does nothing more after Undo" {
   set_time_limit(5m)
-  tab = open_small_still_page()
+  tab = open_with_low_bag()
   in_bag = scrape_with_a_rope(tab, "By hand")
   tab.focus(css("canvas"))
   tab.key_down("space")
@@ -150,13 +137,13 @@ test "a press by hand that's still held does nothing more after Undo" {
 
 test "the tour goes on after Undo, and doesn't drag the rope, even if it's about to set off" {
   set_time_limit(5m)
-  tab = open_small_still_page()
+  tab = open_with_low_bag()
   in_bag = scrape_with_a_rope(tab, "By hand")
   tab.click("Play them all")
   wait(each(1200ms, 3s))
   tab.click("Undo")
   wait(4s)
-  save(tab)
+  save_now(tab)
   expect tab.is_visible("Stop the show") and figures(tab).in_bag < in_bag - 5000
   expect kept_dabs(tab).all(dab => dab.spot.length() > 40.0)
 }

@@ -1,16 +1,12 @@
 import test_tabs { BoundingBox, BrowserTab, css, role, wait }
 import ../helpers {
-  Figures, caption, figures, flow, notices, open_page, open_still_page, pipe_a_dollop, point_at,
-  press_for, reload, shows,
+  Screen, bare, caption, figures, flow, hold_space, is_chosen, kept, kept_bytes, kept_dabs, notices,
+  open_page, open_still_page, pipe_a_dollop, point_at, press_for, reload, scrape, seen_at, shows,
 }
-import ../keeping/keeper { kept, kept_bytes, kept_dabs }
 import ../picture/camera { Camera }
 import ../rules/space { cake_radius, vec2 }
 
 with test_tabs
-
-const scrape = "Scrape it back into the bag"
-const bare = Figures { in_bag: 300_000, in_air: 0, laid_down: 0 }
 
 // Presses a button, and waits for the next frame.
 fn use(tab: BrowserTab, button: Str, times: Int = 1) {
@@ -32,12 +28,8 @@ fn has_no_strokes(tab: BrowserTab) -> Bool {
   tab.is_disabled("Take back") and tab.is_disabled("Put back")
 }
 
-fn is_chosen(tab: BrowserTab, button: Str) -> Bool {
-  tab.attribute(button, "aria-pressed") == "true"
-}
-
-fn open_bare_page() -> BrowserTab {
-  tab = open_still_page()
+fn open_bare_page(screen: Screen = :full) -> BrowserTab {
+  tab = open_still_page(screen: screen)
   expect figures(tab) == bare and has_no_strokes(tab)
   tab
 }
@@ -72,7 +64,7 @@ test "a thread that was in the air hangs from the bag again, and comes down ther
   pipe_a_dollop(tab, 50.0, -30.0)
   use(tab, "Take back")
   expect figures(tab).in_air > 500 and figures(tab).in_bag == before.in_bag
-  expect any x in -60..-40 { helpers.seen_at(tab, F64(x), -30.0, z: 45.0) == "pink" }
+  expect any x in -60..-40 { seen_at(tab, F64(x), -30.0, z: 45.0) == "pink" }
   wait(15s)
   expect figures(tab).in_air < 200 and figures(tab).in_bag == before.in_bag
   expect (kept(tab).table.nozzle.position.xy() - vec2(-50.0, -30.0)).length() < 0.5
@@ -239,13 +231,9 @@ test "keys with nothing to do don't end the tour, dismiss a notice or start the 
   expect tab.is_visible("Undo")
 }
 
-// The page is small, since it has a lot to paint.
-fn shrink(tab: BrowserTab) { tab.resize(300, 500) }
-
 test "the tour is ten strokes" {
   set_time_limit(10m)
-  tab = open_page()
-  shrink(tab)
+  tab = open_page(screen: :small)
   wait(82s)
   expect tab.is_visible("Play them all")
   wait(15s)
@@ -284,8 +272,7 @@ test "of 22 presses, just the last 20 can be taken back" {
 
 test "a whole bag's worth is taken back and put back, and then isn't written again" {
   set_time_limit(10m)
-  tab = open_bare_page()
-  shrink(tab)
+  tab = open_bare_page(screen: :small)
   for (slider, value) in [("Height", "30"), ("Squeeze", "150"), ("Spin", "150")] {
     tab.type(slider, value)
   }
@@ -293,18 +280,14 @@ test "a whole bag's worth is taken back and put back, and then isn't written aga
   var strokes = 0
   while caption(tab) != "The bag is empty" {
     tab.press_in(css("canvas"), if strokes % 24 < 12 { "left" } else { "right" })
-    tab.key_down("space")
-    wait(4s)
-    tab.key_up("space")
+    hold_space(tab, 4s)
     strokes += 1
   }
 
   tab.type("Spin", "0")
   wait(15s)
   before = figures(tab)
-  tab.key_down("space")
-  wait(500ms)
-  tab.key_up("space")
+  hold_space(tab, 500ms)
   use(tab, "Take back")
   expect strokes >= 20 and figures(tab).in_bag > 0 and caption(tab) != "The bag is empty"
   use(tab, "Put back")
@@ -321,16 +304,14 @@ test "a whole bag's worth is taken back and put back, and then isn't written aga
 
 test "taking back ends the tour and starts the keeping, and outranks another tab's change" {
   set_time_limit(5m)
-  first = open_page()
-  shrink(first)
+  first = open_page(screen: :small)
   wait(21s)
   use(first, "Take back")
   expect first.is_visible("Play them all") and is_chosen(first, "By hand") and flow(first) == 0
   in_bag = figures(first).in_bag
   expect kept(first).table.piping.icing.in_bag == in_bag < 270_000
 
-  second = open_page()
-  shrink(second)
+  second = open_page(screen: :small)
   wait(300ms)
   expect has_no_strokes(second)
   use(second, scrape)

@@ -1,5 +1,7 @@
 import test_tabs { BrowserTab, becomes_true, css, wait }
-import ../helpers { caption, figures, open_still_page, pixel_of, point_at, seen_at_pixel }
+import ../helpers {
+  caption, figures, hold_pointer, open_still_page, pixel_of, point_at, seen_at_pixel,
+}
 
 with test_tabs
 
@@ -59,9 +61,7 @@ test "melting brings a tower down, and none of it is lost" {
   expect middle_at(tab, 70.0) is not none
   tab.click("Melt")
   point_at(tab, -40.0, 0.0, z: 20.0)
-  tab.pointer_down()
-  wait(2s)
-  tab.pointer_up()
+  hold_pointer(tab, 2s)
   wait(3s)
   expect middle_at(tab, 70.0) is none and middle_at(tab, 10.0) is not none
   expect figures(tab) == before
