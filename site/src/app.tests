@@ -61,16 +61,6 @@ test "the keyboard can find out what a flavor is called" {
   expect tab.is_focused(role(:button, "Pistachio")) and tab.texts(role(:tooltip)) == ["Pistachio"]
 }
 
-test "the page fits a phone, with the cake above the controls" {
-  set_time_limit(120s)
-  tab = open_page()
-  tab.resize(360, 740)
-  wait(200ms)
-  expect not tab.overflows_horizontally(css("html"))
-    and not tab.overflows_horizontally(css(".panel"))
-  expect tab.bounding_box(css("canvas")).width == 360.0
-}
-
 test "the icing waits while the tab is hidden" {
   set_time_limit(120s)
   tab = open_page()

@@ -31,6 +31,15 @@ pub fn reload(tab: BrowserTab) {
   wait(300ms)
 }
 
+// Presses a button, and waits for the next frame.
+pub fn use(tab: BrowserTab, button: Str, times: Int = 1) {
+  for _ in 0..times {
+    expect tab.is_enabled(button)
+    tab.click(button)
+    wait(100ms)
+  }
+}
+
 pub fn point_at(tab: BrowserTab, x: F64, y: F64, z: F64 = 0.0) {
   (across, down) = pixel_of(x, y, z)
   tab.point_at(css("canvas"), across, down)
@@ -61,6 +70,10 @@ pub fn pipe_a_dollop(tab: BrowserTab, x: F64, y: F64) {
 
 pub fn is_chosen(tab: BrowserTab, button: Str) -> Bool {
   tab.attribute(button, "aria-pressed") == "true"
+}
+
+pub fn has_no_strokes(tab: BrowserTab) -> Bool {
+  tab.is_disabled("Take back") and tab.is_disabled("Put back")
 }
 
 pub fn notices(tab: BrowserTab) -> Int { tab.count(css(".toast")) }

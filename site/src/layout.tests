@@ -1,6 +1,8 @@
-// Where the things on the stage sit, on a touch screen that's held sideways.
-import test_tabs { BrowserTab, becomes_true, css, open_blank_tab, wait }
-import ./helpers { caption, is_chosen }
+// Where things sit, on each size of screen.
+import test_tabs { BoundingBox, BrowserTab, becomes_true, css, open_blank_tab, wait }
+import ./helpers { caption, is_chosen, open_page }
+import ./picture/camera { Camera }
+import ./rules/space { cake_radius, vec2 }
 
 with test_tabs
 
@@ -70,6 +72,47 @@ test "the same goes for any touch screen that's held sideways, and for the keybo
       expect (width, height, clashes(tab, width, height)) == (width, height, [])
       expect not tab.overflows_horizontally(css("html, .panel, .panel button"))
       expect width < 740 or tab.is_visible(css(".toolbar p"))
+    }
+  }
+}
+
+test "the page fits a phone, with the cake above the controls" {
+  set_time_limit(120s)
+  tab = open_page()
+  tab.resize(360, 740)
+  wait(200ms)
+  expect not tab.overflows_horizontally(css("html"))
+    and not tab.overflows_horizontally(css(".panel"))
+  expect tab.bounding_box(css("canvas")).width == 360.0
+}
+
+// Whether any of a box is over the cake's top, on a canvas at the corner of the window.
+fn covers_the_top(box: BoundingBox, camera: Camera) -> Bool {
+  nearest = vec2(
+    camera.center.x.clamp(box.x, box.x + box.width),
+    camera.center.y.clamp(box.y, box.y + box.height),
+  )
+
+  camera.spot_at(nearest).length() < cake_radius
+}
+
+test "both buttons are in view, and clear of the cake's top, the tools and the title" {
+  set_time_limit(5m)
+  tab = open_page()
+  (width, height) = each((1280, 800), (390, 844), (390, 664), (844, 390), (320, 568), (568, 320))
+  tab.resize(width, height)
+  wait(200ms)
+  canvas = tab.bounding_box(css("canvas"))
+  expect (canvas.x, canvas.y) == (0.0, 0.0) and canvas.height <= F64(height)
+  for button in ["Take back", "Put back"] {
+    box = tab.bounding_box(button)
+    expect 0.0 <= box.x <= canvas.width - box.width and 0.0 <= box.y <= canvas.height - box.height
+    for other in [".toolbar", ".stage header"] {
+      expect not box.overlaps(tab.bounding_box(css(other)))
+    }
+
+    for overhead in [0.0, 1.0] {
+      expect not covers_the_top(box, Camera.fitting(vec2(canvas.width, canvas.height), overhead))
     }
   }
 }

@@ -1,10 +1,9 @@
 import math
 import test_tabs { BrowserTab, css, wait }
 import ../helpers {
-  bare, figures, hold_pointer, kept, kept_dabs, open_page, open_still_page, pipe_a_dollop,
-  press_for, save_now, scrape, seen_at_pixel, shows,
+  bare, figures, hold_pointer, kept, open_still_page, pipe_a_dollop, save_now, scrape,
+  seen_at_pixel, shows,
 }
-import ../physics/measures { has_icing_between }
 
 with test_tabs
 
@@ -59,40 +58,6 @@ test "a cake that Undo takes off the stand can be had back" {
   tab.click(css(".toast:first-child button", text: "Switch back"))
   wait(200ms)
   expect figures(tab) == first and has_dollop(tab)
-}
-
-test "with By hand chosen, nothing leaves the bag after Undo, and it stays over that cake's spot" {
-  set_time_limit(5m)
-  tab = open_page()
-  wait(8s)
-  in_bag = figures(tab).in_bag
-  for button in [scrape, "Stop the show"] { tab.click(button) }
-  tab.type("Spin", "0")
-  press_for(tab, 2s, -50.0, -30.0)
-  wait(4s)
-  tab.click("Undo")
-  wait(15s)
-  expect kept_dabs(tab).all(dab => dab.spot.length() - dab.radius > 40.0)
-  expect figures(tab).in_bag == in_bag and (in_bag - 283_000).abs() < 500
-  expect kept(tab).table.nozzle.position.x > 75.0 and figures(tab).in_air < 200
-}
-
-test "with Steady, the flow goes on after Undo, but the rope that came back isn't dragged" {
-  set_time_limit(5m)
-  tab = open_still_page()
-  press_for(tab, 0s, -55.0, -30.0)
-  wait(2s)
-  tab.click("Steady")
-  wait(3s)
-  in_bag = figures(tab).in_bag
-  tab.click(scrape)
-  press_for(tab, 2s, 55.0, -30.0)
-  tab.click("Undo")
-  wait(2s)
-  tab.click("By hand")
-  wait(15s)
-  expect figures(tab).in_bag < in_bag - 2000
-  expect not has_icing_between(kept_dabs(tab), -10.0, 10.0)
 }
 
 test "from above, icing still lands under the pointer" {

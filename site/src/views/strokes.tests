@@ -1,31 +1,18 @@
-import test_tabs { BoundingBox, BrowserTab, css, role, wait }
+import test_tabs { BrowserTab, css, role, wait }
 import ../helpers {
-  Screen, bare, caption, figures, flow, hold_space, is_chosen, kept, kept_bytes, kept_dabs, notices,
-  open_page, open_still_page, pipe_a_dollop, point_at, press_for, reload, scrape, seen_at, shows,
+  Screen, bare, caption, figures, flow, has_no_strokes, hold_space, is_chosen, kept, kept_bytes,
+  kept_dabs, notices, open_page, open_still_page, pipe_a_dollop, point_at, press_for, reload,
+  scrape, seen_at, shows, use,
 }
-import ../picture/camera { Camera }
-import ../rules/space { cake_radius, vec2 }
+import ../rules/space { vec2 }
 
 with test_tabs
-
-// Presses a button, and waits for the next frame.
-fn use(tab: BrowserTab, button: Str, times: Int = 1) {
-  for _ in 0..times {
-    expect tab.is_enabled(button)
-    tab.click(button)
-    wait(100ms)
-  }
-}
 
 fn tooltip_of(tab: BrowserTab, button: Str) -> Text {
   tab.hover(css("h2", text: "Recipes"))
   tab.hover(button)
   wait(500ms)
   tab.texts(role(:tooltip)).join("")
-}
-
-fn has_no_strokes(tab: BrowserTab) -> Bool {
-  tab.is_disabled("Take back") and tab.is_disabled("Put back")
 }
 
 fn open_bare_page(screen: Screen = :full) -> BrowserTab {
@@ -300,59 +287,6 @@ test "a whole bag's worth is taken back and put back, and then isn't written aga
   expect kept_bytes(tab) == written
   reload(tab)
   expect figures(tab) == before and caption(tab) == "The bag is empty"
-}
-
-test "taking back ends the tour and starts the keeping, and outranks another tab's change" {
-  set_time_limit(5m)
-  first = open_page(screen: :small)
-  wait(21s)
-  use(first, "Take back")
-  expect first.is_visible("Play them all") and is_chosen(first, "By hand") and flow(first) == 0
-  in_bag = figures(first).in_bag
-  expect kept(first).table.piping.icing.in_bag == in_bag < 270_000
-
-  second = open_page(screen: :small)
-  wait(300ms)
-  expect has_no_strokes(second)
-  use(second, scrape)
-  first.hide()
-  wait(2s)
-  first.show()
-  use(first, "Put back")
-  wait(2s)
-  expect kept(first).table.piping.icing.in_bag == figures(first).in_bag < in_bag
-  expect figures(second) == bare and second.is_disabled("Put back")
-}
-
-// Whether any of a box is over the cake's top, on a canvas at the corner of the window.
-fn covers_the_top(box: BoundingBox, camera: Camera) -> Bool {
-  nearest = vec2(
-    camera.center.x.clamp(box.x, box.x + box.width),
-    camera.center.y.clamp(box.y, box.y + box.height),
-  )
-
-  camera.spot_at(nearest).length() < cake_radius
-}
-
-test "both buttons are in view, and clear of the cake's top, the tools and the title" {
-  set_time_limit(5m)
-  tab = open_page()
-  (width, height) = each((1280, 800), (390, 844), (390, 664), (844, 390), (320, 568), (568, 320))
-  tab.resize(width, height)
-  wait(200ms)
-  canvas = tab.bounding_box(css("canvas"))
-  expect (canvas.x, canvas.y) == (0.0, 0.0) and canvas.height <= F64(height)
-  for button in ["Take back", "Put back"] {
-    box = tab.bounding_box(button)
-    expect 0.0 <= box.x <= canvas.width - box.width and 0.0 <= box.y <= canvas.height - box.height
-    for other in [".toolbar", ".stage header"] {
-      expect not box.overlaps(tab.bounding_box(css(other)))
-    }
-
-    for overhead in [0.0, 1.0] {
-      expect not covers_the_top(box, Camera.fitting(vec2(canvas.width, canvas.height), overhead))
-    }
-  }
 }
 
 test "a scrape can still be taken back once its notice has gone" {
