@@ -234,13 +234,23 @@ fn Piping.land_what_touches(edit self) {
 // this returns false, since it can't land yet.
 fn Piping.make_room(edit self, index: Int) -> Bool {
   Bead { position, velocity, .. } = copy @icing.thread.beads[index]
-  var best = position, best_distance = 0.0, shortest_way = @climb_of(index), distance = 1.0
+  (room, distance) = @find_room(index)
+  is_in_reach = distance <= furthest_aside
+  to = if is_in_reach { room } else { position.mix(room, furthest_aside / distance) }
+  @icing.move(index, Motion { position: to, velocity })
+  is_in_reach
+}
+
+// Returns the place with the shortest way to land, aside and then up, and how far aside that is.
+fn Piping.find_room(self, index: Int) -> (Vec3, F64) {
+  position = @icing.thread.beads[index].position
+  var best = position, best_distance = 0.0, distance = 1.0
+  var shortest_way = @climb_at(index, position)
   while distance < shortest_way {
     for way in 0..ways_aside {
       aside = turned(vec2(distance, 0.0), tau * F64(way) / F64(ways_aside))
       tried = above(limited(position.xy() + aside, bead_range), position.z)
-      @icing.move(index, Motion { position: tried, velocity })
-      length = distance + @climb_of(index)
+      length = distance + @climb_at(index, tried)
       if length < shortest_way {
         (best, best_distance, shortest_way) = (tried, distance, length)
       }
@@ -249,16 +259,13 @@ fn Piping.make_room(edit self, index: Int) -> Bool {
     distance += 1.0
   }
 
-  is_in_reach = best_distance <= furthest_aside
-  if not is_in_reach { best = position.mix(best, furthest_aside / best_distance) }
-  @icing.move(index, Motion { position: best, velocity })
-  is_in_reach
+  (best, best_distance)
 }
 
-// How much more than a hop it would take for a bead to land on top of what's there. A climb that's
-// too high counts as longer than any way across the cake.
-fn Piping.climb_of(self, index: Int) -> F64 {
-  climb = max(@grid.depth_of(@icing.heap, @icing.dab_for(index)) - highest_step, 0.0)
+// How much more than a hop it would take for a bead to land on top of what's at a position. A climb
+// that's too high counts as longer than any way across the cake.
+fn Piping.climb_at(self, index: Int, position: Vec3) -> F64 {
+  climb = max(@grid.depth_of(@icing.heap, @icing.dab_at(index, position)) - highest_step, 0.0)
   if climb > highest_climb { climb + 2.0 * cake_radius } else { climb }
 }
 

@@ -142,24 +142,30 @@ pub fn Icing.dabs_to_come(self) -> List<Dab> {
 pub fn Icing.dab_for(self, index: Int) -> Dab {
   claim result.units == @thread.beads[index].units
 
+  @dab_at(index, @thread.beads[index].position)
+}
+
+// The dab that it would make if it were moved to `position` first.
+pub fn Icing.dab_at(self, index: Int, position: Vec3) -> Dab {
   bead = @thread.beads[index]
-  radius = @thread.radius(index)
+  radius = @thread.radius_at(index, position)
   Dab {
     units: bead.units,
     paste: bead.paste,
-    spot: bead.position.xy(),
-    top: max(bead.position.z + radius, 0.0),
+    spot: position.xy(),
+    top: max(position.z + radius, 0.0),
     radius,
     thickness: radius * thickness_per_radius,
-    place: @place_for(index),
+    place: @place_at(index, position),
   }
 }
 
 // A rooted bead carries on its root's rope. Any other starts a rope, named for its first dab.
-fn Icing.place_for(self, index: Int) -> Place {
+fn Icing.place_at(self, index: Int, position: Vec3) -> Place {
   :rooted(root) = @thread.beads[index].link else return Place { rope: @heap.dabs.size }
   before = @heap.dabs[root.dab].place
-  Place { rope: before.rope, along: before.along + @thread.length(index), previous: root.dab }
+  along = before.along + @thread.length_at(index, position)
+  Place { rope: before.rope, along, previous: root.dab }
 }
 
 // Lays down the lowest bead of a piece of thread.

@@ -104,11 +104,12 @@ pub proof fn too_thin_in_figures(thread: Thread, index: Int, from: Vec3) {
   claim if 0.0 <= length < 0.001 and bead.units > 0 { not thread.is_too_thin(index) }
 }
 
-// A loose end is as long as it's wide.
-pub fn Thread.length(self, index: Int) -> F64 {
-  bead = @beads[index]
-  lower_end = @lower_end(index) else return (F64(bead.units) * 4.0 / pi).cbrt()
-  (bead.position - lower_end).length()
+pub fn Thread.length(self, index: Int) -> F64 { @length_at(index, @beads[index].position) }
+
+// How long a bead would be if it reached to `position`. A loose end is as long as it's wide.
+pub fn Thread.length_at(self, index: Int, position: Vec3) -> F64 {
+  lower_end = @lower_end(index) else return (F64(@beads[index].units) * 4.0 / pi).cbrt()
+  (position - lower_end).length()
 }
 
 pub fn Thread.radius(self, index: Int) -> F64 {
@@ -118,7 +119,11 @@ pub fn Thread.radius(self, index: Int) -> F64 {
     0.001 <= result <= 3.2 and (result == 3.2 or (volume - F64(@beads[index].units)).abs() <= 1e-6)
   }
 
-  cross_section = F64(@beads[index].units) / max(@length(index), 0.01)
+  @radius_at(index, @beads[index].position)
+}
+
+pub fn Thread.radius_at(self, index: Int, position: Vec3) -> F64 {
+  cross_section = F64(@beads[index].units) / max(@length_at(index, position), 0.01)
   min((cross_section / pi).sqrt(), widest_radius)
 }
 
