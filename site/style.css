@@ -114,22 +114,73 @@ h1 em { font-weight: 400 }
 .scrape { grid-column: 1 / -1 }
 .toasts { --toasts-inset: auto auto 1rem 1rem }
 
-/* On a phone the cake stays in sight, and the controls scroll under it. */
-@media (max-width: 56rem) and (orientation: portrait) {
-  main { grid-template: min(135vw, 60dvh) minmax(0, 1fr) / minmax(0, 1fr) }
-  .panel { padding: 0.7rem 1rem 1rem }
-}
+/* Smaller screens
 
-@media (max-width: 56rem), (max-height: 49rem) {
+   All of the above is the roomy layout. A screen gets the first row that fits its size in rem.
+
+   Screen                         Panel                        Stage
+   Upright, up to 22 wide         below, tight, 6 across       compact, arrows
+   Upright, up to 56 wide         below, tight, 6 across       compact
+   Sideways, under 40 wide        beside, tight, 3 across      compact, arrows, no hint
+   Sideways, up to 44 wide        beside, tight, 6 across      compact, arrows, no hint
+   Sideways, up to 56 wide        beside, tight, 6 across      compact
+   Any wider, up to 32 high       beside, tight, 6 across      compact
+   Any wider, up to 49 high       beside, tight, 6 across      roomy
+   Any wider and higher           beside, roomy, 3 across      roomy
+
+   One block below is for the panel, and one for the stage. Each has its special cases inside. */
+
+/* A tight panel has less space and smaller recipes, so that less of it has to be scrolled to. */
+@media (width <= 56rem), (height <= 49rem) {
   .panel { gap: 0.7rem }
   .panel section { gap: 0.5rem }
-  .recipes { grid-template-columns: repeat(6, 1fr); gap: 0.3rem; font-size: 0.78rem }
+  .recipes { gap: 0.3rem; font-size: 0.78rem }
   .recipes svg { width: 2.6rem }
+
+  /* The recipes go 6 across wherever the panel is wide enough. */
+  @media (orientation: portrait), (width >= 40rem) {
+    .recipes { grid-template-columns: repeat(6, 1fr) }
+  }
+
+  /* Upright, the cake stays in sight, and the panel scrolls below it. */
+  @media (orientation: portrait) {
+    main { grid-template: min(135vw, 60dvh) minmax(0, 1fr) / minmax(0, 1fr) }
+    .panel { padding: 0.7rem 1rem 1rem }
+  }
+
+  /* On a small phone held sideways, it gives way, so that the stage is as wide as upright. */
+  @media (orientation: landscape) and (width <= 44rem) {
+    main { grid-template-columns: minmax(min(20rem, 57%), 1fr) minmax(0, 21.5rem) }
+    .panel { padding: 0.7rem }
+  }
+
+  /* On the smallest, what's in the panel has to shrink too. */
+  @media (orientation: landscape) and (width < 40rem) {
+    .panel .segmented button { padding-inline: 0.3rem }
+    .ledger dd, .actions button { font-size: 0.85rem }
+    .actions { grid-template-columns: 1fr }
+  }
 }
 
-@media (max-width: 56rem), (max-height: 32rem) {
-  /* In a wide font, the title wraps before it gets to Take back. */
-  .stage header { inset: 0.8rem auto auto 1rem; max-width: calc(100% - 9.8rem) }
+/* A compact stage has the tools along its foot, and Take back and Put back beside the title. */
+@media (width <= 56rem), (height <= 32rem) {
+  .stage {
+    /* A button with a label is as wide as its words, and this is the room that's left for each. */
+    --stroke-button-width: 3.85rem;
+    --stroke-gap: 0.3rem;
+    --stroke-inset: 0.6rem;
+    --room-for-strokes:
+      calc(2 * var(--stroke-button-width) + var(--stroke-gap) + var(--stroke-inset));
+  }
+
+  /* In a wide font, the title wraps 0.2rem before it gets to Take back. */
+  .stage header {
+    inset: 0.8rem auto auto 1rem;
+    max-width: calc(100% - 1rem - 0.2rem - var(--room-for-strokes));
+  }
+
+  h1 { font-size: 1.3rem }
+  .caption { margin-top: 0.1rem; font-size: 1rem }
 
   .toolbar {
     inset: auto 0.8rem 0.6rem;
@@ -140,7 +191,7 @@ h1 em { font-weight: 400 }
   }
 
   .toolbar p { margin: 0; font-size: 0.78rem; line-height: 1.2; text-align: end }
-  .strokes { inset: 0.6rem 0.6rem auto auto; gap: 0.3rem }
+  .strokes { inset: var(--stroke-inset) var(--stroke-inset) auto auto; gap: var(--stroke-gap) }
 
   .strokes button {
     flex-direction: column;
@@ -151,26 +202,15 @@ h1 em { font-weight: 400 }
   }
 
   .strokes svg { width: 1rem; height: 1rem }
-  h1 { font-size: 1.3rem }
-  .caption { margin-top: 0.1rem; font-size: 1rem }
-}
 
-/* The title leaves room for just the arrows. */
-@media (max-width: 22rem), (max-width: 44rem) and (orientation: landscape) {
-  .stage header { max-width: calc(100% - 7.6rem) }
-  .strokes button { width: 2.75rem; font-size: 0 }
-}
+  /* On the narrowest stages, the title leaves room for just the arrows. */
+  @media (width <= 22rem), (orientation: landscape) and (width <= 44rem) {
+    .stage { --stroke-button-width: 2.75rem }
+    .strokes button { width: var(--stroke-button-width); font-size: 0 }
+  }
 
-/* On a small phone held sideways, the panel gives way, so that the stage is as wide as upright. */
-@media (max-width: 44rem) and (orientation: landscape) {
-  main { grid-template-columns: minmax(min(20rem, 57%), 1fr) minmax(0, 21.5rem) }
-  .toolbar p { display: none }
-  .panel { padding: 0.7rem }
-}
-
-@media (width < 40rem) and (orientation: landscape) {
-  .panel .segmented button { padding-inline: 0.3rem }
-  .recipes { grid-template-columns: repeat(3, 1fr) }
-  .ledger dd, .actions button { font-size: 0.85rem }
-  .actions { grid-template-columns: 1fr }
+  /* On a small phone held sideways, the hint has no room beside the tools. */
+  @media (orientation: landscape) and (width <= 44rem) {
+    .toolbar p { display: none }
+  }
 }

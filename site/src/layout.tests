@@ -116,3 +116,41 @@ test "both buttons are in view, and clear of the cake's top, the tools and the t
     }
   }
 }
+
+// Says what a screen has, in the words of the table in style.css.
+fn layout_of(tab: BrowserTab) -> Text {
+  (panel, canvas) = (tab.bounding_box(css(".panel")), tab.bounding_box(css("canvas")))
+  recipes = tab.bounding_boxes(css(".recipes button"))
+  place = if panel.y >= canvas.height { "below" } else { "beside" }
+  is_tight = tab.bounding_boxes(css(".recipes svg"))[0].width < 50.0
+  across = recipes.count(box => box.y == recipes[0].y)
+  take_back = tab.bounding_box("Take back")
+  var words: List<Text> = [place, if is_tight { "tight" } else { "roomy" }, "{across} across"]
+  words.push(if take_back.y < 20.0 { "compact" } else { "roomy" })
+  if take_back.width == 44.0 { words.push("arrows") }
+  if not tab.is_visible(css(".toolbar p")) { words.push("no hint") }
+  words.join(", ")
+}
+
+test "each size of screen gets what style.css says" {
+  set_time_limit(120s)
+  tab = open_page()
+  for (width, height, layout) in [
+    (352, 700, "below, tight, 6 across, compact, arrows"),
+    (353, 700, "below, tight, 6 across, compact"),
+    (896, 896, "below, tight, 6 across, compact"),
+    (639, 360, "beside, tight, 3 across, compact, arrows, no hint"),
+    (640, 360, "beside, tight, 6 across, compact, arrows, no hint"),
+    (704, 600, "beside, tight, 6 across, compact, arrows, no hint"),
+    (705, 600, "beside, tight, 6 across, compact"),
+    (896, 800, "beside, tight, 6 across, compact"),
+    (897, 512, "beside, tight, 6 across, compact"),
+    (897, 513, "beside, tight, 6 across, roomy"),
+    (897, 784, "beside, tight, 6 across, roomy"),
+    (897, 785, "beside, roomy, 3 across, roomy"),
+    (897, 1200, "beside, roomy, 3 across, roomy"),
+  ] {
+    tab.resize(width, height)
+    expect (width, height, layout_of(tab)) == (width, height, layout)
+  }
+}
