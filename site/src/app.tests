@@ -1,5 +1,8 @@
 import test_tabs { css, role, wait }
-import ./helpers { caption, figures, kept_dabs, open_page, open_still_page, press_for, seen_at }
+import ./helpers {
+  bare, caption, figures, kept_dabs, open_page, open_still_page, press_for, reload, scrape, seen_at,
+  use,
+}
 
 with test_tabs
 
@@ -91,4 +94,26 @@ test "warm raspberry that's piped on the middle of a still cake slumps into a lo
   wait(13s)
   expect caption(tab) == "The bag is resting" and (figures(tab).laid_down - 8000).abs() < 200
   expect kept_dabs(tab).all(dab => dab.top <= 20.0)
+}
+
+test "README.md's first cake works, however long the tour has been watched" {
+  set_time_limit(5m)
+  tab = open_page()
+  wait(each(2s, 22s))
+  for button in ["Coils", "By hand"] { tab.click(button) }
+  tab.type("Spin", "0")
+  wait(1s)
+  for button in [scrape, "Raspberry"] { tab.click(button) }
+  tab.type("Warmth", "35")
+  press_for(tab, 4s, 0.0, 0.0)
+  expect caption(tab) == "Slumping into a rose"
+  wait(15s)
+  expect caption(tab) == "The bag is resting" and (figures(tab).laid_down - 8000).abs() < 300
+  rose = figures(tab)
+  use(tab, "Take back")
+  expect figures(tab) == bare
+  use(tab, "Put back")
+  wait(2s)
+  reload(tab)
+  expect figures(tab) == rose
 }
