@@ -38,7 +38,7 @@ proofs are about calls that finish, and these things are proved.
 - A piece lands on top of all that it overlaps, and no slump or melt takes it under older icing.
   That covers the figures below for what overlaps, and for how much height a piece adds.
 - While a rope that's being ended joins the nozzle to the cake, the bag ignores its aim, and its
-  flow gets no faster. The end of a press asks for that ending just when By hand is chosen.
+  flow gets no faster. The end of a press calls for that ending just when By hand is chosen.
 - Scraping puts all of the icing in the bag. Undo, Switch back, Take back and Put back each return
   to a moment that really stood on the stand. All of it comes back but the flow, a sway and the
   stand's speed, including whether its rope was being ended.
@@ -51,9 +51,9 @@ stays whole if rounding would make a half too thin. A piece whose place or size 
 that has no room to stay where it is, would panic.
 
 The rest is only tested. That includes where the physics moves the thread and the bag, the patterns,
-the picture, the layout and the absence of panics. It also includes what the page shows, what its
-buttons ask for, and when it begins a stroke or ends any other rope. So does the keeping: that a
-cake is read back as it was written, when it's saved, and which tab's it is.
+the picture, the layout and the absence of panics. What the page shows, what its buttons ask for,
+and when it begins a stroke or tells the bag to end a rope are only tested too. So is the keeping:
+that a cake is read back as it was written, when it's saved, and which tab's it is.
 
     stet prove          # proves the claims
     stet test           # runs the tests, and needs Chromium
